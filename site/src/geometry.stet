@@ -1,0 +1,83 @@
+// Exact geometry for a cross section. Every length is a whole number of micrometers, and distances
+// are compared by their squares, so no rounding can let a thin wall through.
+import json { Json }
+
+pub const max_coordinate = 50_000
+
+pub type Coordinate = Int where -max_coordinate <= it <= max_coordinate
+pub type Length = Int where 0 <= it <= 200_000
+
+// The origin is the tube's axis. Looking at the tip's face, x goes right and y goes up.
+pub data Point { x: Coordinate, y: Coordinate }
+pub Point is Json
+
+// A shape is everything within `radius` of an upright rectangle, which is called its core. A circle
+// has a core of no size, and a camera module is mostly core.
+pub data Shape { half_width: Length, half_height: Length, radius: Length }
+
+pub data Outline { shape: Shape, center: Point }
+
+fn core_distance_squared(a: Outline, b: Outline) -> Int {
+  across = max(0, (a.center.x - b.center.x).abs() - a.shape.half_width - b.shape.half_width)
+  up = max(0, (a.center.y - b.center.y).abs() - a.shape.half_height - b.shape.half_height)
+  across * across + up * up
+}
+
+// The square of the distance from the axis to the core's farthest corner.
+fn Outline.corner_distance_squared(self) -> Int {
+  across = @center.x.abs() + @shape.half_width
+  up = @center.y.abs() + @shape.half_height
+  across * across + up * up
+}
+
+// Whether the edges are at least `gap` apart.
+pub fn are_apart(a: Outline, b: Outline, gap: Length) -> Bool {
+  least = a.shape.radius + b.shape.radius + gap
+  core_distance_squared(a, b) >= least * least
+}
+
+// Whether the edges are at most `gap` apart.
+pub fn are_within(a: Outline, b: Outline, gap: Length) -> Bool {
+  most = a.shape.radius + b.shape.radius + gap
+  core_distance_squared(a, b) <= most * most
+}
+
+// Whether all of the outline is within `radius` of the axis.
+pub fn Outline.is_inside(self, radius: Int) -> Bool {
+  room = radius - @shape.radius
+  room >= 0 and @corner_distance_squared() <= room * room
+}
+
+// The distance between the edges, rounded down. It's negative if they overlap.
+pub fn gap_between(a: Outline, b: Outline) -> Int {
+  core_distance_squared(a, b).isqrt() - a.shape.radius - b.shape.radius
+}
+
+// How far the outline reaches from the axis, rounded up.
+pub fn Outline.reach(self) -> Int {
+  squared = @corner_distance_squared()
+  root = squared.isqrt()
+  @shape.radius + (if root * root == squared { root } else { root + 1 })
+}
+
+// Two directions count as the same within 5°, whose tangent is just over 87 thousandths.
+pub const tangent_per_mille = 87
+
+// A center that's nearer to the axis than this isn't on any side of it.
+pub const least_offset = 250
+
+// Whether both points are clear of the axis, and lie in the same direction from it.
+pub fn are_aligned(a: Point, b: Point) -> Bool {
+  along = a.x * b.x + a.y * b.y
+  aside = (a.x * b.y - a.y * b.x).abs()
+  a.is_off_axis() and b.is_off_axis() and along > 0 and aside * 1000 <= along * tangent_per_mille
+}
+
+pub fn are_opposite(a: Point, b: Point) -> Bool {
+  // Opposite points are never in the same half of the tip.
+  claim if result { a.x * b.x + a.y * b.y < 0 }
+
+  are_aligned(a, Point { x: -b.x, y: -b.y })
+}
+
+fn Point.is_off_axis(self) -> Bool { @x * @x + @y * @y >= least_offset * least_offset }
