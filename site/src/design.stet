@@ -25,7 +25,17 @@ pub type Thickness = Int where 50 <= it <= 1500
 // outside. A neighbor, or a part at the rim, may be `slack` farther away than its wall needs.
 pub data Limits { wall: Thickness = 200, outer_wall: Thickness = 400, slack: Thickness = 200 }
 
-pub data Design { parts: List<Part> = [], rules: List<Rule> = [], limits: Limits = Limits {} }
+pub type Design {
+  pub readonly parts: List<Part> = [],
+  pub rules: List<Rule> = [],
+  pub limits: Limits = Limits {},
+}
+  claim @parts.size <= max_parts
+  // No two parts share a tag.
+  // allow(slow-guard): The claim above keeps the list short.
+  claim every later in 0..@parts.size {
+    every earlier in 0..later { @parts[earlier].tag != @parts[later].tag }
+  }
 
 pub Design is Json
 
@@ -36,10 +46,71 @@ pub fn Rule.tags(self) -> List<Text> {
   }
 }
 
+// The same rule, with its parts named the other way round.
+pub fn Rule.mirrored(self) -> Rule {
+  match self {
+    :neighbors(a, b) => :neighbors(b, a)
+    :opposite(a, b) => :opposite(b, a)
+    :at_rim(_, _) => self
+  }
+}
+
+pub fn Design.new() -> Design { Design {} }
+
+pub fn Design.add_part(edit self, tag: Str, model: Model) {
+  require @parts.size < max_parts
+
+  if @parts.any(part => part.tag == tag) { panic("another part has this tag") }
+  @parts.push(Part { tag, model })
+}
+
+// Removes these parts, and every rule that names one of them.
+pub fn Design.remove_parts(edit self, tags: [Text]) {
+  claim @parts == (old @parts).filter(part => not tags.has(part.tag))
+
+  @parts.retain(part => not tags.has(part.tag))
+  @rules.retain(rule => not rule.tags().any(named => tags.has(named)))
+}
+
+// The part keeps its tag, its pin and its rules, so it has to stay in its family.
+pub fn Design.swap_model(edit self, tag: Str, model: Model) {
+  index = @index_of(tag) else return
+  if model.family == @parts[index].model.family and model.family != :steering {
+    @parts[index].model = model
+  }
+}
+
+pub fn Design.set_pin(edit self, tag: Str, pin: Point?) {
+  index = @index_of(tag) else return
+  @parts[index].pin = pin
+}
+
+pub fn Design.unpin_all(edit self) { @parts = @parts.map(part => Part { ..part, pin: none }) }
+
 pub fn Design.index_of(self, tag: Str) -> Size? { @parts.find_where(part => part.tag == tag) }
 
 pub fn Design.part(self, tag: Str) -> Part? { @parts.first_where(part => part.tag == tag) }
 
 pub fn Design.parts_in(self, family: Family) -> List<Part> {
   @parts.filter(part => part.model.family == family)
+}
+
+// A feature is what's added or removed in one go. That's one part, or a pair of steering wires.
+pub data Feature { model: Model, tags: List<Text> } where tags.size > 0
+
+// The features, in the order that they were added.
+pub fn Design.features(self) -> List<Feature> {
+  var features = List<Feature>()
+  for part in @parts {
+    feature = @feature_of(part)
+    if not features.has(feature) { features.push(feature) }
+  }
+
+  features
+}
+
+pub fn Design.feature_of(self, part: Part) -> Feature {
+  if part.model.family != :steering { return Feature { model: part.model, tags: [part.tag] } }
+  wires = @parts.filter(other => other.model == part.model)
+  Feature { model: part.model, tags: wires.map(wire => wire.tag) }
 }

@@ -3,20 +3,17 @@ import ./design { Limits }
 // A 2 mm square camera, a 3 mm channel, a 0.7 mm jet and a 0.6 mm wire, in an 8 mm tube. The camera
 // and the channel are exactly a wall apart, and the wire touches the outer wall.
 fn sample() -> Proposal {
-  parts: List<Part> = [
-    Part { tag: "C1", model: :camera_hd, pin: Point { x: 0, y: 1100 } },
-    Part { tag: "T1", model: :channel_28 },
-    Part { tag: "J1", model: :jet_slim },
-    Part { tag: "WU", model: :up_down },
-  ]
+  var design = Design()
+  design.add_part("C1", :camera_hd)
+  design.add_part("T1", :channel_28)
+  design.add_part("J1", :jet_slim)
+  design.add_part("WU", :up_down)
+  design.set_pin("C1", Point { x: 0, y: 1100 })
+  design.rules = [:neighbors("J1", "C1"), :opposite("C1", "T1"), :at_rim("WU", :top)]
+  design.limits = Limits { slack: 150 }
 
-  rules: List<Rule> = [:neighbors("J1", "C1"), :opposite("C1", "T1"), :at_rim("WU", :top)]
   centers = [(0, 1100), (0, -1600), (1600, 1100), (0, 3300)].map(((x, y)) => Point { x, y })
-  Proposal {
-    design: Design { parts, rules, limits: Limits { slack: 150 } },
-    centers,
-    diameter: 8000,
-  }
+  Proposal { design, centers, diameter: 8000 }
 }
 
 fn faults_with(tag: Str, x: Int, y: Int) -> List<Fault> {
