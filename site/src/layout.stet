@@ -39,6 +39,16 @@ pub fn accept(proposal: Proposal) -> Layout? {
   if proposal.faults().is_empty() { Layout { proposal } } else { none }
 }
 
+// The diameter, if the proposal is accepted.
+pub fn Proposal.accepted_diameter(self) -> Length? {
+  claim if @is_sound() { result == @diameter } else { result is none }
+
+  accept(self)?.diameter()
+}
+
+// Where a search starts if there's nothing to start from.
+pub fn Proposal.blank() -> Proposal { Proposal { design: Design(), centers: [], diameter: 0 } }
+
 pub fn Layout.diameter(self) -> Length { @proposal.diameter }
 
 // Every chosen part exactly once, with its place.

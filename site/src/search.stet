@@ -1,0 +1,156 @@
+// The search for a small tip. It relaxes the springs, shakes the parts and relaxes them again, and
+// keeps whatever is tighter. It only proposes: layout.stet decides what's accepted.
+import random { Rng }
+import ./descent { descend }
+import ./design { Design }
+import ./geometry { Length, Point, max_coordinate }
+import ./layout { Proposal }
+import ./springs { Springs, millimeters }
+
+// How many arrangements an ordinary search tries.
+pub const usual_tries = 240
+
+// Diameters are rounded up to a hundredth of a millimeter.
+const diameter_step = 10
+
+// After this many shakes, the search starts again from parts that are scattered at random.
+const tries_per_start = 40
+
+// Under this pressure the parts overlap a little, so they slide past each other and settle quickly.
+const rough_pressure = 0.05
+
+// `energy` is that of the rough state which the proposal came from.
+type Best { proposal: Proposal, energy: F64, diameter: Length? }
+
+// Returns the smallest accepted proposal that it finds, or failing that the nearest miss. It starts
+// with the parts where they are in `previous`, and prefers that arrangement if it's as good as any.
+// The same arguments always give the same answer.
+pub fn search(
+  design: Design,
+  previous: Proposal,
+  tries: Int = usual_tries,
+  seed: Int = 0,
+) -> Proposal {
+  claim result.design == design
+
+  var rng = random.new(seed)
+  springs = Springs(design)
+  var state = starting_state(design, previous, edit rng)
+  unmoved = proposal_of(design, state)
+  if design.parts.is_empty() { return unmoved }
+
+  var best = Best {
+    proposal: unmoved,
+    energy: F64.infinity(),
+    diameter: unmoved.accepted_diameter(),
+  }
+
+  var energy = F64.infinity()
+  for attempt in 0..tries {
+    var trial = copy state
+    if attempt % tries_per_start != 0 {
+      shake(edit trial, design, edit rng)
+    } else if attempt > 0 {
+      trial = starting_state(design, Proposal.blank(), edit rng)
+      energy = F64.infinity()
+    }
+
+    trial_energy = relax(edit trial, springs, rough_pressure, max_steps: 80)
+    if trial_energy < energy - 1e-5 {
+      (state, energy) = (trial, trial_energy)
+      best.consider(proposal_of(design, polished(copy state, springs)), energy)
+    }
+  }
+
+  best.proposal
+}
+
+fn Best.consider(edit self, take proposal: Proposal, energy: F64) {
+  diameter = proposal.accepted_diameter()
+  is_better = match (diameter, @diameter) {
+    (some(found), some(smallest)) => found < smallest
+    (some(_), none) => true
+    (none, some(_)) => false
+    (none, none) => energy < @energy
+  }
+
+  if is_better { self = Best { proposal, energy, diameter } }
+}
+
+fn relax(edit state: List<F64>, springs: Springs, pressure: F64, max_steps: Int = 300) -> F64 {
+  descend(
+    edit state,
+    pressure / 200.0,
+    max_steps,
+    (at, gradient) => springs.energy(at, pressure, edit gradient),
+  )
+}
+
+// Eases the pressure off, until the overlaps are far less than a micrometer.
+fn polished(take state: List<F64>, springs: Springs) -> List<F64> {
+  for pressure in [0.005, 0.0005, 0.00005] { _ = relax(edit state, springs, pressure) }
+
+  state
+}
+
+// Each part is at its pin, or else where it was, or else anywhere.
+fn starting_state(design: Design, previous: Proposal, edit rng: Rng) -> List<F64> {
+  radius = likely_radius(design)
+  var state = List<F64>()
+  for part in design.parts {
+    known = if part.pin is none { previous.outline_of(part.tag)?.center } else { part.pin }
+    (x, y) = known.map(at => (millimeters(at.x), millimeters(at.y))) else anywhere(radius, edit rng)
+    state.extend([x, y])
+  }
+
+  state + [radius]
+}
+
+// The radius of a tube that the parts and their walls would nearly fill.
+fn likely_radius(design: Design) -> F64 {
+  wall = design.limits.wall
+  area = design.parts.sum(part => (part.model.width + wall) * (part.model.height + wall))
+  0.56 * millimeters(area.isqrt())
+}
+
+fn anywhere(radius: F64, edit rng: Rng) -> (F64, F64) {
+  angle = (360.0 * rng.float()).to_radians()
+  distance = radius * rng.float().sqrt()
+  (distance * angle.cos(), distance * angle.sin())
+}
+
+// Swaps two loose parts, drops one somewhere else, or turns them all about the axis.
+fn shake(edit state: List<F64>, design: Design, edit rng: Rng) {
+  loose = List.filled_by(design.parts.size, i => i).filter(i => design.parts[i].pin is none)
+  (some(a), some(b)) = (rng.choice(loose), rng.choice(loose)) else return
+
+  if rng.chance(0.15) {
+    angle = (360.0 * rng.float()).to_radians()
+    for i in loose {
+      (x, y) = (state[2 * i], state[2 * i + 1])
+      state[2 * i] = x * angle.cos() - y * angle.sin()
+      state[2 * i + 1] = x * angle.sin() + y * angle.cos()
+    }
+  } else if design.parts[a].model != design.parts[b].model and rng.chance(0.5) {
+    state.swap(2 * a, 2 * b)
+    state.swap(2 * a + 1, 2 * b + 1)
+  } else {
+    (state[2 * a], state[2 * a + 1]) = anywhere(likely_radius(design), edit rng)
+  }
+}
+
+// Rounds a state to micrometers, and puts the smallest tube round it.
+fn proposal_of(design: Design, state: [F64]) -> Proposal {
+  centers = List.filled_by(design.parts.size, i => Point {
+    x: micrometers(state[2 * i]),
+    y: micrometers(state[2 * i + 1]),
+  })
+
+  bare = Proposal { design, centers, diameter: 0 }
+  reach = List.filled_by(centers.size, i => bare.outline(i).reach()).max() else 0
+  Proposal { ..bare, diameter: (2 * (reach + design.limits.outer_wall)).round_up(diameter_step) }
+}
+
+fn micrometers(length: F64) -> Int {
+  (length * 1000.0).round().to_int_clamped(-max_coordinate, max_coordinate)
+}

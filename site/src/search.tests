@@ -1,0 +1,74 @@
+import ./catalog { Model }
+import ./changes { changed, design_of }
+import ./design { Limits }
+import ./presets { Preset }
+
+fn smallest(design: Design) -> Int? { search(design, Proposal.blank()).accepted_diameter() }
+
+// The tightest circle round n equal circles is known for small n, as a multiple of their width.
+test "equal channels reach the known optimum, to within 0.02 mm" {
+  (count, ratio) = each((1, 1.0), (2, 2.0), (3, 2.154_70), (5, 2.701_30), (7, 3.0), (10, 3.813_03))
+
+  // Half a wall all round makes each 1.8 mm channel 2 mm wide. The tube then gives back one wall,
+  // and adds its own twice.
+  optimum = 2000.0 * ratio - 200.0 + 800.0
+  found = F64(smallest(design_of(List.filled(count, Model.suction))) else 0)
+  expect optimum - 0.1 <= found <= optimum + 20.0
+}
+
+test "a lone camera needs a tube as wide as its diagonal" {
+  // Its 1.5 mm core has a diagonal of 2.121 mm. The corners add 0.5, and the outer wall 0.8.
+  expect smallest(design_of([:camera_hd])) == 3430
+}
+
+test "an empty tube is just its outer wall" { expect smallest(Design()) == 800 }
+
+test "a pin off the axis widens the tube" {
+  design = changed(design_of([:suction, :water]), :pin("S1", Point { x: -3000, y: 4000 }))
+  expect smallest(design) == 2 * (5000 + 900 + 400)
+}
+
+test "pins that collide give a near miss that names them" {
+  var design = design_of([:suction, :water, :led])
+  for tag in ["S1", "S2"] { design = changed(design, :pin(tag, Point { x: 0, y: 0 })) }
+
+  expect search(design, Proposal.blank()).faults() == [:thin_wall("S1", "S2")]
+}
+
+test "pinning a part where it stands moves nothing" {
+  before = search(Preset.gastroscope.design(), Proposal.blank())
+  placed = before.placed()[each(0, 4, 5)]
+  after = search(changed(before.design, :pin(placed.part.tag, placed.center)), before)
+  expect after.centers == before.centers and after.accepted_diameter() == before.diameter
+}
+
+test "every preset meets its target, and other seeds agree to within 0.05 mm" {
+  preset = Preset.all[each(0..Preset.all.size)]
+  found = smallest(preset.design()) else panic("no fit was found")
+  expect found <= preset.target
+  for seed in 1..=3 {
+    other = search(preset.design(), Proposal.blank(), seed: seed).accepted_diameter() else 0
+    expect (other - found).abs() <= 50
+  }
+}
+
+test "the largest design that the page allows finds a fit" {
+  crowded = design_of([Model.up_down, :left_right] + List.filled(20, Model.channel_42))
+  expect smallest(changed(crowded, :set_limits(Limits { wall: 1500, outer_wall: 1500, slack: 50 })))
+    is not none
+}
+
+test "even a near miss leaves pinned parts at their pins" (
+  models: List<Model>,
+  pins: List<Point>,
+  limits: Limits,
+) {
+  var design = changed(design_of(models), :set_limits(limits))
+  for index in 0..min(pins.size, design.parts.size) {
+    design = changed(design, :pin(design.parts[index].tag, pins[index]))
+  }
+
+  for placed in search(design, Proposal.blank(), tries: 2).placed() {
+    expect placed.part.pin is none or placed.part.pin == placed.center
+  }
+}
