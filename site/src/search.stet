@@ -5,7 +5,8 @@ import ./descent { descend }
 import ./design { Design }
 import ./geometry { Length, Point, max_coordinate }
 import ./layout { Proposal }
-import ./springs { Springs, millimeters }
+import ./springs { Springs }
+import ./units { millimeters }
 
 // How many arrangements an ordinary search tries.
 pub const usual_tries = 240

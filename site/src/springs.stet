@@ -5,6 +5,7 @@
 // radius.
 import ./design { Design, Part, Rule }
 import ./geometry
+import ./units { millimeters }
 
 // The springs aim this far inside each rule, so that rounding to micrometers can't break it.
 const margin = 0.0018
@@ -29,8 +30,6 @@ type Link = neighbors(Size, Size) | opposite(Size, Size) | at_rim(Size, bearing:
 type Span { length: F64, x: F64, y: F64 }
 
 pub type Springs { bodies: List<Body>, links: List<Link>, wall: F64, slack: F64 }
-
-pub fn millimeters(micrometers: Int) -> F64 { F64(micrometers) / 1000.0 }
 
 pub fn Springs.new(design: Design) -> Springs {
   Springs {

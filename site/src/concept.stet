@@ -1,0 +1,39 @@
+// A concept is the document that a planner works on.
+import json { Json }
+import ./design { Design }
+import ./geometry { Length }
+import ./layout { Proposal }
+import ./presets { Preset }
+
+// `target` is the diameter to aim for. `proposal` is the latest search's answer, so just after a
+// change it's still for the design as it was.
+pub data Concept { title: Text, target: Length, design: Design, proposal: Proposal }
+pub Concept is Json
+
+pub fn Concept.new(preset: Preset) -> Concept {
+  Concept {
+    title: preset.title,
+    target: preset.target,
+    design: preset.design(),
+    proposal: Proposal.blank(),
+  }
+}
+
+pub fn Concept.needs_search(self) -> Bool {
+  @proposal.design != @design or @proposal == Proposal.blank()
+}
+
+// There's no case for "impossible", since a search can't show that.
+pub type Verdict = searching | no_fit_found | fits(diameter: Length)
+
+pub fn Concept.verdict(self) -> Verdict {
+  // A diameter is only ever given for an accepted layout of exactly the chosen design.
+  claim if result is :fits(diameter) {
+    @proposal.design == @design
+      and layout.accept(@proposal) is some(accepted)
+      and accepted.diameter() == diameter
+  }
+
+  if @needs_search() { return :searching }
+  :fits(@proposal.accepted_diameter() else return :no_fit_found)
+}

@@ -1,0 +1,3 @@
+.readout { display: flex; flex-wrap: wrap; align-items: center; gap: 0 0.8rem }
+.caption { flex-basis: 100% }
+strong { font-size: 2.1rem; line-height: 1.2; letter-spacing: -0.02em; white-space: nowrap }

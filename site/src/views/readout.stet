@@ -1,0 +1,27 @@
+// The headline above the drawing: the smallest diameter found, and how it compares with the target.
+import ../studio
+import ../units { mm }
+
+pub view Readout() {
+  <div class="readout" role="status">
+    <span class="caption">"Smallest tip found"</span>
+    match studio.verdict {
+      :searching => <strong id="diameter" class="muted">"Packing…"</strong>
+      :no_fit_found => <strong id="diameter" class="danger">"No fit found"</strong>
+      :fits(diameter) => {
+        <strong id="diameter">"Ø {mm(diameter)} mm"</strong>
+        <TargetBadge diameter={diameter} target={studio.target}/>
+      }
+    }
+  </div>
+}
+
+pub view TargetBadge(diameter: Int, target: Int) {
+  if diameter > target {
+    <span class="badge warning">"No fit found within target: {mm(diameter - target)} mm over"</span>
+  } else if diameter == target {
+    <span class="badge success">"Exactly on target"</span>
+  } else {
+    <span class="badge success">"{mm(target - diameter)} mm under target"</span>
+  }
+}
