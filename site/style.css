@@ -2,7 +2,7 @@
 
 @palette { color: #0b7d6b; gray: cool }
 
-:root { --font-size: 14px; --radius: 8px; font-variant-numeric: tabular-nums }
+:root { --font-size: 14px; --radius: 8px; --top-bar: 3.75rem; font-variant-numeric: tabular-nums }
 
 .caption {
   color: var(--muted-foreground);
@@ -11,3 +11,5 @@
   letter-spacing: 0.07em;
   text-transform: uppercase;
 }
+
+.thumbnail { flex: none; width: 2.2rem; height: 2.2rem }

@@ -1,4 +1,5 @@
 import test_tabs { css, open_tab, wait }
+import ./helpers { choose, drawn_tags, finish_search, headline, open_page, open_with, start_from }
 
 with test_tabs
 
@@ -10,4 +11,83 @@ test "the first visit packs a gastroscope, and draws each of its parts once" {
   expect tab.is_visible("0.35 mm under target")
   expect tab.texts(css("#stage .dimension")) == ["Ø 6.65"]
   expect tab.texts(css("#stage .tag")) == ["C1", "L1", "L2", "J1", "T1", "WU", "WD", "WL", "WR"]
+}
+
+test "each added part widens the tube, and Undo and Redo retrace that" {
+  tab = open_with(["2.8 mm channel"])
+  expect headline(tab) == "Ø 3.80 mm"
+
+  // 3.0 + 0.2 + 1.8 + 0.8 is 5.8, and the search's margin rounds that up.
+  choose(tab, "Add Suction")
+  expect headline(tab) == "Ø 5.81 mm"
+  tab.click("Undo")
+  expect headline(tab) == "Ø 3.80 mm" and drawn_tags(tab) == ["T1"]
+  tab.press("ctrl+shift+z")
+  expect headline(tab) == "Ø 5.81 mm" and drawn_tags(tab) == ["T1", "S1"]
+  expect tab.is_disabled("Redo")
+}
+
+test "a tip that's over its target says that no fit was found within it" {
+  tab = open_with(["2.8 mm channel", "2.8 mm channel"])
+  expect tab.is_visible("No fit found within target: 1.01 mm over")
+}
+
+test "parts that are added during a search all arrive, and no old diameter shows meanwhile" {
+  tab = open_with(["Suction"])
+  tab.click("Add Akari LED")
+  wait(5ms)
+  tab.click("Add Akari LED")
+  wait(6ms)
+  expect headline(tab) == "Packing…"
+  finish_search()
+  expect drawn_tags(tab) == ["S1", "L1", "L2"]
+}
+
+test "Undo during a search drops its answer" {
+  tab = open_with(["Suction"])
+  tab.click("Add Akari LED")
+  choose(tab, "Undo")
+  expect headline(tab) == "Ø 2.60 mm" and drawn_tags(tab) == ["S1"]
+}
+
+test "a pair of wires can be added only once" {
+  tab = open_with(["Up/down wires"])
+  expect tab.is_disabled("Add Up/down wires") and not tab.is_disabled("Add Left/right wires")
+}
+
+test "starting from a preset can be undone" {
+  tab = open_page()
+  start_from(tab, "Slim bronchoscope")
+  expect drawn_tags(tab) == ["C1", "L1", "T1", "WU", "WD"]
+  tab.press("ctrl+z")
+  expect headline(tab) == "Ø 6.65 mm"
+}
+
+test "a reload keeps the work, even in the middle of a search" {
+  tab = open_with(["2.8 mm channel"])
+  tab.click("Add Suction")
+  tab.reload()
+  finish_search()
+  expect headline(tab) == "Ø 5.81 mm"
+}
+
+test "a saved layout that was tampered with isn't accepted" {
+  tab = open_with(["Suction"])
+  saved = tab.stored(:local, "concept") else panic("nothing was saved")
+  tab.store(:local, "concept", saved.replace(`"diameter":2600`, `"diameter":2590`))
+  tab.reload()
+  expect headline(tab) == "No fit found"
+}
+
+test "two tabs share the concept, and neither can undo the other's work" {
+  first = open_with(["2.8 mm channel"])
+  second = open_tab("/")
+  choose(first, "Add Suction")
+  expect headline(second) == "Ø 5.81 mm" and not first.is_disabled("Undo")
+
+  first.click("Add Akari LED")
+  choose(second, "Add Hitomi Nano")
+  finish_search()
+  expect drawn_tags(first) == ["T1", "S1", "L1", "C1"] and headline(first) == headline(second)
+  expect first.is_disabled("Undo")
 }

@@ -15,7 +15,7 @@ pub table Family | title: Str       | letter: Str | color: Literal {
 // its liner, so it's wider than the bore in its name.
 pub table Model | family: Family | title: Str | note: Str | width: Length | height: Length
     | corner: Length {
-  camera_nano  | :camera   | "Hitomi Nano"      | "400 × 400 px"  | 1100 | 1100 | 100
+  camera_nano  | :camera   | "Hitomi Nano"      | "400p"          | 1100 | 1100 | 100
   camera_hd    | :camera   | "Hitomi HD"        | "720p"          | 2000 | 2000 | 250
   camera_4k    | :camera   | "Hitomi 4K"        | "2160p"         | 3400 | 2600 | 350
   camera_zoom  | :camera   | "Hitomi Zoom"      | "80× optics"    | 3800 | 3800 | 1900

@@ -2,16 +2,58 @@
 // changes.
 import storage
 import worker
+import extra/undo { History }
+import ./changes { Change, changed }
 import ./concept { Concept }
 import ./search { search }
 
-live store = storage.slot("concept", Concept(:gastroscope))
+live store = storage.slot("concept", Concept(:gastroscope), on.outside_change: follow_other_tab())
+
+var history = History<Concept>.new(max_steps: 200)
+
+// The concept as this tab last saved it.
+var last_saved: Concept? = none
 
 pub live title = @store.value.title
 pub live target = @store.value.target
 pub live chosen = @store.value.design
 pub live proposal = @store.value.proposal
 pub live verdict = @store.value.verdict()
+pub live can_undo = @history.can_undo()
+pub live can_redo = @history.can_redo()
+
+pub fn apply(change: Change) {
+  open(Concept { ..@store.value, design: changed(@chosen, change) })
+}
+
+// Replaces the concept, as one step for Undo.
+pub fn open(next: Concept) {
+  if next == @store.value { return }
+  @history.record(@store.value)
+  save(next)
+}
+
+pub fn step_back() {
+  var current = copy @store.value
+  if @history.undo(edit current) { save(current) }
+}
+
+pub fn step_forward() {
+  var current = copy @store.value
+  if @history.redo(edit current) { save(current) }
+}
+
+fn save(next: Concept) {
+  @last_saved = next
+  @store.set(next)
+}
+
+// Undo mustn't erase another tab's work. But that tab also searches whatever this one saves, and
+// its answer is no reason to forget anything.
+fn follow_other_tab() {
+  own = @last_saved else return
+  if (Concept { ..own, proposal: @proposal }) != @store.value { @history.clear() }
+}
 
 task find_layout {
   run while @verdict is :searching

@@ -91,3 +91,10 @@ pub view Tag(tag: Str, model: Model, frame: Frame) {
     {tag}
   </text>
 }
+
+// A model by itself, for a list. Larger parts look larger, though not to scale.
+pub view Thumbnail(model: Model) {
+  <svg class="thumbnail" viewBox="-50 -50 100 100" aria-hidden="true">
+    <Artwork model={model} frame={Frame { scale: 100.0 / (0.8 * F64(model.width) + 900.0) }}/>
+  </svg>
+}

@@ -1,4 +1,6 @@
-.workbench { display: grid; height: 100dvh }
+.workbench { display: grid; grid-template-columns: 20rem 1fr; height: calc(100dvh - var(--top-bar)) }
+
+aside { position: relative; min-width: 0; padding: 0.75rem 1rem 1.5rem; overflow-y: auto }
 
 .bench {
   --accent-line: #5fe0c0;

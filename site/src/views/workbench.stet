@@ -1,9 +1,11 @@
 // The main screen.
+import ./parts_panel { PartsPanel }
 import ./readout { Readout }
 import ./stage { Stage }
 
 pub view Workbench() {
   <main class="workbench">
+    <aside class="choices" aria-label="Choices"><PartsPanel/></aside>
     <section class="bench dark" aria-label="The tip">
       <header><Readout/></header>
       <Stage/>

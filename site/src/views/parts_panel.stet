@@ -1,0 +1,35 @@
+// The catalog, from which a click adds a part.
+import icons { Icon }
+import ../catalog { Family, Model }
+import ../changes { can_add }
+import ../design { max_parts }
+import ../studio
+import ../wording { size_of }
+import ./artwork { Thumbnail }
+
+pub view PartsPanel() {
+  if studio.chosen.parts.size >= max_parts - 1 {
+    <p class="alert">
+      "A tip holds up to {max_parts} parts, and this one has {studio.chosen.parts.size}."
+    </p>
+  }
+  for family in Family.all {
+    <h2 class="caption">{family.title}</h2>
+    for model in family.models() { <Offer model={model}/> }
+  }
+}
+
+view Offer(model: Model) {
+  is_open = can_add(studio.chosen, model)
+
+  <button
+    class="plain offer"
+    aria-label="Add {model.title}"
+    disabled={not is_open}
+    on.click={studio.apply(:add(model))}
+  >
+    <Thumbnail model={model}/>
+    <span class="words">{model.title}<small>"{size_of(model)} · {model.note}"</small></span>
+    if is_open { <Icon name={icons.plus}/> }
+  </button>
+}

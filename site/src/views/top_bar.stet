@@ -1,0 +1,37 @@
+import icons { Icon }
+import widgets/menus
+import ../concept { Concept }
+import ../presets { Preset }
+import ../studio
+
+pub view TopBar() {
+  <header>
+    <h1><img src="/icon.svg" alt=""/>"Endoscope Tip Cross Section"</h1>
+    <div class="tools">
+      <button
+        class="ghost icon"
+        aria-label="Undo"
+        data-tip="Undo"
+        disabled={not studio.can_undo}
+        on.click={studio.step_back()}
+      >
+        <Icon name={icons.undo_2}/>
+      </button>
+      <button
+        class="ghost icon"
+        aria-label="Redo"
+        data-tip="Redo"
+        disabled={not studio.can_redo}
+        on.click={studio.step_forward()}
+      >
+        <Icon name={icons.redo_2}/>
+      </button>
+      <menus.Menu aria-label="Start from">
+        view label() { "Start from" <Icon name={icons.chevron_down}/> }
+        for preset in Preset.all {
+          <menus.MenuItem on.click={studio.open(Concept(preset))}>{preset.title}</menus.MenuItem>
+        }
+      </menus.Menu>
+    </div>
+  </header>
+}
