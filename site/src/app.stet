@@ -1,8 +1,11 @@
+import site
 import widgets/shortcuts { Command }
 import widgets/tooltips { Tooltips }
 import ./studio
 import ./views/top_bar { TopBar }
 import ./views/workbench { Workbench }
+
+const config = site.Config { wasm: ["site/src/springs"] }
 
 type Shortcut = undo | redo
 

@@ -1,11 +1,10 @@
 // The search for a small tip. It relaxes the springs, shakes the parts and relaxes them again, and
 // keeps whatever is tighter. It only proposes: layout.stet decides what's accepted.
 import random { Rng }
-import ./descent { descend }
 import ./design { Design }
 import ./geometry { Length, Point, max_coordinate }
 import ./layout { Proposal }
-import ./springs { Springs }
+import ./springs { Springs, relaxed }
 import ./units { millimeters }
 
 // How many arrangements an ordinary search tries.
@@ -19,8 +18,9 @@ const tries_per_start = 40
 
 // Under this pressure the parts overlap a little, so they slide past each other and settle quickly.
 const rough_pressure = 0.05
+const rough_steps = 80
 
-// `energy` is that of the rough state which the proposal came from.
+// `diameter` is none for a near miss, and `energy` is what a rough state has to beat.
 type Best { proposal: Proposal, energy: F64, diameter: Length? }
 
 // Returns the smallest accepted proposal that it finds, or failing that the nearest miss. It starts
@@ -56,14 +56,22 @@ pub fn search(
       energy = F64.infinity()
     }
 
-    trial_energy = relax(edit trial, springs, rough_pressure, max_steps: 80)
-    if trial_energy < energy - 1e-5 {
-      (state, energy) = (trial, trial_energy)
-      best.consider(proposal_of(design, polished(copy state, springs)), energy)
+    rough = relaxed(trial, springs, rough_pressure, rough_steps)
+    if rough.energy < energy - 1e-5 {
+      (state, energy) = (rough.state, rough.energy)
+      if best.may_lose_to(energy) {
+        best.consider(proposal_of(design, polished(copy state, springs)), energy)
+      }
     }
   }
 
   best.proposal
+}
+
+// Polishing is slow, so it's skipped for a rough state that's clearly wider than an accepted one.
+fn Best.may_lose_to(self, energy: F64) -> Bool {
+  extra_radius = (energy - @energy) / rough_pressure
+  @diameter is none or extra_radius < 0.01
 }
 
 fn Best.consider(edit self, take proposal: Proposal, energy: F64) {
@@ -75,21 +83,16 @@ fn Best.consider(edit self, take proposal: Proposal, energy: F64) {
     (none, none) => energy < @energy
   }
 
-  if is_better { self = Best { proposal, energy, diameter } }
-}
-
-fn relax(edit state: List<F64>, springs: Springs, pressure: F64, max_steps: Int = 300) -> F64 {
-  descend(
-    edit state,
-    pressure / 200.0,
-    max_steps,
-    (at, gradient) => springs.energy(at, pressure, edit gradient),
-  )
+  if is_better {
+    self = Best { proposal, energy, diameter }
+  } else if diameter is not none {
+    @energy = min(@energy, energy)
+  }
 }
 
 // Eases the pressure off, until the overlaps are far less than a micrometer.
 fn polished(take state: List<F64>, springs: Springs) -> List<F64> {
-  for pressure in [0.005, 0.0005, 0.00005] { _ = relax(edit state, springs, pressure) }
+  for pressure in [0.005, 0.0005, 0.00005] { state = relaxed(state, springs, pressure, 300).state }
 
   state
 }

@@ -3,6 +3,7 @@
 //
 // Lengths here are millimeters. A state lists each part's x and y, and then the tube's inner
 // radius.
+import ./descent { descend }
 import ./design { Design, Part, Rule }
 import ./geometry
 import ./units { millimeters }
@@ -16,7 +17,7 @@ const rim_margin = 0.01
 
 const half_turn = 180.0.to_radians()
 
-type Body {
+pub data Body {
   half_width: F64,
   half_height: F64,
   radius: F64,
@@ -24,12 +25,12 @@ type Body {
   is_pinned: Bool,
 }
 
-type Link = neighbors(Size, Size) | opposite(Size, Size) | at_rim(Size, bearing: F64)
+pub type Link = neighbors(Size, Size) | opposite(Size, Size) | at_rim(Size, bearing: F64)
 
 // A distance, and the direction in which moving a part would lengthen it.
 type Span { length: F64, x: F64, y: F64 }
 
-pub type Springs { bodies: List<Body>, links: List<Link>, wall: F64, slack: F64 }
+pub data Springs { bodies: List<Body>, links: List<Link>, wall: F64, slack: F64 }
 
 pub fn Springs.new(design: Design) -> Springs {
   Springs {
@@ -65,8 +66,26 @@ fn link_of(rule: Rule, design: Design) -> Link? {
   }
 }
 
+pub data Relaxed { state: List<F64>, energy: F64 }
+
+// Lets the springs settle. The search spends nearly all its time here, so this runs as Wasm.
+export fn relaxed(
+  take state: List<F64>,
+  springs: Springs,
+  pressure: F64,
+  max_steps: Int,
+) -> Relaxed {
+  energy = descend(
+    edit state,
+    pressure / 200.0,
+    max_steps,
+    (at, gradient) => springs.energy(at, pressure, edit gradient),
+  )
+  Relaxed { state, energy }
+}
+
 // Returns the energy of a state under this pressure, and adds its gradient to `gradient`.
-pub fn Springs.energy(self, state: [F64], pressure: F64, edit gradient: [F64]) -> F64 {
+fn Springs.energy(self, state: [F64], pressure: F64, edit gradient: [F64]) -> F64 {
   tube = state.size - 1
   var energy = pressure * state[tube]
   gradient[tube] += pressure
