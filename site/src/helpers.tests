@@ -33,3 +33,13 @@ pub fn choose(tab: BrowserTab, target: Str) {
 pub fn headline(tab: BrowserTab) -> Text { tab.texts(css("#diameter")).join("") }
 
 pub fn drawn_tags(tab: BrowserTab) -> List<Text> { tab.texts(css("#stage .tag")) }
+
+// Where a part is drawn on the stage, in the drawing's units.
+pub fn drawn_at(tab: BrowserTab, part: Str) -> Text { tab.attribute(part, "transform") else "" }
+
+// Types in a field, and waits for the search that follows.
+pub fn enter(tab: BrowserTab, field: Str, text: Str) {
+  tab.type(field, text)
+  tab.press("enter")
+  finish_search()
+}

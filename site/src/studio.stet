@@ -5,6 +5,8 @@ import worker
 import extra/undo { History }
 import ./changes { Change, changed }
 import ./concept { Concept }
+import ./design { Part }
+import ./geometry { Point }
 import ./search { search }
 
 live store = storage.slot("concept", Concept(:gastroscope), on.outside_change: follow_other_tab())
@@ -14,6 +16,8 @@ var history = History<Concept>.new(max_steps: 200)
 // The concept as this tab last saved it.
 var last_saved: Concept? = none
 
+var selected_tag: Text? = none
+
 pub live title = @store.value.title
 pub live target = @store.value.target
 pub live chosen = @store.value.design
@@ -21,6 +25,21 @@ pub live proposal = @store.value.proposal
 pub live verdict = @store.value.verdict()
 pub live can_undo = @history.can_undo()
 pub live can_redo = @history.can_redo()
+pub live selected = if @selected_tag is some(tag) { @chosen.part(tag) } else { none }
+
+pub fn select(tag: Text?) { @selected_tag = tag }
+
+// Where a part is pinned, or else where it's drawn. It's none for one that hasn't been placed yet.
+pub fn place_of(tag: Str) -> Point? {
+  part = try @chosen.part(tag)
+  if part.pin is none { @proposal.outline_of(tag)?.center } else { part.pin }
+}
+
+pub fn toggle_pin(part: Part) {
+  apply(
+    if part.pin is none { :pin(part.tag, place_of(part.tag) else return) } else { :unpin(part.tag) }
+  )
+}
 
 pub fn apply(change: Change) {
   open(Concept { ..@store.value, design: changed(@chosen, change) })
@@ -44,6 +63,8 @@ pub fn step_forward() {
 }
 
 fn save(next: Concept) {
+  // A freed tag is used again, and the next part to have it shouldn't arrive selected.
+  if @selected_tag is some(tag) and next.design.part(tag) is none { @selected_tag = none }
   @last_saved = next
   @store.set(next)
 }
@@ -59,9 +80,9 @@ task find_layout {
   run while @verdict is :searching
   restart on @chosen
 
-  (design, previous) = (@chosen, @proposal)
+  (wanted, previous) = (@chosen, @proposal)
 
   // If no worker can be started, the page does the work itself.
-  found = await worker.run(() => search(design, previous)) else search(design, previous)
+  found = await worker.run(() => search(wanted, previous)) else search(wanted, previous)
   @store.change(it => if it.design == found.design { it.proposal = found })
 }

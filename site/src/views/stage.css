@@ -6,6 +6,5 @@ svg { width: 100cqmin; height: 100cqmin; user-select: none }
 .target text { fill: var(--accent-line); stroke: none; font-size: 14px }
 
 @media (prefers-reduced-motion: no-preference) {
-  .piece { transition: transform 0.35s ease-out }
   svg :global(.tube), svg :global(.tube-body) { transition: r 0.35s ease-out }
 }

@@ -1,10 +1,9 @@
 // The cross section that the planner works on.
-import ../layout { Placed }
 import ../studio
 import ../units { mm }
-import ./artwork { Artwork, Tag }
 import ./drawing { DiameterLine, Tube }
 import ./frame { Frame }
+import ./piece { Piece }
 
 // A target that's far wider than the tip is left out of view, or the parts would be tiny.
 live is_target_near =
@@ -17,7 +16,7 @@ pub view Stage() {
   <div class="stage">
     <svg id="stage" viewBox="-290 -280 580 580" role="group" aria-label="Cross section of the tip">
       if @is_target_near { <TargetRing frame={@fitted}/> }
-      <Tube proposal={studio.proposal} frame={@fitted}/>
+      <g on.pointerdown={studio.select(none)}><Tube proposal={studio.proposal} frame={@fitted}/></g>
       if studio.proposal.accepted_diameter() is some(diameter) and diameter > 0 {
         <DiameterLine diameter={diameter} frame={@fitted} y={266.0}/>
       }
@@ -35,15 +34,5 @@ view TargetRing(frame: Frame) {
     <circle r={radius}/>
     <path d="M -284 -262 h 26"/>
     <text x="-250" y="-257">"Target Ø {mm(studio.target)}"</text>
-  </g>
-}
-
-view Piece(placed: Placed, frame: Frame) {
-  (x, y) = frame.place(placed.center)
-  part = placed.part
-
-  <g class="piece" transform="translate({x} {y})">
-    <Artwork model={part.model} frame={frame}/>
-    <Tag tag={part.tag} model={part.model} frame={frame}/>
   </g>
 }

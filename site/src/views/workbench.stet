@@ -1,4 +1,5 @@
 // The main screen.
+import ./inspector { Inspector }
 import ./parts_panel { PartsPanel }
 import ./readout { Readout }
 import ./stage { Stage }
@@ -9,6 +10,7 @@ pub view Workbench() {
     <section class="bench dark" aria-label="The tip">
       <header><Readout/></header>
       <Stage/>
+      <Inspector/>
     </section>
   </main>
 }

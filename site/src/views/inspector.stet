@@ -1,0 +1,77 @@
+// The bar under the stage, for the part that's selected.
+import icons { Icon }
+import ../design { Part }
+import ../geometry { Point, max_coordinate }
+import ../studio
+import ./length_field { LengthField }
+
+pub view Inspector() {
+  <div class="inspector" tabindex="-1">
+    if studio.selected is some(part) {
+      <Controls key={part.tag} part={part}/>
+    } else {
+      pins = studio.chosen.parts.count(it => it.pin is not none)
+      <p class="muted">
+        if studio.chosen.parts.is_empty() {
+          "The tube is empty. Add a camera or a channel from the parts."
+        } else {
+          "Drag a part to pin it, and the rest pack around it. Click one to swap or remove it."
+        }
+      </p>
+      if pins > 0 {
+        <button on.click={studio.apply(:unpin_all)}>
+          <Icon name={icons.pin_off}/>"Release {pins.with_noun("pin")}"
+        </button>
+      }
+    }
+  </div>
+}
+
+view Controls(part: Part) {
+  <strong style.color={part.model.family.color}>{part.tag}</strong>
+  if part.model.family == :steering {
+    <span class="model">{part.model.title}</span>
+  } else {
+    <select
+      class="model"
+      aria-label="Model"
+      value={part.model}
+      on.change={studio.apply(:swap(part.tag, value))}
+    >
+      for model in part.model.family.models() { <option value={model.name}>{model.title}</option> }
+    </select>
+  }
+  if studio.place_of(part.tag) is some(at) {
+    <LengthField
+      label="X"
+      length={at.x}
+      low={-max_coordinate}
+      high={max_coordinate}
+      on.change={studio.apply(:pin(part.tag, Point { ..at, x: value }))}
+    />
+    <LengthField
+      label="Y"
+      length={at.y}
+      low={-max_coordinate}
+      high={max_coordinate}
+      on.change={studio.apply(:pin(part.tag, Point { ..at, y: value }))}
+    />
+  }
+  <button
+    class="icon"
+    aria-label="Pin"
+    data-tip={if part.pin is none { "Pin it here" } else { "Release the pin" }}
+    aria-pressed={part.pin is not none}
+    on.click={studio.toggle_pin(part)}
+  >
+    <Icon name={icons.pin}/>
+  </button>
+  <button
+    class="icon"
+    aria-label="Remove"
+    data-tip="Remove"
+    on.click={studio.apply(:remove(part.tag))}
+  >
+    <Icon name={icons.trash_2}/>
+  </button>
+}

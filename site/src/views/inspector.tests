@@ -1,0 +1,71 @@
+import test_tabs { css }
+import ../helpers {
+  choose, drawn_at, drawn_tags, enter, finish_search, headline, open_page, open_with,
+}
+
+with test_tabs
+
+test "a typed place pins a part, and it stays there as others are added" {
+  tab = open_with(["Forward water"])
+  tab.click("S1 Forward water")
+  enter(tab, "X", "-1.2")
+  enter(tab, "Y", "1.6")
+
+  // It's 2 mm from the axis, with a radius of 0.5 and a wall of 0.4. A millimeter is 80 units.
+  expect headline(tab) == "Ø 5.80 mm"
+  choose(tab, "Add 2.8 mm channel")
+  choose(tab, "Add Hitomi Nano")
+  expect headline(tab) == "Ø 5.80 mm" and tab.count(css(".pin")) == 1
+  expect drawn_at(tab, "S1 Forward water") == "translate(-96 -128)"
+}
+
+test "pinning a part where it is moves nothing, and the pin can be released" {
+  tab = open_page()
+  before = drawn_at(tab, "T1 2.8 mm channel")
+  tab.click("C1 Hitomi HD")
+  choose(tab, "Pin")
+  expect tab.count(css(".pin")) == 1 and drawn_at(tab, "T1 2.8 mm channel") == before
+  choose(tab, "Pin")
+  expect tab.count(css(".pin")) == 0 and headline(tab) == "Ø 6.65 mm"
+}
+
+test "a place that's out of range is turned down" {
+  tab = open_with(["Suction"])
+  tab.click("S1 Suction")
+  enter(tab, "X", each("50.01", "-90000000000000000"))
+  expect tab.is_visible("Enter -50.00 to 50.00 mm.")
+  expect tab.value("X") == "0.00" and tab.count(css(".pin")) == 0
+}
+
+test "the keys move a part, release it and remove it" {
+  tab = open_with(["Suction"])
+  for _ in 0..3 { tab.press_in("S1 Suction", "up") }
+
+  for _ in 0..4 { tab.press("left") }
+
+  finish_search()
+  expect (tab.value("X"), tab.value("Y")) == ("-0.40", "0.30") and headline(tab) == "Ø 3.60 mm"
+  tab.press("enter")
+  finish_search()
+  expect headline(tab) == "Ø 2.60 mm"
+  tab.press("delete")
+  finish_search()
+  expect tab.is_visible("The tube is empty. Add a camera or a channel from the parts.")
+}
+
+test "a part can be swapped for another of its family" {
+  tab = open_with(["2.8 mm channel"])
+  tab.click("T1 2.8 mm channel")
+  tab.type("Model", "channel_42")
+  finish_search()
+  expect headline(tab) == "Ø 5.20 mm" and tab.is_visible("T1 4.2 mm channel")
+}
+
+test "removing a wire removes its pair, and they don't come back selected" {
+  tab = open_with(["Suction", "Up/down wires"])
+  tab.click("WD Up/down wires")
+  choose(tab, "Remove")
+  expect drawn_tags(tab) == ["S1"]
+  choose(tab, "Add Up/down wires")
+  expect not tab.is_visible("Remove")
+}
