@@ -2,22 +2,28 @@ import site
 import widgets/shortcuts { Command }
 import widgets/tooltips { Tooltips }
 import ./studio
+import ./views/dragging
 import ./views/top_bar { TopBar }
 import ./views/workbench { Workbench }
 
 const config = site.Config { wasm: ["site/src/springs"] }
 
-type Shortcut = undo | redo
+type Shortcut = undo | redo | cancel
 
 const commands = [
   Command { id: Shortcut.undo, label: "Undo", keys: "mod+z" },
   Command { id: Shortcut.redo, label: "Redo", keys: "mod+shift+z" },
+  Command { id: Shortcut.cancel, label: "Cancel", keys: "escape" },
 ]
 
 fn run(shortcut: Shortcut) {
   match shortcut {
     :undo => studio.step_back()
     :redo => studio.step_forward()
+    :cancel => {
+      dragging.cancel()
+      studio.select(none)
+    }
   }
 }
 

@@ -5,9 +5,9 @@ import ./geometry { Length }
 import ./layout { Proposal }
 import ./presets { Preset }
 
-// `target` is the diameter to aim for. `proposal` is the latest search's answer, so just after a
-// change it's still for the design as it was.
-pub data Concept { title: Text, target: Length, design: Design, proposal: Proposal }
+// `target` is the diameter to aim for. `proposal` is the search's answer, except while it's a draft
+// or is for an earlier design. Then it's only where the next search starts.
+pub data Concept { title: Text, target: Length, design: Design, proposal: Proposal, is_draft: Bool }
 pub Concept is Json
 
 pub fn Concept.new(preset: Preset) -> Concept {
@@ -16,11 +16,15 @@ pub fn Concept.new(preset: Preset) -> Concept {
     target: preset.target,
     design: preset.design(),
     proposal: Proposal.blank(),
+    is_draft: true,
   }
 }
 
-pub fn Concept.needs_search(self) -> Bool {
-  @proposal.design != @design or @proposal == Proposal.blank()
+pub fn Concept.needs_search(self) -> Bool { @proposal.design != @design or @is_draft }
+
+// Takes a search's answer, unless the design has changed since the search began.
+pub fn Concept.receive(edit self, found: Proposal) {
+  if found.design == @design { (@proposal, @is_draft) = (found, false) }
 }
 
 // There's no case for "impossible", since a search can't show that.

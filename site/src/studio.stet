@@ -7,6 +7,7 @@ import ./changes { Change, changed }
 import ./concept { Concept }
 import ./design { Part }
 import ./geometry { Point }
+import ./layout { Proposal }
 import ./search { search }
 
 live store = storage.slot("concept", Concept(:gastroscope), on.outside_change: follow_other_tab())
@@ -45,6 +46,12 @@ pub fn apply(change: Change) {
   open(Concept { ..@store.value, design: changed(@chosen, change) })
 }
 
+// Takes a draft's design, and searches on from its arrangement.
+pub fn continue_from(draft: Proposal) {
+  if draft.design == @chosen { return }
+  open(Concept { ..@store.value, design: draft.design, proposal: draft, is_draft: true })
+}
+
 // Replaces the concept, as one step for Undo.
 pub fn open(next: Concept) {
   if next == @store.value { return }
@@ -73,7 +80,7 @@ fn save(next: Concept) {
 // its answer is no reason to forget anything.
 fn follow_other_tab() {
   own = @last_saved else return
-  if (Concept { ..own, proposal: @proposal }) != @store.value { @history.clear() }
+  if (own.title, own.target, own.design) != (@title, @target, @chosen) { @history.clear() }
 }
 
 task find_layout {
@@ -84,5 +91,5 @@ task find_layout {
 
   // If no worker can be started, the page does the work itself.
   found = await worker.run(() => search(wanted, previous)) else search(wanted, previous)
-  @store.change(it => if it.design == found.design { it.proposal = found })
+  @store.change(it => it.receive(found))
 }

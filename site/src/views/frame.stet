@@ -15,3 +15,5 @@ pub fn Frame.around(diameter: Int) -> Frame {
 pub fn Frame.length(self, micrometers: Int) -> F64 { (F64(micrometers) * @scale).round_to(2) }
 
 pub fn Frame.place(self, point: Point) -> (F64, F64) { (@length(point.x), @length(-point.y)) }
+
+pub fn Frame.micrometers(self, length: F64) -> Int { (length / @scale).round().to_int_clamped() }

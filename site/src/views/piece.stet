@@ -4,6 +4,7 @@ import ../geometry { Coordinate, Point }
 import ../layout { Placed }
 import ../studio
 import ./artwork { Artwork, Tag }
+import ./dragging
 import ./frame { Frame }
 
 // How far an arrow key moves a part, in micrometers.
@@ -22,6 +23,8 @@ pub view Piece(placed: Placed, frame: Frame) {
     aria-pressed={studio.selected?.tag == part.tag}
     on.focus={studio.select(part.tag)}
     on.click={studio.select(part.tag)}
+    on.pointerdown={dragging.grab(placed, frame, event)}
+    on.pointermove={}
     on.keydown={press(part.tag, event)}
   >
     <Halo model={part.model} frame={frame}/>

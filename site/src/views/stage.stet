@@ -1,9 +1,12 @@
 // The cross section that the planner works on.
 import ../studio
 import ../units { mm }
+import ./dragging
 import ./drawing { DiameterLine, Tube }
 import ./frame { Frame }
 import ./piece { Piece }
+
+const size = 580.0
 
 // A target that's far wider than the tip is left out of view, or the parts would be tiny.
 live is_target_near =
@@ -12,17 +15,32 @@ live is_target_near =
 live fitted =
   Frame.around(max(studio.proposal.diameter, if @is_target_near { studio.target } else { 0 }))
 
+live shown = dragging.preview else studio.proposal
+
 pub view Stage() {
+  // The scale holds still during a drag, or the part would slip from under the pointer.
+  frame = dragging.held_frame else @fitted
+
   <div class="stage">
-    <svg id="stage" viewBox="-290 -280 580 580" role="group" aria-label="Cross section of the tip">
-      if @is_target_near { <TargetRing frame={@fitted}/> }
-      <g on.pointerdown={studio.select(none)}><Tube proposal={studio.proposal} frame={@fitted}/></g>
-      if studio.proposal.accepted_diameter() is some(diameter) and diameter > 0 {
-        <DiameterLine diameter={diameter} frame={@fitted} y={266.0}/>
+    <svg
+      id="stage"
+      viewBox="-290 -280 {size} {size}"
+      role="group"
+      aria-label="Cross section of the tip"
+      class.dragging={dragging.preview is not none}
+      on.pointermove={dragging.follow(event, size / event.width)}
+      on.pointerup={dragging.drop(event)}
+      on.pointercancel={dragging.cancel()}
+    >
+      <g on.pointerdown={studio.select(none)}>
+        <rect x="-290" y="-280" width={size} height={size} fill="transparent"/>
+        <Tube proposal={@shown} frame={frame}/>
+      </g>
+      if @is_target_near { <TargetRing frame={frame}/> }
+      if @shown.accepted_diameter() is some(diameter) and diameter > 0 {
+        <DiameterLine diameter={diameter} frame={frame} y={266.0}/>
       }
-      for placed in studio.proposal.placed() key placed.part.tag {
-        <Piece placed={placed} frame={@fitted}/>
-      }
+      for placed in @shown.placed() key placed.part.tag { <Piece placed={placed} frame={frame}/> }
     </svg>
   </div>
 }
