@@ -19,7 +19,10 @@ pub table Side | direction: Point {
 
 pub type Rule = neighbors(Text, Text) | opposite(Text, Text) | at_rim(Text, Side)
 
-pub type Thickness = Int where 50 <= it <= 1500
+pub const least_thickness = 50
+pub const most_thickness = 1500
+
+pub type Thickness = Int where least_thickness <= it <= most_thickness
 
 // `wall` is the least gap between two parts, and `outer_wall` the least between a part and the
 // outside. A neighbor, or a part at the rim, may be `slack` farther away than its wall needs.

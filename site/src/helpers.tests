@@ -43,3 +43,9 @@ pub fn enter(tab: BrowserTab, field: Str, text: Str) {
   tab.press("enter")
   finish_search()
 }
+
+pub fn pin(tab: BrowserTab, part: Str, x: Str, y: Str) {
+  tab.focus(part)
+  enter(tab, "X", x)
+  enter(tab, "Y", y)
+}

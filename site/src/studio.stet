@@ -6,7 +6,7 @@ import extra/undo { History }
 import ./changes { Change, changed }
 import ./concept { Concept }
 import ./design { Part }
-import ./geometry { Point }
+import ./geometry { Length, Point }
 import ./layout { Proposal }
 import ./search { search }
 
@@ -45,6 +45,8 @@ pub fn toggle_pin(part: Part) {
 pub fn apply(change: Change) {
   open(Concept { ..@store.value, design: changed(@chosen, change) })
 }
+
+pub fn set_target(diameter: Length) { open(Concept { ..@store.value, target: diameter }) }
 
 // Takes a draft's design, and searches on from its arrangement.
 pub fn continue_from(draft: Proposal) {

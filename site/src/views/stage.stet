@@ -1,4 +1,5 @@
 // The cross section that the planner works on.
+import ../layout { Proposal }
 import ../studio
 import ../units { mm }
 import ./dragging
@@ -40,6 +41,7 @@ pub view Stage() {
       if @shown.accepted_diameter() is some(diameter) and diameter > 0 {
         <DiameterLine diameter={diameter} frame={frame} y={266.0}/>
       }
+      <RuleLines proposal={@shown} frame={frame}/>
       for placed in @shown.placed() key placed.part.tag { <Piece placed={placed} frame={frame}/> }
     </svg>
   </div>
@@ -53,4 +55,19 @@ view TargetRing(frame: Frame) {
     <path d="M -284 -262 h 26"/>
     <text x="-250" y="-257">"Target Ø {mm(studio.target)}"</text>
   </g>
+}
+
+// Neighbors are joined by a bar, and opposites by a dotted line.
+view RuleLines(proposal: Proposal, frame: Frame) {
+  for index, rule in proposal.design.rules key index {
+    [a, b] = rule.tags().filter_map(tag => proposal.outline_of(tag)) else continue
+    (from, to) = (frame.place(a.center), frame.place(b.center))
+    <line
+      class={if rule is :neighbors(_, _) { "neighbors" } else { "opposite" }}
+      x1={from.0}
+      y1={from.1}
+      x2={to.0}
+      y2={to.1}
+    />
+  }
 }

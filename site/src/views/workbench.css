@@ -1,6 +1,8 @@
 .workbench { display: grid; grid-template-columns: 20rem 1fr; height: calc(100dvh - var(--top-bar)) }
 
 aside { position: relative; min-width: 0; padding: 0.75rem 1rem 1.5rem; overflow-y: auto }
+.choices { padding-top: 0; scroll-padding-top: 3.5rem }
+.panel-tabs { position: sticky; top: 0; z-index: 1; padding-top: 0.4rem; background: var(--background) }
 
 .bench {
   --accent-line: #5fe0c0;

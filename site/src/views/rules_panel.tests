@@ -1,0 +1,54 @@
+import test_tabs { BrowserTab, css, role }
+import ../helpers { choose, headline, open_with, pin }
+
+with test_tabs
+
+fn add_rule(tab: BrowserTab, first: Str, relation: Str, second: Str) {
+  tab.type("Part", first)
+  tab.type("Where it goes", relation)
+  tab.type("Other part", second)
+  choose(tab, "Add rule")
+}
+
+test "each rule is listed with what it measures" {
+  tab = open_with(["Hitomi HD", "Shizuku Slim", "Up/down wires"])
+  pin(tab, "C1 Hitomi HD", "-0.5", "0.1")
+  pin(tab, "J1 Shizuku Slim", "1.16", "0.3")
+  pin(tab, "WU Up/down wires", "0.21", "3")
+  pin(tab, "WD Up/down wires", "-0.05", "-2.9")
+  tab.click("Rules")
+  expect tab.texts(css(".rules span"))
+    == ["J1 next to C1", "WU opposite WD", "WU at the top rim", "WD at the bottom rim"]
+  expect tab.texts(css(".rules small"))
+    == ["0.31 mm apart", "177° apart", "0.00 mm in, 4° off", "0.10 mm in, 1° off"]
+  expect tab.count(css("line.neighbors")) == 1 and tab.count(css("line.opposite")) == 1
+}
+
+test "a rule that's added is kept, at a cost, until it's dropped" {
+  tab = open_with(["Suction", "Forward water"])
+  pin(tab, "S2 Forward water", "0.3", "0.4")
+  tab.click("Rules")
+
+  // The suction channel can go 1.6 mm straight across from the pin, or else 1.97 mm up.
+  expect headline(tab) == "Ø 4.81 mm"
+  tab.type("Part", "S1")
+  tab.type("Where it goes", "top")
+  choose(tab, "Add rule")
+  expect "Ø 6.40 mm" < headline(tab) < "Ø 6.55 mm"
+  choose(tab, "Drop S1 at the top rim")
+  expect headline(tab) == "Ø 4.81 mm"
+}
+
+test "a rule that's unfinished, circular or repeated is turned down" {
+  tab = open_with(["Hitomi HD", "Shizuku Slim"])
+  tab.click("Rules")
+  tab.click("Add rule")
+  expect tab.texts(role(:alert)) == ["Choose the parts that the rule is about."]
+  add_rule(tab, "C1", "opposite", "C1")
+  expect tab.texts(role(:alert)) == ["Choose two different parts."]
+  add_rule(tab, "C1", "next_to", "J1")
+  expect tab.texts(role(:alert)) == ["That rule is already in the list."]
+  add_rule(tab, "C1", "opposite", "J1")
+  expect tab.texts(css(".rules span")) == ["J1 next to C1", "C1 opposite J1"]
+  expect tab.count(role(:alert)) == 0
+}
