@@ -1,5 +1,6 @@
 import site
 import widgets/shortcuts { Command }
+import widgets/toasts { ToastList }
 import widgets/tooltips { Tooltips }
 import ./studio
 import ./views/dragging
@@ -33,6 +34,7 @@ view Page() {
   <div on.keydown={if @listener.press(event, commands) is some(shortcut) { run(shortcut) }}>
     <TopBar/>
     <Workbench/>
+    <ToastList/>
     <Tooltips/>
   </div>
 }

@@ -15,6 +15,15 @@ pub data Placed { part: Part, center: Point }
 
 pub type Fault = thin_wall(Text, Text) | thin_outer_wall(Text) | off_pin(Text) | broken(Rule)
 
+// The parts that are at fault.
+pub fn Fault.tags(self) -> List<Text> {
+  match self {
+    :thin_wall(a, b) => [a, b]
+    :thin_outer_wall(tag) | :off_pin(tag) => [tag]
+    :broken(rule) => rule.tags()
+  }
+}
+
 pub type Layout { pub readonly proposal: Proposal }
   claim @proposal.is_sound()
 

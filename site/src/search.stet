@@ -7,8 +7,9 @@ import ./layout { Proposal }
 import ./springs { Springs, relaxed }
 import ./units { millimeters }
 
-// How many arrangements an ordinary search tries.
+// How many arrangements a search tries.
 pub const usual_tries = 240
+pub const long_tries = 4000
 
 // Diameters are rounded up to a hundredth of a millimeter.
 const diameter_step = 10

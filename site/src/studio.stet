@@ -3,12 +3,14 @@
 import storage
 import worker
 import extra/undo { History }
+import widgets/toasts
 import ./changes { Change, changed }
 import ./concept { Concept }
-import ./design { Part }
+import ./design { Design, Part }
 import ./geometry { Length, Point }
 import ./layout { Proposal }
-import ./search { search }
+import ./search { long_tries, search, usual_tries }
+import ./wording { progress_text }
 
 live store = storage.slot("concept", Concept(:gastroscope), on.outside_change: follow_other_tab())
 
@@ -74,6 +76,7 @@ pub fn step_forward() {
 fn save(next: Concept) {
   // A freed tag is used again, and the next part to have it shouldn't arrive selected.
   if @selected_tag is some(tag) and next.design.part(tag) is none { @selected_tag = none }
+  if next.design != @chosen or next.proposal != @proposal { search_longer.stop() }
   @last_saved = next
   @store.set(next)
 }
@@ -89,9 +92,30 @@ task find_layout {
   run while @verdict is :searching
   restart on @chosen
 
-  (wanted, previous) = (@chosen, @proposal)
+  found = await search_in_background(@chosen, @proposal)
+  @store.change(it => it.receive(found))
+}
+
+// Searches on from the present layout, for longer and along a new path.
+pub action search_longer() {
+  skip if running
+
+  before = @proposal.accepted_diameter()
+  found =
+    await search_in_background(@chosen, @proposal, tries: long_tries, seed: Random.below(1_000_000))
+  if found.design != @chosen { return }
+  @store.change(it => it.receive(found))
+  toasts.show(progress_text(before, found.accepted_diameter()))
+}
+
+pub fn search_in_background(
+  take wanted: Design,
+  take previous: Proposal,
+  tries: Int = usual_tries,
+  seed: Int = 0,
+) -> Proposal {
+  found = await worker.run(() => search(wanted, previous, tries: tries, seed: seed))
 
   // If no worker can be started, the page does the work itself.
-  found = await worker.run(() => search(wanted, previous)) else search(wanted, previous)
-  @store.change(it => it.receive(found))
+  found else search(wanted, previous, tries: tries, seed: seed)
 }

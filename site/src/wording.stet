@@ -2,7 +2,8 @@
 import ./catalog { Model }
 import ./changes { Objection }
 import ./design { Rule }
-import ./units { millimeters }
+import ./layout { Fault }
+import ./units { millimeters, mm }
 
 // A model's outside size in millimeters, such as "Ø 1.4" or "1.2 × 0.8".
 pub fn size_of(model: Model) -> Text {
@@ -25,3 +26,26 @@ pub table objection_text(objection: Objection) -> Str {
   :same_part    => "Choose two different parts."
   :repeated     => "That rule is already in the list."
 }
+
+pub fn fault_text(fault: Fault) -> Text {
+  match fault {
+    :thin_wall(a, b) => "Minimum wall between {a} and {b}"
+    :thin_outer_wall(tag) => "Outer wall at {tag}"
+    :off_pin(tag) => "{tag} at its pin"
+    :broken(rule) => rule_text(rule)
+  }
+}
+
+// What came of a longer search, given the diameters before and after it.
+pub fn progress_text(before: Int?, after: Int?) -> Text {
+  found = after else return "There's still no fit found."
+  earlier = before else return "Found a fit at Ø {mm(found)} mm."
+  if found < earlier {
+    "Found a tip that's {mm(earlier - found)} mm thinner."
+  } else {
+    "No thinner tip found this time."
+  }
+}
+
+expect progress_text(7000, 6950) == "Found a tip that's 0.05 mm thinner."
+expect progress_text(none, 6950) == "Found a fit at Ø 6.95 mm."

@@ -10,12 +10,13 @@ import ./frame { Frame }
 // How far an arrow key moves a part, in micrometers.
 const key_step = 100
 
-pub view Piece(placed: Placed, frame: Frame) {
+pub view Piece(placed: Placed, frame: Frame, is_at_fault: Bool) {
   (x, y) = frame.place(placed.center)
   part = placed.part
 
   <g
     class="piece"
+    class.at-fault={is_at_fault}
     transform="translate({x} {y})"
     role="button"
     tabindex="0"

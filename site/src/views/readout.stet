@@ -1,4 +1,5 @@
 // The headline above the drawing: the smallest diameter found, and how it compares with the target.
+import icons { Icon }
 import ../studio
 import ../units { mm }
 
@@ -24,4 +25,15 @@ pub view TargetBadge(diameter: Int, target: Int) {
   } else {
     <span class="badge success">"{mm(target - diameter)} mm under target"</span>
   }
+}
+
+pub view SearchLonger() {
+  <button
+    data-tip="Try thousands more arrangements"
+    aria-busy={studio.search_longer.running}
+    disabled={studio.verdict is :searching or studio.chosen.parts.is_empty()}
+    on.click={studio.search_longer()}
+  >
+    <Icon name={icons.sparkles}/>"Search longer"
+  </button>
 }

@@ -17,6 +17,7 @@ live fitted =
   Frame.around(max(studio.proposal.diameter, if @is_target_near { studio.target } else { 0 }))
 
 live shown = dragging.preview else studio.proposal
+live at_fault = @shown.faults().flat_map(fault => fault.tags())
 
 pub view Stage() {
   // The scale holds still during a drag, or the part would slip from under the pointer.
@@ -42,7 +43,9 @@ pub view Stage() {
         <DiameterLine diameter={diameter} frame={frame} y={266.0}/>
       }
       <RuleLines proposal={@shown} frame={frame}/>
-      for placed in @shown.placed() key placed.part.tag { <Piece placed={placed} frame={frame}/> }
+      for placed in @shown.placed() key placed.part.tag {
+        <Piece placed={placed} frame={frame} is_at_fault={@at_fault.has(placed.part.tag)}/>
+      }
     </svg>
   </div>
 }

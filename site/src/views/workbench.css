@@ -1,4 +1,4 @@
-.workbench { display: grid; grid-template-columns: 20rem 1fr; height: calc(100dvh - var(--top-bar)) }
+.workbench { display: grid; grid-template-columns: 19.5rem minmax(0, 1fr) 21rem; height: calc(100dvh - var(--top-bar)) }
 
 aside { position: relative; min-width: 0; padding: 0.75rem 1rem 1.5rem; overflow-y: auto }
 .choices { padding-top: 0; scroll-padding-top: 3.5rem }

@@ -1,9 +1,11 @@
 // The main screen.
 import widgets/tabs
+import ../studio
 import ./inspector { Inspector }
 import ./limits_panel { LimitsPanel }
+import ./no_fit { NoFit }
 import ./parts_panel { PartsPanel }
-import ./readout { Readout }
+import ./readout { Readout, SearchLonger }
 import ./rules_panel { RulesPanel }
 import ./stage { Stage }
 
@@ -11,10 +13,13 @@ pub view Workbench() {
   <main class="workbench">
     <Choices/>
     <section class="bench dark" aria-label="The tip">
-      <header><Readout/></header>
+      <header><Readout/><SearchLonger/></header>
       <Stage/>
       <Inspector/>
     </section>
+    <aside class="findings" aria-label="Findings">
+      if studio.verdict is :no_fit_found { <NoFit/> }
+    </aside>
   </main>
 }
 

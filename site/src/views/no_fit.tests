@@ -1,0 +1,43 @@
+import test_tabs { css }
+import ../helpers { choose, finish_search, headline, open_with, pin }
+
+with test_tabs
+
+test "pins that are too close give no fit found, with no diameter, until one is released" {
+  tab = open_with(["Suction", "Forward water", "Akari LED"])
+  pin(tab, "S1 Suction", "0.01", "0.01")
+  pin(tab, "S2 Forward water", "1.60", "0.01")
+  expect headline(tab) == "No fit found" and tab.count(css("#stage .dimension")) == 0
+  expect tab.texts(css(".faults div")) == ["Minimum wall between S1 and S2"]
+  expect tab.texts(css(".at-fault")) == ["S1", "S2"]
+
+  choose(tab, "Search longer")
+  expect tab.is_visible("There's still no fit found.")
+  expect tab.screen().contains("one may still exist") and not tab.screen().contains("mpossible")
+  choose(tab, "Release S2")
+  expect headline(tab).starts_with("Ø") and tab.count(css(".at-fault")) == 0
+}
+
+test "a jet that's pinned far from its pinned lens fits once the rule is dropped" {
+  tab = open_with(["Hitomi Nano", "Shizuku Slim"])
+  pin(tab, "C1 Hitomi Nano", "0.1", "0.1")
+  pin(tab, "J1 Shizuku Slim", "3", "4")
+  tab.click("Rules")
+  expect tab.is_visible("Not met")
+  choose(tab, "Drop rule J1 next to C1")
+  expect headline(tab) == "Ø 11.50 mm"
+}
+
+test "a longer search keeps a tip that it can't beat" {
+  tab = open_with(["2.8 mm channel", "Suction"])
+  choose(tab, "Search longer")
+  expect tab.is_visible("No thinner tip found this time.") and headline(tab) == "Ø 5.81 mm"
+}
+
+test "a change abandons a longer search" {
+  tab = open_with(["2.8 mm channel"])
+  tab.click("Search longer")
+  choose(tab, "Add Suction")
+  finish_search()
+  expect not tab.is_visible("No thinner tip found this time.") and headline(tab) == "Ø 5.81 mm"
+}
