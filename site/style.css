@@ -13,3 +13,7 @@
 }
 
 .thumbnail { flex: none; width: 2.2rem; height: 2.2rem }
+
+h2:not(.caption) { margin: 0; font-size: 1.07rem }
+
+.hint { margin: 0.15rem 0 0.6rem; color: var(--muted-foreground); font-size: 0.87rem; line-height: 1.35 }

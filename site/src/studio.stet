@@ -8,7 +8,7 @@ import ./changes { Change, changed }
 import ./concept { Concept }
 import ./design { Design, Part }
 import ./geometry { Length, Point }
-import ./layout { Proposal }
+import ./layout { Proposal, accept }
 import ./search { long_tries, search, usual_tries }
 import ./wording { progress_text }
 
@@ -26,6 +26,7 @@ pub live target = @store.value.target
 pub live chosen = @store.value.design
 pub live proposal = @store.value.proposal
 pub live verdict = @store.value.verdict()
+pub live accepted = if @verdict is :fits(_) { accept(@proposal) } else { none }
 pub live can_undo = @history.can_undo()
 pub live can_redo = @history.can_redo()
 pub live selected = if @selected_tag is some(tag) { @chosen.part(tag) } else { none }

@@ -1,6 +1,7 @@
 // The main screen.
 import widgets/tabs
 import ../studio
+import ./costs_panel { CostsPanel }
 import ./inspector { Inspector }
 import ./limits_panel { LimitsPanel }
 import ./no_fit { NoFit }
@@ -18,7 +19,7 @@ pub view Workbench() {
       <Inspector/>
     </section>
     <aside class="findings" aria-label="Findings">
-      if studio.verdict is :no_fit_found { <NoFit/> }
+      if studio.verdict is :no_fit_found { <NoFit/> } else { <CostsPanel/> }
     </aside>
   </main>
 }
