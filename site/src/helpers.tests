@@ -49,3 +49,6 @@ pub fn pin(tab: BrowserTab, part: Str, x: Str, y: Str) {
   enter(tab, "X", x)
   enter(tab, "Y", y)
 }
+
+// Waits for every search that runs in the background.
+pub fn finish_studies() { wait(1s) }

@@ -1,5 +1,8 @@
 // Further searches that run in the background once a tip fits, to put a price on things.
 import worker
+import ./catalog { Family, Model }
+import ./changes { Change, can_add, changed }
+import ./concept { Verdict }
 import ./costs { Costs, costs_of }
 import ./layout { Layout }
 import ./studio
@@ -16,4 +19,61 @@ task count_costs {
   tip = studio.accepted else return
   counted = await worker.run(() => costs_of(tip)) else costs_of(tip)
   @costed = (tip, counted)
+}
+
+// The tool channel whose other widths are tried. It's the selected one, or else the first.
+pub live channel = if studio.selected is some(part) and part.model.family == :channel {
+  some(part)
+} else {
+  studio.chosen.parts_in(:channel).first()
+}
+
+// What would come of each change, if it were made to the layout `quoted_for`.
+var quotes = Map<Change, Verdict>()
+var quoted_for: Layout? = none
+
+live are_quotes_current = studio.accepted is not none and studio.accepted == @quoted_for
+
+// A quote runs the very search that making the change would, so the two always agree.
+pub fn quote(change: Change) -> Verdict {
+  if @are_quotes_current { @quotes.get(change) else :searching } else { :searching }
+}
+
+// The changes are split between two tasks, so that two workers share them.
+task quote_alterations {
+  restart on studio.accepted, @channel
+
+  if @channel is some(part) {
+    await quote_each(Family.channel.models().map(model => Change.swap(part.tag, model)))
+  }
+
+  await quote_each(studio.chosen.features().map(feature => Change.remove(feature.tags[0])))
+}
+
+task quote_additions {
+  restart on studio.accepted
+
+  offered = Model.all.filter(model => can_add(studio.chosen, model))
+  await quote_each(offered.map(model => Change.add(model)))
+}
+
+fn quote_each(take wanted: List<Change>) {
+  tip = studio.accepted else return
+  if @quoted_for != tip { (@quotes, @quoted_for) = (Map(), tip) }
+
+  for change in wanted {
+    if @quotes.has(change) { continue }
+    altered = changed(tip.proposal.design, change)
+    found = if altered == tip.proposal.design {
+      tip.proposal
+    } else {
+      await studio.search_in_background(altered, copy tip.proposal)
+    }
+
+    @quotes[change] = if found.accepted_diameter() is some(diameter) {
+      :fits(diameter)
+    } else {
+      :no_fit_found
+    }
+  }
 }

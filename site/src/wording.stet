@@ -1,7 +1,7 @@
 // The words for things that several views show.
 import ./catalog { Model }
 import ./changes { Objection }
-import ./design { Rule }
+import ./design { Feature, Rule }
 import ./layout { Fault }
 import ./units { millimeters, mm }
 
@@ -12,6 +12,10 @@ pub fn size_of(model: Model) -> Text {
 }
 
 expect size_of(:channel_28) == "Ø 3.0" and size_of(:led) == "1.2 × 0.8"
+
+pub fn feature_text(feature: Feature) -> Text {
+  if feature.tags is [tag] { "{tag} {feature.model.title}" } else { feature.model.title }
+}
 
 pub fn rule_text(rule: Rule) -> Text {
   match rule {

@@ -2,6 +2,7 @@
 import ../costs { Costs }
 import ../studies
 import ../units { mm, signed_mm }
+import ../wording { feature_text }
 
 pub view CostsPanel() {
   <section>
@@ -30,14 +31,13 @@ pub view Waterfall(counted: Costs) {
       color="#aebbc6"
     />
     for step in counted.steps key step.feature.tags[0] {
-      model = step.feature.model
       <Row
-        name={if step.feature.tags is [tag] { "{tag} {model.title}" } else { "{model.title}" }}
+        name={feature_text(step.feature)}
         figure={if step.cost == 0 { "free" } else { signed_mm(step.cost) }}
         from={step.diameter - step.cost}
         to={step.diameter}
         total={total}
-        color={model.family.color}
+        color={step.feature.model.family.color}
       />
     }
     <Row name="Whole tip" figure="Ø {mm(total)}" from={0} to={total} total={total} color="#5b6d7e"/>

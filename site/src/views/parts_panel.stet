@@ -6,8 +6,12 @@ import ../design { max_parts }
 import ../studio
 import ../wording { size_of }
 import ./artwork { Thumbnail }
+import ./price { Price }
 
 pub view PartsPanel() {
+  <p class="hint">
+    "Click a part to add it. Its price is the diameter that it would add, in millimeters."
+  </p>
   if studio.chosen.parts.size >= max_parts - 1 {
     <p class="alert">
       "A tip holds up to {max_parts} parts, and this one has {studio.chosen.parts.size}."
@@ -25,11 +29,15 @@ view Offer(model: Model) {
   <button
     class="plain offer"
     aria-label="Add {model.title}"
+    aria-describedby="price-{model.name}"
     disabled={not is_open}
     on.click={studio.apply(:add(model))}
   >
     <Thumbnail model={model}/>
     <span class="words">{model.title}<small>"{size_of(model)} · {model.note}"</small></span>
-    if is_open { <Icon name={icons.plus}/> }
+    if is_open {
+      <Price id="price-{model.name}" change={:add(model)}/>
+      <Icon name={icons.plus}/>
+    }
   </button>
 }

@@ -1,6 +1,7 @@
 .workbench { display: grid; grid-template-columns: 19.5rem minmax(0, 1fr) 21rem; height: calc(100dvh - var(--top-bar)) }
 
 aside { position: relative; min-width: 0; padding: 0.75rem 1rem 1.5rem; overflow-y: auto }
+.findings { display: grid; align-content: start; gap: 1.1rem; padding-top: 1rem }
 .choices { padding-top: 0; scroll-padding-top: 3.5rem }
 .panel-tabs { position: sticky; top: 0; z-index: 1; padding-top: 0.4rem; background: var(--background) }
 

@@ -8,7 +8,9 @@ import ./no_fit { NoFit }
 import ./parts_panel { PartsPanel }
 import ./readout { Readout, SearchLonger }
 import ./rules_panel { RulesPanel }
+import ./savings { Savings }
 import ./stage { Stage }
+import ./trade_off { TradeOff }
 
 pub view Workbench() {
   <main class="workbench">
@@ -19,7 +21,13 @@ pub view Workbench() {
       <Inspector/>
     </section>
     <aside class="findings" aria-label="Findings">
-      if studio.verdict is :no_fit_found { <NoFit/> } else { <CostsPanel/> }
+      if studio.verdict is :no_fit_found {
+        <NoFit/>
+      } else {
+        <CostsPanel/>
+        <TradeOff/>
+        <Savings/>
+      }
     </aside>
   </main>
 }

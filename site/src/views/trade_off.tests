@@ -1,0 +1,38 @@
+import test_tabs { css }
+import ../helpers { choose, enter, finish_studies, headline, open_with, pin }
+
+with test_tabs
+
+test "the chart has a diameter for each bore, and a click swaps to it" {
+  tab = open_with(["2.8 mm channel", "Suction"])
+  finish_studies()
+
+  // Two parts lie in a line, so the tip is always 3.01 mm wider than the bore.
+  expect tab.texts(css(".outcome")) == ["4.21", "5.01", "5.41", "5.81", "6.21", "6.71", "7.21"]
+  expect tab.attribute(css("#trial-channel_24 circle"), "cy") == "73.6"
+  expect tab.count(css(".outcome .over")) == 3
+  expect tab.screen().contains("The widest found to fit Ø 6.00 is the 2.8 mm channel.")
+  choose(tab, "Swap to 3.7 mm channel")
+  expect headline(tab) == "Ø 6.71 mm"
+}
+
+test "a target that no width meets is reported as no fit found" {
+  tab = open_with(["2.8 mm channel", "Suction"])
+  finish_studies()
+  tab.click("Target and walls")
+  enter(tab, "Target diameter", "4.21")
+  expect tab.screen().contains("The widest found to fit Ø 4.21 is the 1.2 mm channel.")
+  enter(tab, "Target diameter", "4.2")
+  expect tab.screen().contains("No fit found within Ø 4.20 at any width.")
+}
+
+test "the chart follows the selected channel, and shows where pins leave no fit" {
+  tab = open_with(["1.2 mm channel", "2.0 mm channel"])
+  pin(tab, "T1 1.2 mm channel", "-1.5", "0.1")
+  pin(tab, "T2 2.0 mm channel", "1", "0.1")
+  finish_studies()
+
+  // The centers are 2.5 mm apart, which leaves T2 a radius of 1.6.
+  expect tab.texts(css(".outcome")).find("no fit found") == 4
+  expect tab.screen().contains("Click a point to swap T2.")
+}
