@@ -17,3 +17,10 @@
 h2:not(.caption) { margin: 0; font-size: 1.07rem }
 
 .hint { margin: 0.15rem 0 0.6rem; color: var(--muted-foreground); font-size: 0.87rem; line-height: 1.35 }
+
+/* A screen that has papers or cards lying on it. */
+@media screen {
+  .desk { min-height: calc(100dvh - var(--top-bar)); padding: 1rem 1rem 2rem; background: var(--muted) }
+}
+
+@page { size: A4 landscape; margin: 10mm }

@@ -1,10 +1,12 @@
 import site
 import widgets/shortcuts { Command }
+import widgets/tabs
 import widgets/toasts { ToastList }
 import widgets/tooltips { Tooltips }
 import ./studio
 import ./views/dragging
-import ./views/top_bar { TopBar }
+import ./views/sheet { SheetScreen }
+import ./views/top_bar { Screen, TopBar }
 import ./views/workbench { Workbench }
 
 const config = site.Config { wasm: ["site/src/springs"] }
@@ -29,11 +31,17 @@ fn run(shortcut: Shortcut) {
 }
 
 view Page() {
+  var screen = Screen.workbench
   var listener = shortcuts.Listener()
 
   <div on.keydown={if @listener.press(event, commands) is some(shortcut) { run(shortcut) }}>
-    <TopBar/>
-    <Workbench/>
+    <TopBar screen={edit @screen}/>
+    <tabs.Panel id="screens" style.padding="0">
+      match @screen {
+        :workbench => <Workbench/>
+        :sheet => <SheetScreen/>
+      }
+    </tabs.Panel>
     <ToastList/>
     <Tooltips/>
   </div>

@@ -23,3 +23,19 @@ pub fn reading(proposal: Proposal, rule: Rule) -> Text? {
 fn degrees_between(a: Point, b: Point) -> Text {
   F64(a.x * b.y - a.y * b.x).abs().atan2(F64(a.x * b.x + a.y * b.y)).to_degrees().to_fixed(0)
 }
+
+// The wall between the parts that have these two indexes.
+pub data Wall { first: Size, second: Size, thickness: Int }
+
+// It's none unless there are two parts.
+pub fn thinnest_wall(proposal: Proposal) -> Wall? {
+  var walls = List<Wall>()
+  for second in 0..proposal.centers.size {
+    for first in 0..second {
+      thickness = gap_between(proposal.outline(first), proposal.outline(second))
+      walls.push(Wall { first, second, thickness })
+    }
+  }
+
+  walls.min_by(wall => wall.thickness)
+}

@@ -1,6 +1,7 @@
 // The concept that's open. It's saved in the browser, and searched again whenever its design
 // changes.
 import storage
+import unicode
 import worker
 import extra/undo { History }
 import widgets/toasts
@@ -47,6 +48,12 @@ pub fn toggle_pin(part: Part) {
 
 pub fn apply(change: Change) {
   open(Concept { ..@store.value, design: changed(@chosen, change) })
+}
+
+// A blank name is ignored.
+pub fn rename(name: Str) {
+  trimmed = unicode.trim(name)
+  if not trimmed.is_empty() { open(Concept { ..@store.value, title: trimmed }) }
 }
 
 pub fn set_target(diameter: Length) { open(Concept { ..@store.value, target: diameter }) }

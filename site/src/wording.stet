@@ -13,6 +13,18 @@ pub fn size_of(model: Model) -> Text {
 
 expect size_of(:channel_28) == "Ø 3.0" and size_of(:led) == "1.2 × 0.8"
 
+// The size, along with a channel's bore or the radius of a module's corners.
+pub fn dimensions_of(model: Model) -> Text {
+  size = size_of(model)
+  if model.family is :channel | :service {
+    return "{size}, bore {millimeters(model.bore()).to_fixed(1)}"
+  }
+
+  if model.is_round() { size } else { "{size}, R {mm(model.corner)}" }
+}
+
+expect dimensions_of(:camera_4k) == "3.4 × 2.6, R 0.35" and dimensions_of(:jet_slim) == "Ø 0.7"
+
 pub fn feature_text(feature: Feature) -> Text {
   if feature.tags is [tag] { "{tag} {feature.model.title}" } else { feature.model.title }
 }

@@ -1,6 +1,7 @@
 // The pieces of a cross section that every drawing of one has.
 import ../layout { Proposal }
 import ../units { mm }
+import ./artwork { Artwork, Tag }
 import ./frame { Frame }
 
 // The outer wall, the body that the parts are set in, and the center lines.
@@ -16,6 +17,17 @@ pub view Tube(proposal: Proposal, frame: Frame) {
     stroke-width="0.8"
     stroke-dasharray="14 4 2 4"
   />
+}
+
+// The parts, in a drawing that's only looked at.
+pub view Parts(proposal: Proposal, frame: Frame) {
+  for placed in proposal.placed() key placed.part.tag {
+    (x, y) = frame.place(placed.center)
+    <g class="part" transform="translate({x} {y})">
+      <Artwork model={placed.part.model} frame={frame}/>
+      <Tag tag={placed.part.tag} model={placed.part.model} frame={frame}/>
+    </g>
+  }
 }
 
 // The tube's diameter, on a dimension line at the height `y`.

@@ -1,12 +1,28 @@
 import icons { Icon }
 import widgets/menus
+import widgets/tabs
 import ../concept { Concept }
 import ../presets { Preset }
 import ../studio
 
-pub view TopBar() {
+pub table Screen | title: Str {
+  workbench      | "Workbench"
+  sheet          | "Concept sheet"
+}
+
+pub view TopBar(edit screen: Screen) {
   <header>
     <h1><img src="/icon.svg" alt=""/>"Endoscope Tip Cross Section"</h1>
+    <tabs.Tabs
+      id="screens"
+      class="screens"
+      aria-label="Screens"
+      items={Screen.all}
+      selected={@screen}
+      on.select={@screen = value}
+    >
+      view label(it) { {it.title} }
+    </tabs.Tabs>
     <div class="tools">
       <button
         class="ghost icon"

@@ -1,0 +1,69 @@
+import test_tabs { BrowserTab, css }
+import ../helpers { enter, finish_search, headline, open_with, pin }
+
+with test_tabs
+
+// The channel reaches 2.5 + 1.1 mm from the axis, so the tube is 8 mm, and a millimeter is 60
+// units.
+fn open_sheet() -> BrowserTab {
+  tab = open_with(["Akari LED", "2.0 mm channel", "Forward water"])
+  pin(tab, "L1 Akari LED", "-1", "1.5")
+  pin(tab, "T1 2.0 mm channel", "1.5", "-2")
+  pin(tab, "S1 Forward water", "-1.2", "0.25")
+  tab.click("Concept sheet")
+  finish_search()
+  tab
+}
+
+test "the sheet gives each part's size and place, and the walls" {
+  tab = open_sheet()
+  expect headline(tab) == "Ø 8.00 mm"
+  expect tab.texts(css(".parts td")).chunks(5).map(cells => cells.join(" | ")) == [
+    "L1 | Akari LED (pinned) | 1.2 × 0.8 | -1.000 | 1.500",
+    "T1 | 2.0 mm channel (pinned) | Ø 2.2 | 1.500 | -2.000",
+    "S1 | Forward water (pinned) | Ø 1.0 | -1.200 | 0.250",
+  ]
+  expect tab.texts(css(".figures dd")) == ["Ø 6.00", "0.40", "0.20", "0.35, L1 to S1"]
+  expect tab.texts(css(".waterfall .figure")) == ["0.80", "+4.89", "+2.31", "free", "Ø 8.00"]
+}
+
+test "the drawing is to scale, and its leaders point at their parts" {
+  tab = open_sheet()
+  expect tab.attribute(css("#plan .tube"), "r") == "240"
+  expect tab.attribute(css("#plan .tube-body"), "r") == "216"
+  expect tab.attribute(css("#plan .part", text: "T1"), "transform") == "translate(90 120)"
+  expect tab.count(css(`#plan .outline[width="72"][height="48"]`)) == 1
+  expect tab.texts(css(`.callout:has(circle[cx="156"][cy="120"]) text`))
+    == ["T1 2.0 mm channel", "Ø 2.2, bore 2.0"]
+}
+
+test "the drawing downloads under the concept's name, which can't be blank" {
+  tab = open_with(["Suction"])
+  tab.click("Concept sheet")
+  enter(tab, "Concept name", " 細径 A ")
+  enter(tab, "Concept name", "  ")
+  tab.click("Download drawing")
+  [file] = tab.downloads() else panic("there should be one download")
+  expect file.name == "細径 A.svg"
+  expect file.text().contains(`xmlns="http://www.w3.org/2000/svg"`)
+    and file.text().contains("Ø 2.60")
+}
+
+test "there's no sheet without a fit" {
+  tab = open_with(["Up/down wires"])
+  pin(tab, "WU Up/down wires", "2", "-2")
+  tab.click("Concept sheet")
+  expect tab.screen().contains("No fit found, so there's no sheet") and tab.count(css("#plan")) == 0
+}
+
+test "a full tip takes no more parts, and its sheet has all 24" {
+  set_time_limit(120s)
+  tab = open_with([])
+  for _ in 0..24 { tab.click("Add Forward water") }
+
+  expect tab.is_disabled("Add Suction")
+  finish_search()
+  tab.click("Concept sheet")
+  expect tab.texts(css(".parts td:first-child")) == List.filled_by(24, index => "S{index + 1}")
+  expect tab.count(css("#plan .part")) == 24 and tab.count(css(".callout")) == 25
+}
