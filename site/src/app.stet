@@ -4,6 +4,7 @@ import widgets/tabs
 import widgets/toasts { ToastList }
 import widgets/tooltips { Tooltips }
 import ./studio
+import ./views/comparison { Comparison }
 import ./views/dragging
 import ./views/sheet { SheetScreen }
 import ./views/top_bar { Screen, TopBar }
@@ -40,6 +41,7 @@ view Page() {
       match @screen {
         :workbench => <Workbench/>
         :sheet => <SheetScreen/>
+        :shortlist => <Comparison on.open={@screen = :workbench}/>
       }
     </tabs.Panel>
     <ToastList/>

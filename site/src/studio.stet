@@ -22,11 +22,12 @@ var last_saved: Concept? = none
 
 var selected_tag: Text? = none
 
-pub live title = @store.value.title
-pub live target = @store.value.target
-pub live chosen = @store.value.design
-pub live proposal = @store.value.proposal
-pub live verdict = @store.value.verdict()
+pub live current = @store.value
+pub live title = @current.title
+pub live target = @current.target
+pub live chosen = @current.design
+pub live proposal = @current.proposal
+pub live verdict = @current.verdict()
 pub live accepted = if @verdict is :fits(_) { accept(@proposal) } else { none }
 pub live can_undo = @history.can_undo()
 pub live can_redo = @history.can_redo()
@@ -47,38 +48,38 @@ pub fn toggle_pin(part: Part) {
 }
 
 pub fn apply(change: Change) {
-  open(Concept { ..@store.value, design: changed(@chosen, change) })
+  open(Concept { ..@current, design: changed(@chosen, change) })
 }
 
 // A blank name is ignored.
 pub fn rename(name: Str) {
   trimmed = unicode.trim(name)
-  if not trimmed.is_empty() { open(Concept { ..@store.value, title: trimmed }) }
+  if not trimmed.is_empty() { open(Concept { ..@current, title: trimmed }) }
 }
 
-pub fn set_target(diameter: Length) { open(Concept { ..@store.value, target: diameter }) }
+pub fn set_target(diameter: Length) { open(Concept { ..@current, target: diameter }) }
 
 // Takes a draft's design, and searches on from its arrangement.
 pub fn continue_from(draft: Proposal) {
   if draft.design == @chosen { return }
-  open(Concept { ..@store.value, design: draft.design, proposal: draft, is_draft: true })
+  open(Concept { ..@current, design: draft.design, proposal: draft, is_draft: true })
 }
 
 // Replaces the concept, as one step for Undo.
 pub fn open(next: Concept) {
-  if next == @store.value { return }
-  @history.record(@store.value)
+  if next == @current { return }
+  @history.record(@current)
   save(next)
 }
 
 pub fn step_back() {
-  var current = copy @store.value
-  if @history.undo(edit current) { save(current) }
+  var restored = copy @current
+  if @history.undo(edit restored) { save(restored) }
 }
 
 pub fn step_forward() {
-  var current = copy @store.value
-  if @history.redo(edit current) { save(current) }
+  var restored = copy @current
+  if @history.redo(edit restored) { save(restored) }
 }
 
 fn save(next: Concept) {

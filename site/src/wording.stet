@@ -1,7 +1,7 @@
 // The words for things that several views show.
 import ./catalog { Model }
 import ./changes { Objection }
-import ./design { Feature, Rule }
+import ./design { Design, Feature, Rule }
 import ./layout { Fault }
 import ./units { millimeters, mm }
 
@@ -27,6 +27,20 @@ expect dimensions_of(:camera_4k) == "3.4 × 2.6, R 0.35" and dimensions_of(:jet_
 
 pub fn feature_text(feature: Feature) -> Text {
   if feature.tags is [tag] { "{tag} {feature.model.title}" } else { feature.model.title }
+}
+
+// What's in a design, in the catalog's order.
+pub fn contents_text(design: Design) -> Text {
+  features = design.features()
+  var names = List<Text>()
+  for model in Model.all {
+    count = features.count(feature => feature.model == model)
+    if count > 0 {
+      names.push(if count == 1 { model.title } else { "{count} × {model.title}" })
+    }
+  }
+
+  (names + ["{mm(design.limits.wall)} mm walls"]).join(", ")
 }
 
 pub fn rule_text(rule: Rule) -> Text {

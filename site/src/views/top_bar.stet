@@ -3,11 +3,13 @@ import widgets/menus
 import widgets/tabs
 import ../concept { Concept }
 import ../presets { Preset }
+import ../shortlist
 import ../studio
 
 pub table Screen | title: Str {
   workbench      | "Workbench"
   sheet          | "Concept sheet"
+  shortlist      | "Shortlist"
 }
 
 pub view TopBar(edit screen: Screen) {
@@ -21,7 +23,10 @@ pub view TopBar(edit screen: Screen) {
       selected={@screen}
       on.select={@screen = value}
     >
-      view label(it) { {it.title} }
+      view label(it) {
+        {it.title}
+        if it == :shortlist and not shortlist.kept.is_empty() { " ({shortlist.kept.size})" }
+      }
     </tabs.Tabs>
     <div class="tools">
       <button

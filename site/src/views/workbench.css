@@ -17,3 +17,4 @@ aside { position: relative; min-width: 0; padding: 0.75rem 1rem 1.5rem; overflow
 }
 
 .bench > header { display: flex; justify-content: space-between; align-items: start; gap: 1rem }
+.actions { display: flex; gap: 0.4rem }

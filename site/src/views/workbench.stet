@@ -1,6 +1,7 @@
 // The main screen.
 import widgets/tabs
 import ../studio
+import ./comparison { KeepButton }
 import ./costs_panel { CostsPanel }
 import ./inspector { Inspector }
 import ./limits_panel { LimitsPanel }
@@ -16,7 +17,10 @@ pub view Workbench() {
   <main class="workbench">
     <Choices/>
     <section class="bench dark" aria-label="The tip">
-      <header><Readout/><SearchLonger/></header>
+      <header>
+        <Readout/>
+        <div class="actions"><SearchLonger/><KeepButton/></div>
+      </header>
       <Stage/>
       <Inspector/>
     </section>

@@ -1,0 +1,76 @@
+// The shortlist's concepts side by side, thinnest first, all at one scale.
+import icons { Icon }
+import ../concept { Concept }
+import ../shortlist
+import ../studio
+import ../units { mm, signed_mm }
+import ../wording { contents_text }
+import ./drawing { Parts, Tube }
+import ./frame { Frame }
+
+pub view KeepButton() {
+  <button
+    data-tip="Add this concept to the shortlist"
+    disabled={studio.accepted is none or shortlist.has_current}
+    on.click={shortlist.keep_current()}
+  >
+    <Icon name={if shortlist.has_current { icons.bookmark_check } else { icons.bookmark }}/>
+    if shortlist.has_current { "Kept" } else { "Keep" }
+  </button>
+}
+
+pub view Comparison(on.open) {
+  live entries = shortlist.kept.sorted_by(entry => entry.proposal.diameter)
+
+  <main class="desk" tabindex="-1">
+    if @entries.first() is some(thinnest) and @entries.last() is some(widest) {
+      <h2>"Thinnest first, all at one scale"</h2>
+      <div class="cards">
+        for index, entry in @entries key index {
+          <Card
+            entry={entry}
+            frame={Frame.around(widest.proposal.diameter)}
+            least={thinnest.proposal.diameter}
+            on.open={on.open()}
+          />
+        }
+      </div>
+    } else {
+      <p class="empty">
+        "Nothing is kept yet. Press Keep on the workbench to compare concepts here."
+      </p>
+    }
+  </main>
+}
+
+view Card(entry: Concept, frame: Frame, least: Int, on.open) {
+  <article class="card stack">
+    <svg viewBox="-262 -262 524 524" role="img" aria-label="Cross section of {entry.title}">
+      <Tube proposal={entry.proposal} frame={frame}/>
+      <Parts proposal={entry.proposal} frame={frame}/>
+    </svg>
+    <div class="row">
+      if entry.verdict() is :fits(diameter) {
+        <strong>"Ø {mm(diameter)} mm"</strong>
+        <span class="badge" class.success={diameter == least}>
+          if diameter == least { "thinnest" } else { {signed_mm(diameter - least)} }
+        </span>
+      } else {
+        <strong class="danger">"No fit found"</strong>
+      }
+    </div>
+    <h3>{entry.title}</h3>
+    <p class="hint">{contents_text(entry.design)}</p>
+    <div class="row">
+      <button
+        on.click={
+          studio.open(entry)
+          on.open()
+        }
+      >
+        "Open"
+      </button>
+      <button class="ghost" on.click={shortlist.discard(entry)}>"Discard"</button>
+    </div>
+  </article>
+}
