@@ -91,3 +91,17 @@ test "two tabs share the concept, and neither can undo the other's work" {
   expect drawn_tags(first) == ["T1", "S1", "L1", "C1"] and headline(first) == headline(second)
   expect first.is_disabled("Undo")
 }
+
+test "every screen fits a phone and a tablet" {
+  set_time_limit(120s)
+  tab = open_with(["2.8 mm channel", "4.2 mm channel"])
+  tab.click("Keep")
+  tab.focus("T1 2.8 mm channel")
+  for width in [360, 800] {
+    tab.resize(width, 800)
+    for screen in ["Workbench", "Concept sheet", "Shortlist (1)"] {
+      tab.click(screen)
+      expect not tab.overflows_horizontally(css("html"))
+    }
+  }
+}

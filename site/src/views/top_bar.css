@@ -11,6 +11,12 @@ h1 { display: flex; align-items: center; gap: 0.6rem; margin: 0; font-size: 1.05
 h1 img { width: 2rem }
 .tools { display: flex; align-items: center; gap: 0.25rem; margin-inline-start: auto }
 
+@media (width < 56rem) {
+  header { flex-wrap: wrap; column-gap: 0.5rem; height: auto; padding-top: 0.5rem }
+  h1 { flex: 1; font-size: 0.9rem }
+  .screens { order: 1; width: 100% }
+}
+
 @media print {
   header { display: none }
 }
