@@ -17,6 +17,9 @@ const diameter_step = 10
 // After this many shakes, the search starts again from parts that are scattered at random.
 const tries_per_start = 40
 
+// How many parts a failed search tries to put the blame on.
+const max_suspects = 6
+
 // Under this pressure the parts overlap a little, so they slide past each other and settle quickly.
 const rough_pressure = 0.05
 const rough_steps = 80
@@ -33,6 +36,31 @@ pub fn search(
   tries: Int = usual_tries,
   seed: Int = 0,
 ) -> Proposal {
+  claim result.design == design
+
+  found = explore(design, previous, tries, seed)
+  if found.accepted_diameter() is not none { return found }
+  simpler_miss(found, tries / 4) else found
+}
+
+// Springs share their strain, so one bad pin can leave a dozen rules a little broken. This looks
+// for a miss that breaks only one part's rules, which tells the planner where the trouble is.
+fn simpler_miss(miss: Proposal, tries: Int) -> Proposal? {
+  broken = miss.design.rules.filter(rule => not miss.keeps(rule))
+  var suspects = miss.design.parts.filter(part => broken.any(rule => rule.tags().has(part.tag)))
+  suspects.sort_by(part => part.pin is none)
+  suspects.truncate(max_suspects)
+  for suspect in suspects {
+    var eased = copy miss.design
+    eased.rules.retain(rule => not (broken.has(rule) and rule.tags().has(suspect.tag)))
+    found = explore(eased, miss, tries, 0)
+    if found.accepted_diameter() is not none { return Proposal { ..found, design: miss.design } }
+  }
+
+  none
+}
+
+fn explore(design: Design, previous: Proposal, tries: Int, seed: Int) -> Proposal {
   claim result.design == design
 
   var rng = random.new(seed)

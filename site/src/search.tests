@@ -35,6 +35,12 @@ test "pins that collide give a near miss that names them" {
   expect search(design, Proposal.blank()).faults() == [:thin_wall("S1", "S2")]
 }
 
+test "a wire that's pinned on the wrong side is blamed, and nothing else is" {
+  design = changed(Preset.two_channel.design(), :pin("WU", Point { x: 3300, y: 1600 }))
+  expect search(design, Proposal.blank()).faults()
+    == [:broken(:opposite("WU", "WD")), :broken(:at_rim("WU", :top))]
+}
+
 test "pinning a part where it stands moves nothing" {
   before = search(Preset.gastroscope.design(), Proposal.blank())
   placed = before.placed()[each(0, 4, 5)]
