@@ -1,4 +1,6 @@
+import json
 import test_tabs { css, open_tab, wait }
+import ./concept { Concept }
 import ./helpers { choose, drawn_tags, finish_search, headline, open_page, open_with, start_from }
 
 with test_tabs
@@ -104,4 +106,14 @@ test "every screen fits a phone and a tablet" {
       expect not tab.overflows_horizontally(css("html"))
     }
   }
+}
+
+test "random use never breaks the page, and leaves every part drawn once" {
+  set_time_limit(120s)
+  tab = open_with(["Hitomi Nano", "Shizuku Slim"])
+  tab.run_random_steps(80)
+  tab.reload()
+  finish_search()
+  saved = json.decode<Concept>(tab.stored(:local, "concept") else "")
+  expect drawn_tags(tab) == saved.design.parts.map(part => part.tag)
 }

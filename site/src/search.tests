@@ -78,3 +78,10 @@ test "even a near miss leaves pinned parts at their pins" (
     expect placed.part.pin is none or placed.part.pin == placed.center
   }
 }
+
+test "wherever one part of a gastroscope is pinned, the rest pack round it" {
+  before = search(Preset.gastroscope.design(), Proposal.blank(), tries: 40)
+  tag = each("C1", "L1", "J1", "T1")
+  (x, y) = each((300, 0), (0, -2400), (-1700, 1700), (9000, 50))
+  expect search(changed(before.design, :pin(tag, Point { x, y })), before).faults() == []
+}

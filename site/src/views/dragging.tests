@@ -1,6 +1,7 @@
 import test_tabs { BrowserTab, css }
 import ../helpers { choose, drawn_at, drawn_tags, finish_search, headline, open_with }
 
+// These tests need Chromium, which can be slow to start.
 with test_tabs
 
 // With a target of 6 mm, a millimeter is 80 units. So this drags the part 1.5 mm from the axis.
@@ -13,6 +14,7 @@ fn start_dragging() -> BrowserTab {
 }
 
 test "a drag shows the diameter as it goes, and pins the part where it's dropped" {
+  set_time_limit(120s)
   tab = start_dragging()
   expect tab.texts(css("#stage .dimension")) == ["Ø 5.60"]
   tab.pointer_up()
@@ -26,6 +28,7 @@ test "a drag shows the diameter as it goes, and pins the part where it's dropped
 }
 
 test "a whole drag is one step for Undo" {
+  set_time_limit(120s)
   tab = start_dragging()
   tab.point_at(css("#stage"), -100.0, 0.0)
   tab.pointer_up()
@@ -35,6 +38,7 @@ test "a whole drag is one step for Undo" {
 }
 
 test "Escape abandons a drag" {
+  set_time_limit(120s)
   tab = start_dragging()
   tab.press("escape")
   tab.point_at(css("#stage"), 100.0, 0.0)
@@ -43,6 +47,7 @@ test "Escape abandons a drag" {
 }
 
 test "a part can be deleted while it's held" {
+  set_time_limit(120s)
   tab = start_dragging()
   tab.press("delete")
   finish_search()
@@ -53,10 +58,20 @@ test "a part can be deleted while it's held" {
 }
 
 test "a touch that's interrupted pins nothing" {
+  set_time_limit(120s)
   tab = open_with(["Suction"])
   tab.finger_down(css("#stage"), 0.0, 0.0)
   tab.finger_move(css("#stage"), 80.0, 0.0)
   expect tab.count(css(".pin")) == 1
   tab.cancel_touch()
   expect headline(tab) == "Ø 2.60 mm" and tab.count(css(".pin")) == 0
+}
+
+test "leaving the workbench abandons a drag" {
+  set_time_limit(120s)
+  tab = start_dragging()
+  tab.press_in("Workbench", "right")
+  tab.pointer_up()
+  tab.click("Workbench")
+  expect drawn_at(tab, "S1 Suction") == "translate(0 0)" and tab.count(css(".pin")) == 0
 }

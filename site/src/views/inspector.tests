@@ -3,9 +3,11 @@ import ../helpers {
   choose, drawn_at, drawn_tags, enter, finish_search, headline, open_page, open_with,
 }
 
+// These tests need Chromium, which can be slow to start.
 with test_tabs
 
 test "a typed place pins a part, and it stays there as others are added" {
+  set_time_limit(120s)
   tab = open_with(["Forward water"])
   tab.click("S1 Forward water")
   enter(tab, "X", "-1.2")
@@ -20,6 +22,7 @@ test "a typed place pins a part, and it stays there as others are added" {
 }
 
 test "pinning a part where it is moves nothing, and the pin can be released" {
+  set_time_limit(120s)
   tab = open_page()
   before = drawn_at(tab, "T1 2.8 mm channel")
   tab.click("C1 Hitomi HD")
@@ -30,6 +33,7 @@ test "pinning a part where it is moves nothing, and the pin can be released" {
 }
 
 test "a place that's out of range is turned down" {
+  set_time_limit(120s)
   tab = open_with(["Suction"])
   tab.click("S1 Suction")
   enter(tab, "X", each("50.01", "-90000000000000000"))
@@ -38,6 +42,7 @@ test "a place that's out of range is turned down" {
 }
 
 test "the keys move a part, release it and remove it" {
+  set_time_limit(120s)
   tab = open_with(["Suction"])
   for _ in 0..3 { tab.press_in("S1 Suction", "up") }
 
@@ -54,6 +59,7 @@ test "the keys move a part, release it and remove it" {
 }
 
 test "a part can be swapped for another of its family" {
+  set_time_limit(120s)
   tab = open_with(["2.8 mm channel"])
   tab.click("T1 2.8 mm channel")
   tab.type("Model", "channel_42")
@@ -62,6 +68,7 @@ test "a part can be swapped for another of its family" {
 }
 
 test "removing a wire removes its pair, and they don't come back selected" {
+  set_time_limit(120s)
   tab = open_with(["Suction", "Up/down wires"])
   tab.click("WD Up/down wires")
   choose(tab, "Remove")

@@ -20,6 +20,9 @@ live shown = dragging.preview else studio.proposal
 live at_fault = @shown.faults().flat_map(fault => fault.tags())
 
 pub view Stage() {
+  // A drag that was under way when the stage last went has lost its release.
+  task forget_old_drag { dragging.cancel() }
+
   // The scale holds still during a drag, or the part would slip from under the pointer.
   frame = dragging.held_frame else @fitted
 
