@@ -32,6 +32,10 @@ test "each added part widens the tube, and Undo and Redo retrace that" {
 test "a tip that's over its target says that no fit was found within it" {
   tab = open_with(["2.8 mm channel", "2.8 mm channel"])
   expect tab.is_visible("No fit found within target: 1.01 mm over")
+
+  // The frame is 8 mm, so a millimeter is 60 units.
+  expect tab.attribute(css("#stage .target circle"), "r") == "180"
+  expect tab.attribute(css("#stage .tube"), "r") == "210.3"
 }
 
 test "parts that are added during a search all arrive, and no old diameter shows meanwhile" {

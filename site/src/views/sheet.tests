@@ -1,5 +1,5 @@
 import test_tabs { BrowserTab, css }
-import ../helpers { enter, finish_search, headline, open_with, pin }
+import ../helpers { choose, enter, finish_search, headline, open_with, pin }
 
 with test_tabs
 
@@ -31,10 +31,33 @@ test "the drawing is to scale, and its leaders point at their parts" {
   tab = open_sheet()
   expect tab.attribute(css("#plan .tube"), "r") == "240"
   expect tab.attribute(css("#plan .tube-body"), "r") == "216"
+  expect tab.count(css(`#plan .dimension path[d$="M -240 266 H 240"]`)) == 1
   expect tab.attribute(css("#plan .part", text: "T1"), "transform") == "translate(90 120)"
   expect tab.count(css(`#plan .outline[width="72"][height="48"]`)) == 1
   expect tab.texts(css(`.callout:has(circle[cx="156"][cy="120"]) text`))
     == ["T1 2.0 mm channel", "Ø 2.2, bore 2.0"]
+}
+
+test "the sheet lists each rule with its own measurement" {
+  tab = open_with(["Up/down wires"])
+  pin(tab, "WU Up/down wires", "0.21", "3")
+  pin(tab, "WD Up/down wires", "-0.05", "-2.9")
+  tab.click("Concept sheet")
+  expect tab.texts(css(".kept li")) == [
+    "WU opposite WD: 177° apart",
+    "WU at the top rim: 0.00 mm in, 4° off",
+    "WD at the bottom rim: 0.10 mm in, 1° off",
+  ]
+}
+
+test "the sheet never has an earlier design's costs" {
+  tab = open_with(["2.8 mm channel"])
+  finish_search()
+  choose(tab, "Add Suction")
+  tab.click("Concept sheet")
+  expect tab.count(css(".waterfall")) == 0 and tab.is_disabled("Print or save as PDF")
+  finish_search()
+  expect tab.count(css(".waterfall")) == 1 and not tab.is_disabled("Print or save as PDF")
 }
 
 test "the drawing downloads under the concept's name, which can't be blank" {
