@@ -162,7 +162,7 @@ pub fn Proposal.keeps(self, rule: Rule) -> Bool {
   }
 }
 
-// What a planner can rely on in any Layout, stated without the helpers that judge one.
+// What a planner can rely on in any Layout, stated without the formulas that judge one.
 
 pub proof fn parts_keep_their_distance(layout: Layout, a: Size, b: Size, p: Point, q: Point) {
   require a != b and a < layout.proposal.centers.size and b < layout.proposal.centers.size
@@ -173,6 +173,7 @@ pub proof fn parts_keep_their_distance(layout: Layout, a: Size, b: Size, p: Poin
 
   (first, second) = (layout.proposal.outline(a), layout.proposal.outline(b))
   if a < b {
+    // The judge compares each pair once, with the earlier part first.
     points.points_are_apart(first, second, wall, p, q)
   } else {
     points.points_are_apart(second, first, wall, q, p)

@@ -64,9 +64,6 @@ pub proof fn points_are_inside(outline: Outline, radius: Int, p: Point) {
 proof fn no_longer(u: Step, v: Step) {
   require u.x.abs() <= v.x.abs() and u.y.abs() <= v.y.abs()
   claim u.squared() <= v.squared()
-
-  product_grows(u.x.abs(), u.x.abs(), v.x.abs(), v.x.abs())
-  product_grows(u.y.abs(), u.y.abs(), v.y.abs(), v.y.abs())
 }
 
 // The triangle inequality, for a step of at most `a` and then one of at most `b`.
@@ -81,5 +78,5 @@ proof fn triangle(u: Step, a: Int, v: Step, b: Int) {
   product_grows(u.squared(), v.squared(), a * a, b * b)
   prove dot * dot <= (a * b) * (a * b)
   product_grows(a * b + 1, a * b + 1, dot, dot)
-  prove dot <= a * b
+  prove dot <= a * b  // This is the Cauchy-Schwarz inequality.
 }
