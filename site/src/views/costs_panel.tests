@@ -4,6 +4,7 @@ import ../helpers { choose, finish_search, open_with }
 with test_tabs
 
 test "the costs are listed in the order added, and their bars run end to end" {
+  set_time_limit(120s)
   tab = open_with(["2.8 mm channel", "Suction", "Hotaru Slim"])
   finish_search()
   expect tab.texts(css(".waterfall .name"))

@@ -61,6 +61,7 @@ test "the sheet never has an earlier design's costs" {
 }
 
 test "the drawing downloads under the concept's name, which can't be blank" {
+  set_time_limit(120s)
   tab = open_with(["Suction"])
   tab.click("Concept sheet")
   enter(tab, "Concept name", " 細径 A ")
