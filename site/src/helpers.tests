@@ -52,3 +52,26 @@ pub fn pin(tab: BrowserTab, part: Str, x: Str, y: Str) {
 
 // Waits for every search that runs in the background.
 pub fn finish_studies() { wait(1s) }
+
+// The price of each part that the catalog offers.
+pub fn prices(tab: BrowserTab) -> List<Text> { tab.texts(css(".offer .price")) }
+
+// The headline's diameter, in micrometers.
+pub fn diameter(tab: BrowserTab) -> Int {
+  micrometers_in(headline(tab).replace("Ø ", "").replace(" mm", ""))
+}
+
+pub fn micrometers_in(figure: Str) -> Int {
+  millimeters = figure.to_float() else panic("{figure} isn't a length")
+  (millimeters * 1000.0).round().to_int_clamped()
+}
+
+// Twelve parts whose first search gives 9.19 mm, though they fit in 8.88 with a jet as well. None
+// of their prices is in yet.
+pub fn open_loose_tip() -> BrowserTab {
+  tab = open_tab("/")
+  start_from(tab, "Two-channel therapeutic")
+  choose(tab, "Add Hotaru Bright")
+  expect headline(tab) == "Ø 9.19 mm"
+  tab
+}
