@@ -5,6 +5,7 @@ import ./changes { Change, can_add, changed }
 import ./concept { Verdict }
 import ./costs { Costs, costs_of }
 import ./layout { Layout }
+import ./quotes { Quotes }
 import ./studio
 
 var costed: (Layout, Costs)? = none
@@ -28,15 +29,11 @@ pub live channel = if studio.selected is some(part) and part.model.family == :ch
   studio.chosen.parts_in(:channel).first()
 }
 
-// What would come of each change, if it were made to the layout `quoted_for`.
-var quotes = Map<Change, Verdict>()
-var quoted_for: Layout? = none
-
-live are_quotes_current = studio.accepted is not none and studio.accepted == @quoted_for
+var quotes = Quotes()
 
 // A quote runs the very search that making the change would, so the two always agree.
 pub fn quote(change: Change) -> Verdict {
-  if @are_quotes_current { @quotes.get(change) else :searching } else { :searching }
+  @quotes.quote(studio.accepted else return :searching, change)
 }
 
 // The changes are split between two tasks, so that two workers share them.
@@ -59,10 +56,8 @@ task quote_additions {
 
 fn quote_each(take wanted: List<Change>) {
   tip = studio.accepted else return
-  if @quoted_for != tip { (@quotes, @quoted_for) = (Map(), tip) }
-
   for change in wanted {
-    if @quotes.has(change) { continue }
+    if @quotes.has_tried(tip, change) { continue }
     altered = changed(tip.proposal.design, change)
     found = if altered == tip.proposal.design {
       tip.proposal
@@ -70,10 +65,6 @@ fn quote_each(take wanted: List<Change>) {
       await studio.search_in_background(altered, copy tip.proposal)
     }
 
-    @quotes[change] = if found.accepted_diameter() is some(diameter) {
-      :fits(diameter)
-    } else {
-      :no_fit_found
-    }
+    @quotes.record(tip, change, found)
   }
 }

@@ -1,7 +1,16 @@
-import test_tabs { BrowserTab, css, open_tab }
+import json
+import random { Rng }
+import sim { always }
+import test_tabs { BrowserTab, css, open_blank_tab, open_tab }
+import ./changes { design_of }
+import ./concept { Concept }
+import ./design { Limits }
+import ./geometry { Point }
+import ./layout { Proposal }
+import ./search { search }
 import ./helpers {
-  choose, diameter, drawn_tags, finish_studies, headline, open_loose_tip, open_with, pin, prices,
-  start_from,
+  choose, diameter, drawn_tags, finish_studies, headline, micrometers_in, open_loose_tip, open_with,
+  pin, prices, start_from,
 }
 import ./units { mm }
 
@@ -76,4 +85,60 @@ test "where nothing thinner turns up, nothing moves" {
   saved = tab.stored(:local, "concept")
   expect settled_diameter(tab) == 5810 and tab.texts(css("#price-fiber_slim")) == ["free"]
   expect tab.stored(:local, "concept") == saved
+}
+
+// A few parts, perhaps with a pin, packed by a search that's so short that pricing often beats it.
+fn loose_concept(edit rng: Rng) -> Concept {
+  loop {
+    models = List.filled_by(3 + rng.below(3), _ => Model.all[rng.below(Model.all.size)])
+    var design = design_of(models)
+    design.limits = Limits { wall: 50 + rng.below(400), slack: 50 + rng.below(400) }
+    if rng.chance(0.5) {
+      design.set_pin(design.parts[0].tag, Point { x: rng.below(1000), y: -rng.below(1000) })
+    }
+
+    proposal = search(design, Proposal.blank(), tries: 1)
+    if proposal.accepted_diameter() is not none {
+      return Concept { ..Concept(:empty), design, proposal, is_draft: false }
+    }
+  }
+}
+
+fn saved_concept(tab: BrowserTab) -> Concept {
+  json.decode<Concept>(tab.stored(:local, "concept") else "")
+}
+
+fn is_fair(price: Str) -> Bool {
+  price is "free" | "no fit found" | "…" or price.starts_with("+")
+}
+
+test "any tip comes to rest no wider than it fits with one more feature, and its prices hold" {
+  set_time_limit(120s)
+  var rng = random.new(each(0..8))
+  first = loose_concept(edit rng)
+  tab = open_blank_tab()
+  tab.store(:local, "concept", json.encode(first))
+  tab.visit("/")
+  always(() => prices(tab).all(price => is_fair(price)), () => finish_studies())
+
+  last = saved_concept(tab)
+  expect last == Concept { ..first, proposal: last.proposal } and tab.is_disabled("Undo")
+  expect last == first or last.proposal.diameter < first.proposal.diameter
+  expect settled_diameter(tab) == last.proposal.diameter and saved_concept(tab) == last
+
+  offered = Model.all.filter(model => can_add(first.design, model))
+  for model in offered {
+    larger = search(changed(first.design, :add(model)), first.proposal)
+    expect last.proposal.diameter <= (larger.accepted_diameter() else continue)
+  }
+
+  choice = rng.below(offered.size)
+  promised = match prices(tab)[choice] {
+    "no fit found" => "No fit found"
+    "free" => headline(tab)
+    price => "Ø {mm(diameter(tab) + micrometers_in(price))} mm"
+  }
+
+  choose(tab, "Add {offered[choice].title}")
+  expect headline(tab) == promised
 }
