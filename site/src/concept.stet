@@ -22,9 +22,28 @@ pub fn Concept.new(preset: Preset) -> Concept {
 
 pub fn Concept.needs_search(self) -> Bool { @proposal.design != @design or @is_draft }
 
-// Takes a search's answer, unless the design has changed since the search began.
+// Takes a search's answer, unless the design has changed since the search began, or the concept
+// already has a tip that's as thin.
 pub fn Concept.receive(edit self, found: Proposal) {
-  if found.design == @design { (@proposal, @is_draft) = (found, false) }
+  claim @title == old @title and @target == old @target and @design == old @design
+
+  // A tip only ever gives way to a thinner one.
+  claim if old @verdict() is :fits(before) {
+    self == old self or (@verdict() is :fits(after) and after < before)
+  }
+
+  // No accepted answer for this design is passed over for a wider one.
+  claim if found.design == @design and found.accepted_diameter() is some(offered) {
+    @verdict() is :fits(after) and after <= offered
+  }
+
+  if found.design != @design { return }
+  if @verdict() is :fits(present) {
+    diameter = found.accepted_diameter() else return
+    if diameter >= present { return }
+  }
+
+  (@proposal, @is_draft) = (found, false)
 }
 
 // There's no case for "impossible", since a search can't show that.

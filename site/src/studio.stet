@@ -109,10 +109,12 @@ task find_layout {
 pub action search_longer() {
   skip if running
 
-  before = @proposal.accepted_diameter()
   found =
     await search_in_background(@chosen, @proposal, tries: long_tries, seed: Random.below(1_000_000))
   if found.design != @chosen { return }
+
+  // The tip may have become thinner during the search, and that's the one to beat.
+  before = @proposal.accepted_diameter()
   @store.change(it => it.receive(found))
   toasts.show(progress_text(before, found.accepted_diameter()))
 }

@@ -1,0 +1,16 @@
+import ./changes { design_of }
+import ./geometry { Point }
+
+// A suction line `x` from the axis, which needs a tube of 2.6 mm and twice that.
+fn suction_at(x: Int, diameter: Length) -> Proposal {
+  Proposal { design: design_of([:suction]), centers: [Point { x, y: 0 }], diameter }
+}
+
+test "a tip gives way to a thinner answer, but not to a tie, a wider one or a miss" {
+  var concept = Concept { ..Concept(:empty), design: design_of([:suction]) }
+  concept.receive(suction_at(100, 2800))
+  concept.receive(each(suction_at(-100, 2800), suction_at(200, 3000), suction_at(0, 2590)))
+  expect concept.proposal == suction_at(100, 2800)
+  concept.receive(suction_at(0, 2600))
+  expect concept.verdict() == :fits(2600)
+}
