@@ -9,6 +9,7 @@ A concept configurator that packs a camera, lights, jets, steering wires and cha
 ## Using it
 
 - **Add parts** from the catalog, which shows what each would cost before you click. *Start from* has five sample scopes and an empty tube.
+- **The tip may get thinner by itself.** If pricing finds that the chosen parts and one more feature fit in a thinner tip, the chosen parts take it, and the prices read "…" until they've been worked out again. That's no step for Undo, and changes no part, pin, rule, wall or kept concept.
 - **Drag a part** to pin it, and the rest pack around it. Click one to swap it, remove it or type its place. With the focus on a part, the arrows move it, Enter pins or releases it, and Delete removes it. Escape abandons a drag, and Ctrl+Z undoes.
 - **Set rules:** next to, opposite, or at the rim. A jet comes with a rule that keeps it beside a lens, a second light goes opposite the first, and wires go opposite each other at the rim. Any rule can be dropped.
 - **Read the costs:** how the diameter builds up, the tip for each width of tool channel, and what leaving out each feature would save.
@@ -26,6 +27,9 @@ A search in floating point proposes layouts, and a small judge in whole micromet
 - A concept's verdict has a diameter only if its layout is accepted, and is for exactly the design that's chosen.
 - The judge accepts a proposal exactly when it passes the checks of its walls, its pins and every rule. That the checks for next to, opposite and at the rim mean what's said below is only tested, except that opposite parts are proved to be more than 90° apart.
 - The empty tube and the features' costs add up to the whole diameter.
+- An addition is never quoted a diameter below the tip's own, so its price isn't negative.
+- Each tip that's priced with one more feature yields an accepted layout of the chosen design that's no wider. Those are remembered until a reload, and no price is given for a tip that's wider than one of them.
+- A search's answer replaces an accepted tip exactly when it's a thinner accepted layout of the same design, and it never changes the design.
 
 **Only tested**
 
@@ -33,6 +37,7 @@ A search in floating point proposes layouts, and a small judge in whole micromet
 - The search finds a fit, and a small one. It comes within 0.02 mm of the known optimum for 1, 2, 3, 5, 7 and 10 equal circles, and four seeds agree to about 0.05 mm on the samples.
 - Adding or removing a feature changes just its own parts and rules, and a removal leaves the other pins alone.
 - Each cost is the right one and isn't negative, and a quoted price is what the change then costs.
+- The page moves to a thinner tip that pricing finds, comes to rest, and then gives every price.
 - Everything that the page draws and does, including the sheet, dragging, Undo, saving and two tabs at once.
 
 The diameter is the smallest *found*. Past about a dozen parts, *Search longer* often gains a few percent, and a price may be a little high or low.
@@ -52,7 +57,7 @@ All of it is in site/src.
 
 | | |
 |-|-|
-| The rules | `geometry`, `points`, `catalog`, `design`, `changes`, `layout` (the judge), `concept` |
+| The rules | `geometry`, `points`, `catalog`, `design`, `changes`, `layout` (the judge), `concept`, `quotes` |
 | The search | `search`, `springs` and `descent` (those two run as Wasm), `costs` |
 | Samples, figures and words | `presets`, `measures`, `units`, `wording` |
 | The page's state | `studio`, `studies`, `shortlist` |

@@ -26,6 +26,8 @@ pub fn changed(design: Design, change: Change) -> Design {
     }
   }
 
+  claim if change is :add(_) { result.builds_on(design) }
+
   var next = copy design
   match change {
     :add(model) => if can_add(design, model) { add(edit next, model) }

@@ -90,6 +90,13 @@ pub fn Design.set_pin(edit self, tag: Str, pin: Point?) {
 
 pub fn Design.unpin_all(edit self) { @parts = @parts.map(part => Part { ..part, pin: none }) }
 
+// Whether this is `smaller` with nothing changed, but perhaps more parts and rules after its own.
+pub fn Design.builds_on(self, smaller: Design) -> Bool {
+  @parts.starts_with(smaller.parts)
+    and @rules.starts_with(smaller.rules)
+    and @limits == smaller.limits
+}
+
 pub fn Design.index_of(self, tag: Str) -> Size? { @parts.find_where(part => part.tag == tag) }
 
 pub fn Design.part(self, tag: Str) -> Part? { @parts.first_where(part => part.tag == tag) }

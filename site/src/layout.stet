@@ -60,6 +60,17 @@ pub fn Proposal.blank() -> Proposal { Proposal { design: Design(), centers: [], 
 
 pub fn Layout.diameter(self) -> Length { @proposal.diameter }
 
+// The same tube with only the parts that `fewer` has, each where it was.
+pub fn Layout.with_parts_of(self, fewer: Layout) -> Layout {
+  require @proposal.design.builds_on(fewer.proposal.design)
+
+  claim result.proposal.design == fewer.proposal.design and result.diameter() == @diameter()
+
+  design = fewer.proposal.design
+  centers = @proposal.centers[..design.parts.size]
+  Layout { proposal: Proposal { design, centers, diameter: @diameter() } }
+}
+
 // Every chosen part exactly once, with its place.
 pub fn Proposal.placed(self) -> List<Placed> {
   claim result.size == @design.parts.size

@@ -47,11 +47,22 @@ task quote_alterations {
   await quote_each(studio.chosen.features().map(feature => Change.remove(feature.tags[0])))
 }
 
+// A search with one more feature may beat the tip itself. The chosen parts then take the thinnest
+// such tip, and every study starts over. That comes to rest, since the diameter falls each time.
 task quote_additions {
   restart on studio.accepted
 
-  offered = Model.all.filter(model => can_add(studio.chosen, model))
-  await quote_each(offered.map(model => Change.add(model)))
+  tip = studio.accepted else return
+  if @quotes.thinner_than(tip) is none {
+    offered = Model.all.filter(model => can_add(studio.chosen, model))
+    await quote_each(offered.map(model => Change.add(model)))
+  }
+
+  // Without the extra feature, the rest can often close up further.
+  thinner = @quotes.thinner_than(tip)?.proposal else return
+  closer = await studio.search_in_background(copy thinner.design, copy thinner)
+  studio.receive(thinner)
+  studio.receive(closer)
 }
 
 fn quote_each(take wanted: List<Change>) {

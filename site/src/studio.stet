@@ -97,12 +97,15 @@ fn follow_other_tab() {
   if (own.title, own.target, own.design) != (@title, @target, @chosen) { @history.clear() }
 }
 
+// Offers the concept a search's answer. That's no step for Undo, and stops no other search.
+pub fn receive(found: Proposal) { @store.change(it => it.receive(found)) }
+
 task find_layout {
   run while @verdict is :searching
   restart on @chosen
 
   found = await search_in_background(@chosen, @proposal)
-  @store.change(it => it.receive(found))
+  receive(found)
 }
 
 // Searches on from the present layout, for longer and along a new path.
@@ -115,7 +118,7 @@ pub action search_longer() {
 
   // The tip may have become thinner during the search, and that's the one to beat.
   before = @proposal.accepted_diameter()
-  @store.change(it => it.receive(found))
+  receive(found)
   toasts.show(progress_text(before, found.accepted_diameter()))
 }
 
