@@ -67,9 +67,10 @@ pub fn micrometers_in(figure: Str) -> Int {
 }
 
 // Twelve parts whose first search gives 9.19 mm, though they fit in 8.88 with a jet as well. None
-// of their prices is in yet.
-pub fn open_loose_tip() -> BrowserTab {
+// of their prices is in yet. A pointer can miss a part that's still gliding to its place.
+pub fn open_loose_tip(may_glide: Bool = true) -> BrowserTab {
   tab = open_tab("/")
+  if not may_glide { tab.set_reduced_motion(true) }
   start_from(tab, "Two-channel therapeutic")
   choose(tab, "Add Hotaru Bright")
   expect headline(tab) == "Ø 9.19 mm"

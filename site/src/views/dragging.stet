@@ -1,7 +1,7 @@
 // Dragging a part. The others make way as it moves, but nothing changes until it's dropped.
 import ../changes { changed }
 import ../geometry { Coordinate, Point, max_coordinate }
-import ../layout { Placed }
+import ../layout { Placed, Proposal }
 import ../search { search }
 import ../studio
 import ./frame { Frame }
@@ -16,14 +16,26 @@ const click_slop = 4.0
 const preview_tries = 4
 
 // `to` is none until the pointer has really moved.
-type Drag { tag: Text, from: Point, to: Point?, frame: Frame, pointer: Int, pressed_at: (F64, F64) }
+type Drag {
+  tag: Text,
+  from: Point,
+  to: Point?,
+  frame: Frame,
+  proposal: Proposal,
+  pointer: Int,
+  pressed_at: (F64, F64),
+}
 
 var drag: Drag? = none
 
 pub live held_frame = @drag?.frame
 
+// The arrangement that the stage works from. It holds still during a drag, even if a thinner tip
+// turns up meanwhile.
+pub live base = @drag?.proposal else studio.proposal
+
 pub live preview = if @drag is some(held) and held.to is some(to) {
-  search(changed(studio.chosen, :pin(held.tag, to)), studio.proposal, tries: preview_tries)
+  search(changed(studio.chosen, :pin(held.tag, to)), @base, tries: preview_tries)
 } else {
   none
 }
@@ -36,6 +48,7 @@ pub fn grab(placed: Placed, frame: Frame, event: PointerEvent) {
     from: placed.center,
     to: none,
     frame,
+    proposal: studio.proposal,
     pointer: event.id,
     pressed_at: (event.client_x, event.client_y),
   }
@@ -64,6 +77,13 @@ task forget_removed_part {
   run while @drag is some(held) and studio.chosen.part(held.tag) is none
 
   @drag = none
+}
+
+// An arrangement isn't held once there's one for another design, as after an Undo.
+task follow_design {
+  restart on studio.proposal.design
+
+  if edit @drag is some(held) { held.proposal = studio.proposal }
 }
 
 fn snapped(coordinate: Int) -> Coordinate {

@@ -1,5 +1,8 @@
 import test_tabs { BrowserTab, css }
-import ../helpers { choose, drawn_at, drawn_tags, finish_search, headline, open_with }
+import ../helpers {
+  choose, diameter, drawn_at, drawn_tags, finish_search, finish_studies, headline, open_loose_tip,
+  open_with,
+}
 
 // These tests need Chromium, which can be slow to start.
 with test_tabs
@@ -74,4 +77,49 @@ test "leaving the workbench abandons a drag" {
   tab.pointer_up()
   tab.click("Workbench")
   expect drawn_at(tab, "S1 Suction") == "translate(0 0)" and tab.count(css(".pin")) == 0
+}
+
+fn hold(tab: BrowserTab, part: Str) {
+  tab.hover(part)
+  tab.pointer_down()
+}
+
+fn large_parts(tab: BrowserTab) -> List<Text> {
+  ["C1 Hitomi 4K", "T1 3.7 mm channel", "T2 2.8 mm channel"].map(part => drawn_at(tab, part))
+}
+
+test "a thinner tip that arrives during a drag moves nothing under the pointer" {
+  set_time_limit(120s)
+  tab = open_loose_tip(may_glide: false)
+  hold(tab, "L3 Hotaru Bright")
+  tab.point_at(css("#stage"), 150.0, 0.0)
+  (light, others) = (drawn_at(tab, "L3 Hotaru Bright"), large_parts(tab))
+  finish_studies()
+  expect diameter(tab) <= 8880 and large_parts(tab) == others
+  expect drawn_at(tab, "L3 Hotaru Bright") == light
+
+  tab.pointer_up()
+  expect tab.count(css(".pin")) == 1
+  tab.click("Undo")
+  expect diameter(tab) <= 8880 and tab.count(css(".pin")) == 0
+}
+
+test "a thinner tip that arrives during a press is drawn at its release" {
+  set_time_limit(120s)
+  tab = open_loose_tip(may_glide: false)
+  before = large_parts(tab)
+  hold(tab, "L3 Hotaru Bright")
+  finish_studies()
+  expect large_parts(tab) == before
+  tab.pointer_up()
+  expect diameter(tab) <= 8880 and tab.count(css(".pin")) == 0
+  expect headline(tab) == "{tab.texts(css("#stage .dimension"))[0]} mm"
+}
+
+test "an Undo during a press is drawn at once" {
+  set_time_limit(120s)
+  tab = open_loose_tip(may_glide: false)
+  hold(tab, "C1 Hitomi 4K")
+  tab.press("ctrl+z")
+  expect drawn_tags(tab).size == 11
 }

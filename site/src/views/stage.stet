@@ -16,7 +16,7 @@ live is_target_near =
 live fitted =
   Frame.around(max(studio.proposal.diameter, if @is_target_near { studio.target } else { 0 }))
 
-live shown = dragging.preview else studio.proposal
+live shown = dragging.preview else dragging.base
 live at_fault = @shown.faults().flat_map(fault => fault.tags())
 
 pub view Stage() {
