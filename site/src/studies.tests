@@ -1,7 +1,7 @@
 import json
 import random { Rng }
 import sim { always }
-import test_tabs { BrowserTab, css, open_blank_tab, open_tab }
+import test_tabs { BrowserTab, css, open_blank_tab, open_tab, wait }
 import ./changes { design_of }
 import ./concept { Concept }
 import ./design { Limits }
@@ -9,10 +9,11 @@ import ./geometry { Point }
 import ./layout { Proposal }
 import ./search { search }
 import ./helpers {
-  choose, diameter, drawn_tags, finish_studies, headline, micrometers_in, open_loose_tip, open_with,
-  pin, prices, start_from,
+  choose, diameter, drawn_tags, enter, finish_studies, headline, micrometers_in, open_loose_tip,
+  open_with, pin, prices, start_from,
 }
 import ./units { mm }
+import ./wording { progress_text }
 
 with test_tabs
 
@@ -85,6 +86,51 @@ test "where nothing thinner turns up, nothing moves" {
   saved = tab.stored(:local, "concept")
   expect settled_diameter(tab) == 5810 and tab.texts(css("#price-fiber_slim")) == ["free"]
   expect tab.stored(:local, "concept") == saved
+}
+
+test "Search longer runs on as a thinner tip arrives, and the thinner of the two stays" {
+  set_time_limit(120s)
+  tab = open_loose_tip()
+
+  // Pricing's tip arrives after 190 ms, and the longer search takes 10.
+  is_pricing_first = each(false, true)
+  wait(if is_pricing_first { 185ms } else { 175ms })
+  tab.click("Search longer")
+  wait(9ms)
+  before = diameter(tab)
+  expect (before <= 8880) == is_pricing_first
+  wait(1ms)
+  after = diameter(tab)
+  expect after <= before and tab.is_visible(progress_text(before, after))
+  expect settled_diameter(tab) <= min(after, 8880)
+}
+
+test "a kept concept stays as it was kept" {
+  set_time_limit(120s)
+  tab = open_loose_tip()
+  tab.click("Keep")
+  expect settled_diameter(tab) <= 8880
+  tab.click("Shortlist (1)")
+  expect tab.texts(css(".card strong")) == ["Ø 9.19 mm"]
+}
+
+test "a thinner tip comes straight back if Undo restores the same parts in a wider one" {
+  set_time_limit(120s)
+  tab = open_loose_tip()
+  tab.click("Target and walls")
+  enter(tab, "Target diameter", "9")
+  finish_studies()
+  choose(tab, "Undo")
+  expect tab.value("Target diameter") == "9.50" and diameter(tab) <= 8880
+}
+
+test "two tabs come to rest at the same thinner tip, and Undo is still there" {
+  set_time_limit(120s)
+  first = open_loose_tip()
+  second = open_tab("/")
+  expect settled_diameter(first) <= 8880 and settled_diameter(second) == diameter(first)
+  first.click("Undo")
+  expect drawn_tags(first).size == 11
 }
 
 // A few parts, perhaps with a pin, packed by a search that's so short that pricing often beats it.
