@@ -1,4 +1,9 @@
-import test_tabs { css }
+import json
+import test_tabs { css, open_blank_tab }
+import ../changes { design_of }
+import ../concept { Concept }
+import ../layout { Proposal }
+import ../units { mm }
 import ../helpers {
   choose, drawn_at, drawn_tags, enter, finish_search, headline, open_page, open_with,
 }
@@ -19,6 +24,27 @@ test "a typed place pins a part, and it stays there as others are added" {
   choose(tab, "Add Hitomi Nano")
   expect headline(tab) == "Ø 5.80 mm" and tab.count(css(".pin")) == 1
   expect drawn_at(tab, "S1 Forward water") == "translate(-96 -128)"
+}
+
+test "whatever place is typed is the pin, even if it's the rounded one that was shown" (x: u8) {
+  design = design_of([:suction])
+  proposal = Proposal { design, centers: [Point { x, y: 0 }], diameter: 4000 }
+  tab = open_blank_tab()
+  tab.store(:local, "concept", json.encode(Concept {
+    ..Concept(:empty),
+    design,
+    proposal,
+    is_draft: false,
+  }))
+
+  tab.visit("/")
+
+  typed = Int(x).round_down(10) + each(0, 10)
+  tab.focus("S1 Suction")
+  tab.type("X", mm(typed))
+  tab.press(each("enter", "tab"))
+  saved = json.decode<Concept>(tab.stored(:local, "concept") else "")
+  expect saved.design.parts[0].pin == Point { x: typed, y: 0 }
 }
 
 test "pinning a part where it is moves nothing, and the pin can be released" {
