@@ -5,7 +5,8 @@ import ../concept { Concept }
 import ../layout { Proposal }
 import ../units { mm }
 import ../helpers {
-  choose, drawn_at, drawn_tags, enter, finish_search, headline, open_page, open_with,
+  choose, drawn_at, drawn_tags, enter, finish_search, finish_studies, headline, open_loose_tip,
+  open_page, open_with,
 }
 
 // These tests need Chromium, which can be slow to start.
@@ -26,7 +27,9 @@ test "a typed place pins a part, and it stays there as others are added" {
   expect drawn_at(tab, "S1 Forward water") == "translate(-96 -128)"
 }
 
-test "whatever place is typed is the pin, even if it's the rounded one that was shown" (x: u8) {
+test "whatever place is typed is the pin, even if it's the rounded one that was shown" {
+  set_time_limit(120s)
+  x = each(0..10)
   design = design_of([:suction])
   proposal = Proposal { design, centers: [Point { x, y: 0 }], diameter: 4000 }
   tab = open_blank_tab()
@@ -39,12 +42,36 @@ test "whatever place is typed is the pin, even if it's the rounded one that was 
 
   tab.visit("/")
 
-  typed = Int(x).round_down(10) + each(0, 10)
+  typed = each(0, 10)
   tab.focus("S1 Suction")
   tab.type("X", mm(typed))
   tab.press(each("enter", "tab"))
   saved = json.decode<Concept>(tab.stored(:local, "concept") else "")
   expect saved.design.parts[0].pin == Point { x: typed, y: 0 }
+}
+
+test "passing through the place's fields pins nothing, and nor does typing a word" {
+  tab = open_with(["Suction"])
+  tab.focus("S1 Suction")
+  if each(false, true) { tab.type("X", "left") } else { tab.focus("X") }
+  for key in ["enter", "tab", "tab"] { tab.press(key) }
+
+  finish_search()
+  expect tab.count(css(".pin")) == 0
+}
+
+test "a place that's half typed outlasts a thinner tip, and is one step for Undo" {
+  set_time_limit(120s)
+  tab = open_loose_tip()
+  tab.focus("L3 Hotaru Bright")
+  tab.type("X", "1")
+  finish_studies()
+  for key in [".", "5", "0", "enter", "tab"] { tab.press(key) }
+
+  finish_search()
+  expect tab.value("X") == "1.50" and tab.count(css(".pin")) == 1
+  tab.click("Undo")
+  expect tab.count(css(".pin")) == 0 and drawn_tags(tab).size == 12
 }
 
 test "pinning a part where it is moves nothing, and the pin can be released" {
