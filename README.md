@@ -40,7 +40,11 @@ A search in floating point proposes layouts, and a small judge in whole micromet
 - The page moves to a thinner tip that pricing finds, comes to rest, and then gives every price.
 - Everything that the page draws and does, including the sheet, dragging, Undo, saving and two tabs at once.
 
-The diameter is the smallest *found*. Past about a dozen parts, *Search longer* often gains a few percent, and a price may be a little high or low.
+**How far off it may be**
+
+The diameter is the smallest *found*, and these figures are measurements, not bounds. The first one shown has been about 4% wider than a long search's. Once the prices were in, *Search longer* gained at most 0.04 mm on 40 tips of up to a dozen parts, and at most 0.17 mm, or 1.4%, on 20 tips of 16 to 24 parts. A full tip of 24 has no additions to price, so it gains nothing that way.
+
+A price comes from one ordinary search, so it may be too high by a few percent of the diameter, and the tip then gets thinner after the click. The same goes for the chart, where a wider channel now and then shows a slightly thinner tip.
 
 ## Where the brief was silent
 
