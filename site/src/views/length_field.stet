@@ -32,12 +32,7 @@ pub view LengthField(label: Str, length: Int, low: Int, high: Int, on.change: In
       on.keyup.enter={finish_typing()}
       on.focusout={finish_typing()}
     >
-      <input
-        inputmode="decimal"
-        aria-label={label}
-        value={@shown}
-        on.change={enter(value)}
-      />
+      <input inputmode="decimal" aria-label={label} value={@shown} on.change={enter(value)}/>
       "mm"
     </span>
     if @is_refused {
