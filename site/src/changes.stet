@@ -17,16 +17,43 @@ pub type Change =
 
 // A change that makes no sense for this design leaves it as it is.
 pub fn changed(design: Design, change: Change) -> Design {
-  // A pin stays as it is, unless the change is about that pin or removes a feature.
-  claim every index, part in design.parts {
-    if not may_move(change, part.tag) {
-      index < result.parts.size
-        and result.parts[index].tag == part.tag
-        and result.parts[index].pin == part.pin
+  // A pin lands where it's put, and no other part gains, loses or moves a pin.
+  claim if change is not :remove(_) {
+    every index, part in design.parts {
+      index < result.parts.size and result.parts[index] == part_after(change, part)
     }
   }
 
-  claim if change is :add(_) { result.builds_on(design) }
+  // A removal takes its own feature, and leaves the other parts as they were, pins and all.
+  claim if change is :remove(tag) {
+    result.parts == design.parts.filter(part => not goes_with(design, tag, part))
+  }
+
+  // An addition brings one loose part of that model, or two for wires. Nothing else brings any.
+  claim match change {
+    :add(model) => result.builds_on(design)
+      and result.parts.size == design.parts.size + count_added(design, model)
+      and every part in result.parts[design.parts.size..] {
+        part.model == model and part.pin is none
+      }
+    :remove(_) => true
+    else => result.parts.size == design.parts.size
+  }
+
+  // A rule comes or goes only if that's asked for, or along with a part that it names.
+  claim match change {
+    :add(_) => every rule in result.rules[design.rules.size..] {
+      names_any(rule, result.parts[design.parts.size..])
+    }
+    :remove(tag) => result.rules == design.rules.filter(
+      rule => not names_any(rule, design.parts.filter(part => goes_with(design, tag, part)))
+    )
+    :add_rule(rule) if objection_to(design, rule) is none => result.rules == design.rules + [rule]
+    :remove_rule(rule) => result.rules == design.rules.filter(other => other != rule)
+    else => result.rules == design.rules
+  }
+
+  claim result.limits == if change is :set_limits(limits) { limits } else { design.limits }
 
   var next = copy design
   match change {
@@ -44,12 +71,42 @@ pub fn changed(design: Design, change: Change) -> Design {
   next
 }
 
-spec fn may_move(change: Change, tag: Str) -> Bool {
+spec fn part_after(change: Change, part: Part) -> Part {
+  family = part.model.family
   match change {
-    :pin(named, _) | :unpin(named) => named == tag
-    :unpin_all | :remove(_) => true
-    else => false
+    :pin(tag, point) if tag == part.tag => Part { ..part, pin: point }
+    :unpin(tag) if tag == part.tag => Part { ..part, pin: none }
+    :unpin_all => Part { ..part, pin: none }
+    :swap(tag, model)
+      if tag == part.tag and model.family == family and family != :steering => Part {
+        ..part,
+        model,
+      }
+    else => part
   }
+}
+
+// Whether this is the part that has the tag, or the other wire of its pair.
+spec fn goes_with(design: Design, tag: Str, part: Part) -> Bool {
+  part.tag == tag
+    or (part.model.family == :steering
+      and design.parts.any(named => named.tag == tag and named.model == part.model))
+}
+
+spec fn names_any(rule: Rule, parts: [Part]) -> Bool {
+  match rule {
+    :neighbors(a, b) | :opposite(a, b) => has_tag(parts, a) or has_tag(parts, b)
+    :at_rim(tag, _) => has_tag(parts, tag)
+  }
+}
+
+spec fn has_tag(parts: [Part], tag: Str) -> Bool { parts.any(part => part.tag == tag) }
+
+spec fn count_added(design: Design, model: Model) -> Int {
+  is_pair = model.family == :steering
+  count = if is_pair { 2 } else { 1 }
+  is_repeat = is_pair and design.parts.any(part => part.model == model)
+  if is_repeat or design.parts.size + count > max_parts { 0 } else { count }
 }
 
 // The design that comes of adding these models in turn.
@@ -68,11 +125,23 @@ pub fn can_add(design: Design, model: Model) -> Bool {
 pub type Objection = missing_part | same_part | repeated
 
 pub fn objection_to(design: Design, rule: Rule) -> Objection? {
+  // A rule is taken exactly when it's new, and names different parts that are there.
+  claim (result is none)
+    == (not design.rules.has(rule) and match rule {
+      :neighbors(a, b) => are_two_parts(design, a, b) and not design.rules.has(:neighbors(b, a))
+      :opposite(a, b) => are_two_parts(design, a, b) and not design.rules.has(:opposite(b, a))
+      :at_rim(tag, _) => has_tag(design.parts, tag)
+    })
+
   tags = rule.tags()
   if tags.any(tag => design.part(tag) is none) { return :missing_part }
   if tags is [a, b] and a == b { return :same_part }
   if design.rules.has(rule) or design.rules.has(rule.mirrored()) { return :repeated }
   none
+}
+
+spec fn are_two_parts(design: Design, a: Str, b: Str) -> Bool {
+  a != b and has_tag(design.parts, a) and has_tag(design.parts, b)
 }
 
 // Adds a feature, along with the rules that it usually has.
@@ -130,6 +199,18 @@ fn rinses(design: Design, jet: Part, camera: Part) -> Bool {
 
 // Removes the feature that this part belongs to.
 fn remove(edit design: Design, tag: Str) {
+  spec before = old design
+  spec gone = before.parts.filter(part => goes_with(before, tag, part))
+  claim design.parts == before.parts.filter(part => not goes_with(before, tag, part))
+  claim design.rules == before.rules.filter(rule => not names_any(rule, gone))
+
   feature = design.feature_of(design.part(tag) else return)
+  prove every part in design.parts { feature.tags.has(part.tag) == goes_with(design, tag, part) }
+  prove every named in feature.tags { has_tag(gone, named) }
+  prove every part in gone { feature.tags.has(part.tag) }
+  prove every rule in design.rules {
+    rule.tags().any(named => feature.tags.has(named)) == names_any(rule, gone)
+  }
+
   design.remove_parts(feature.tags)
 }

@@ -70,6 +70,7 @@ pub fn Design.add_part(edit self, tag: Str, model: Model) {
 // Removes these parts, and every rule that names one of them.
 pub fn Design.remove_parts(edit self, tags: [Text]) {
   claim @parts == (old @parts).filter(part => not tags.has(part.tag))
+  claim @rules == (old @rules).filter(rule => not rule.tags().any(named => tags.has(named)))
 
   @parts.retain(part => not tags.has(part.tag))
   @rules.retain(rule => not rule.tags().any(named => tags.has(named)))
