@@ -11,6 +11,8 @@ pub data Concept { title: Text, target: Length, design: Design, proposal: Propos
 pub Concept is Json
 
 pub fn Concept.new(preset: Preset) -> Concept {
+  claim result.verdict() is :searching
+
   Concept {
     title: preset.title,
     target: preset.target,
@@ -37,6 +39,15 @@ pub fn Concept.receive(edit self, found: Proposal) {
     @verdict() is :fits(after) and after <= offered
   }
 
+  // Any answer for this design ends the wait, even a miss, and one for another changes nothing.
+  claim if found.design == @design {
+    @proposal.design == @design and not @is_draft
+  } else {
+    self == old self
+  }
+
+  claim self == old self or @proposal == found
+
   if found.design != @design { return }
   if @verdict() is :fits(present) {
     diameter = found.accepted_diameter() else return
@@ -56,6 +67,17 @@ pub fn Concept.verdict(self) -> Verdict {
       and layout.accept(@proposal) is some(accepted)
       and accepted.diameter() == diameter
   }
+
+  // No fit found is said exactly when the search for the chosen design is over, and the judge
+  // refused its answer. So it's never said of a draft, of an earlier design, or of a layout that
+  // fits.
+  spec has_answer = @proposal.design == @design and not @is_draft
+  claim (result is :no_fit_found) == (has_answer and layout.accept(@proposal) is none)
+  claim (result is :searching) == not has_answer
+
+  // Whatever was saved, it gets a verdict.
+  claim never panics
+  claim terminates
 
   if @needs_search() { return :searching }
   :fits(@proposal.accepted_diameter() else return :no_fit_found)

@@ -14,3 +14,11 @@ test "a tip gives way to a thinner answer, but not to a tie, a wider one or a mi
   concept.receive(suction_at(0, 2600))
   expect concept.verdict() == :fits(2600)
 }
+
+test "a miss reads no fit found only if it's the search's answer for the chosen design" {
+  var concept = Concept { ..Concept(:empty), design: design_of([:suction]) }
+  concept.receive(suction_at(0, 2590))
+  expect concept.verdict() == :no_fit_found
+  expect Concept { ..concept, is_draft: true }.verdict() == :searching
+  expect Concept { ..concept, design: design_of([:water]) }.verdict() == :searching
+}

@@ -19,7 +19,11 @@ pub type Quotes {
     }
   }
 
-pub fn Quotes.new() -> Quotes { Quotes {} }
+pub fn Quotes.new() -> Quotes {
+  claim every tip: Layout { every change: Change { result.quote(tip, change) is :searching } }
+
+  Quotes {}
+}
 
 pub fn Quotes.has_tried(self, tip: Layout, change: Change) -> Bool {
   @tip == tip and @verdicts.has(change)
@@ -43,6 +47,13 @@ pub fn Quotes.record(edit self, tip: Layout, change: Change, found: Proposal) {
       :fits(diameter) => found.accepted_diameter() == diameter
       :no_fit_found => found.accepted_diameter() is none
       :searching => false
+    }
+  }
+
+  // It's no answer for any other change or tip, so one miss can't make another read no fit found.
+  claim every other_tip: Layout {
+    every other: Change {
+      (other_tip == tip and other == change) or @quote(other_tip, other) is :searching or @quote(other_tip, other) == (old self).quote(other_tip, other)
     }
   }
 
