@@ -87,6 +87,9 @@ pub fn Proposal.placed(self) -> List<Placed> {
 pub fn Proposal.outline(self, index: Size) -> Outline {
   require index < @centers.size
 
+  // The judge and its proofs both see a part through this, so it has to be the right one.
+  claim result.shape == @design.parts[index].model.shape() and result.center == @centers[index]
+
   Outline { shape: @design.parts[index].model.shape(), center: @centers[index] }
 }
 

@@ -2,11 +2,14 @@
 // thing about the points that the outlines cover. None of it is built into the page.
 import ./geometry { Length, Outline, Point, are_apart }
 
-spec data Step { x: Int, y: Int }
+pub spec data Step { x: Int, y: Int }
 
-spec fn Step.squared(self) -> Int { @x * @x + @y * @y }
+pub spec fn Step.squared(self) -> Int { @x * @x + @y * @y }
 spec fn Step.plus(self, other: Step) -> Step { Step { x: @x + other.x, y: @y + other.y } }
-spec fn Step.back(self) -> Step { Step { x: -@x, y: -@y } }
+pub spec fn Step.back(self) -> Step { Step { x: -@x, y: -@y } }
+
+// The step to a point from the axis.
+pub spec fn step_to(point: Point) -> Step { Step { x: point.x, y: point.y } }
 
 pub spec fn distance_squared(p: Point, q: Point) -> Int {
   Step { x: p.x - q.x, y: p.y - q.y }.squared()

@@ -20,7 +20,9 @@ pub type Quotes {
   }
 
 pub fn Quotes.new() -> Quotes {
-  claim every tip: Layout { every change: Change { result.quote(tip, change) is :searching } }
+  claim every tip: Layout {
+    every change: Change { result.quote(tip, change) is :searching }
+  }
 
   Quotes {}
 }
@@ -53,7 +55,9 @@ pub fn Quotes.record(edit self, tip: Layout, change: Change, found: Proposal) {
   // It's no answer for any other change or tip, so one miss can't make another read no fit found.
   claim every other_tip: Layout {
     every other: Change {
-      (other_tip == tip and other == change) or @quote(other_tip, other) is :searching or @quote(other_tip, other) == (old self).quote(other_tip, other)
+      (other_tip == tip and other == change)
+        or @quote(other_tip, other) is :searching
+        or @quote(other_tip, other) == (old self).quote(other_tip, other)
     }
   }
 

@@ -1,0 +1,33 @@
+// What a rule means to a planner, stated without the formulas that judge it. Each is proved both
+// ways, since a judge that refused everything would keep every rule too.
+import ./angles { alignment_is_an_angle, five_degrees, go_the_same_way, nearly_five_degrees }
+import ./geometry { Point }
+import ./layout { Layout, Proposal }
+import ./points { step_to }
+
+pub proof fn every_rule_is_kept(layout: Layout) {
+  claim every rule in layout.proposal.design.rules { layout.proposal.keeps(rule) }
+}
+
+pub proof fn what_opposite_means(proposal: Proposal, a: Size, b: Size) {
+  require a < proposal.centers.size and b < proposal.centers.size
+
+  spec is_kept =
+    proposal.keeps(:opposite(proposal.design.parts[a].tag, proposal.design.parts[b].tag))
+  spec outward = step_to(proposal.centers[a])
+  spec inward = step_to(proposal.centers[b]).back()
+  claim if is_kept { go_the_same_way(outward, inward, five_degrees) }
+  claim if go_the_same_way(outward, inward, nearly_five_degrees) { is_kept }
+
+  tag_finds_its_part(proposal, a)
+  tag_finds_its_part(proposal, b)
+  alignment_is_an_angle(proposal.centers[a], Point {
+    x: -proposal.centers[b].x,
+    y: -proposal.centers[b].y,
+  })
+}
+
+proof fn tag_finds_its_part(proposal: Proposal, index: Size) {
+  require index < proposal.centers.size
+  claim proposal.outline_of(proposal.design.parts[index].tag) == proposal.outline(index)
+}
