@@ -3,10 +3,31 @@
 import ./angles { alignment_is_an_angle, five_degrees, go_the_same_way, nearly_five_degrees }
 import ./geometry { Point }
 import ./layout { Layout, Proposal }
-import ./points { step_to }
+import ./points { covers, distance_squared, step_to }
+import ./spots { come_within }
 
 pub proof fn every_rule_is_kept(layout: Layout) {
   claim every rule in layout.proposal.design.rules { layout.proposal.keeps(rule) }
+}
+
+pub proof fn what_next_to_means(proposal: Proposal, a: Size, b: Size, p: Point, q: Point) {
+  require a < proposal.centers.size and b < proposal.centers.size
+
+  spec is_kept =
+    proposal.keeps(:neighbors(proposal.design.parts[a].tag, proposal.design.parts[b].tag))
+  spec first = proposal.outline(a)
+  spec second = proposal.outline(b)
+  spec gap = proposal.design.limits.wall + proposal.design.limits.slack
+  claim if is_kept { come_within(first, second, gap) }
+  claim if covers(first, p) and covers(second, q) and distance_squared(p, q) < gap * gap { is_kept }
+
+  tag_finds_its_part(proposal, a)
+  tag_finds_its_part(proposal, b)
+  if is_kept {
+    spots.spots_are_within(first, second, gap)
+  } else if covers(first, p) and covers(second, q) {
+    points.points_are_apart(first, second, gap, p, q)
+  }
 }
 
 pub proof fn what_opposite_means(proposal: Proposal, a: Size, b: Size) {

@@ -5,8 +5,9 @@ import ./geometry { Length, Outline, Point, are_apart }
 pub spec data Step { x: Int, y: Int }
 
 pub spec fn Step.squared(self) -> Int { @x * @x + @y * @y }
-spec fn Step.plus(self, other: Step) -> Step { Step { x: @x + other.x, y: @y + other.y } }
+pub spec fn Step.plus(self, other: Step) -> Step { Step { x: @x + other.x, y: @y + other.y } }
 pub spec fn Step.back(self) -> Step { Step { x: -@x, y: -@y } }
+pub spec fn Step.times(self, factor: Int) -> Step { Step { x: @x * factor, y: @y * factor } }
 
 // The step to a point from the axis.
 pub spec fn step_to(point: Point) -> Step { Step { x: point.x, y: point.y } }
@@ -15,13 +16,17 @@ pub spec fn distance_squared(p: Point, q: Point) -> Int {
   Step { x: p.x - q.x, y: p.y - q.y }.squared()
 }
 
-// The step to `point` from the nearest point of the outline's core.
-spec fn from_core(outline: Outline, point: Point) -> Step {
+pub spec fn nearest_in_core(outline: Outline, point: Step) -> Step {
   (center, shape) = (outline.center, outline.shape)
   Step {
-    x: point.x - max(center.x - shape.half_width, min(center.x + shape.half_width, point.x)),
-    y: point.y - max(center.y - shape.half_height, min(center.y + shape.half_height, point.y)),
+    x: max(center.x - shape.half_width, min(center.x + shape.half_width, point.x)),
+    y: max(center.y - shape.half_height, min(center.y + shape.half_height, point.y)),
   }
+}
+
+// The step to `point` from the nearest point of the outline's core.
+spec fn from_core(outline: Outline, point: Point) -> Step {
+  step_to(point).plus(nearest_in_core(outline, step_to(point)).back())
 }
 
 pub spec fn covers(outline: Outline, point: Point) -> Bool {
@@ -64,7 +69,7 @@ pub proof fn points_are_inside(outline: Outline, radius: Int, p: Point) {
 }
 
 // A step that goes no farther each way than another is no longer than it.
-proof fn no_longer(u: Step, v: Step) {
+pub proof fn no_longer(u: Step, v: Step) {
   require u.x.abs() <= v.x.abs() and u.y.abs() <= v.y.abs()
   claim u.squared() <= v.squared()
 }

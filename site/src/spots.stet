@@ -1,0 +1,118 @@
+// The place where a part comes nearest to something is seldom on the grid of micrometers. So to
+// prove that a part does come near, this file uses spots, whose coordinates are any fractions. None
+// of it is built into the page.
+import ./geometry { Length, Outline, Point, are_within }
+import ./points { Step, covers, nearest_in_core, no_longer, step_to }
+
+// `at` counts in units of which `fineness` make a micrometer.
+pub spec data Spot { at: Step, fineness: Int }
+
+pub spec fn covers_spot(outline: Outline, spot: Spot) -> Bool {
+  (center, shape, n) = (outline.center, outline.shape, spot.fineness)
+  beyond_core = Step {
+    x: max(0, (spot.at.x - center.x * n).abs() - shape.half_width * n),
+    y: max(0, (spot.at.y - center.y * n).abs() - shape.half_height * n),
+  }
+
+  n > 0 and beyond_core.squared() <= (shape.radius * n) * (shape.radius * n)
+}
+
+pub proof fn spots_agree_with_points(outline: Outline, point: Point) {
+  claim covers_spot(outline, Spot { at: step_to(point), fineness: 1 }) == covers(outline, point)
+}
+
+// Whether some spot of one outline is within `gap` of some spot of the other.
+pub spec fn come_within(a: Outline, b: Outline, gap: Int) -> Bool {
+  any p: Spot {
+    any q: Spot {
+      covers_spot(a, p) and covers_spot(b, q) and are_near(p, q, gap)
+    }
+  }
+}
+
+spec fn are_near(p: Spot, q: Spot, gap: Int) -> Bool {
+  p.fineness == q.fineness
+    and p.at.plus(q.at.back()).squared() <= (gap * p.fineness) * (gap * p.fineness)
+}
+
+pub proof fn spots_are_within(a: Outline, b: Outline, gap: Length) {
+  require gap > 0 and are_within(a, b, gap)
+  claim come_within(a, b, gap)
+
+  // Take the shortest way from one core to the other, and go one radius along it from each end.
+  from = nearest_in_core(a, step_to(b.center))
+  to = nearest_in_core(b, from)
+  way = to.plus(from.back())
+  n = a.shape.radius + b.shape.radius + gap
+  no_longer(way, Step {
+    x: max(0, (a.center.x - b.center.x).abs() - a.shape.half_width - b.shape.half_width),
+    y: max(0, (a.center.y - b.center.y).abs() - a.shape.half_height - b.shape.half_height),
+  })
+
+  prove way.squared() <= n * n
+  (p, q) = (toward_edge(a, from, way, n), toward_edge(b, to, way.back(), n))
+  edge_is_covered(a, from, way, n)
+  edge_is_covered(b, to, way.back(), n)
+  rest_of_the_way(from, to, a.shape.radius, b.shape.radius, gap)
+  these_are_within(a, b, gap, p, q)
+}
+
+proof fn rest_of_the_way(from: Step, to: Step, first: Int, last: Int, gap: Int) {
+  spec n = first + last + gap
+  spec way = to.plus(from.back())
+
+  require way.squared() <= n * n
+
+  claim from.times(n)
+      .plus(way.times(first))
+      .plus(to.times(n).plus(way.back().times(last)).back())
+      .squared()
+    <= (gap * n) * (gap * n)
+
+  prove from.times(n).plus(way.times(first)).plus(to.times(n).plus(way.back().times(last)).back())
+    == way.back().times(gap)
+  stretched(way.back(), n, gap)
+}
+
+proof fn these_are_within(a: Outline, b: Outline, gap: Int, p: Spot, q: Spot) {
+  require covers_spot(a, p) and covers_spot(b, q) and are_near(p, q, gap)
+  claim come_within(a, b, gap)
+}
+
+// The spot at `from + way * radius / n`.
+spec fn toward_edge(outline: Outline, from: Step, way: Step, n: Int) -> Spot {
+  Spot { at: from.times(n).plus(way.times(outline.shape.radius)), fineness: n }
+}
+
+proof fn edge_is_covered(outline: Outline, from: Step, way: Step, n: Int) {
+  require nearest_in_core(outline, from) == from and n > 0 and way.squared() <= n * n
+  claim covers_spot(outline, toward_edge(outline, from, way, n))
+
+  (center, shape) = (outline.center, outline.shape)
+  at = toward_edge(outline, from, way, n).at
+  stays_beside(from.x, center.x, shape.half_width, n)
+  stays_beside(from.y, center.y, shape.half_height, n)
+  no_longer(
+    Step {
+      x: max(0, (at.x - center.x * n).abs() - shape.half_width * n),
+      y: max(0, (at.y - center.y * n).abs() - shape.half_height * n),
+    },
+    way.times(shape.radius),
+  )
+  stretched(way, n, shape.radius)
+}
+
+proof fn stays_beside(at: Int, center: Int, half: Int, n: Int) {
+  require n > 0 and center - half <= at <= center + half
+  claim center * n - half * n <= at * n <= center * n + half * n
+
+  mul_monotonic(center - half, at, n)
+  mul_monotonic(at, center + half, n)
+}
+
+proof fn stretched(u: Step, length: Int, factor: Int) {
+  require u.squared() <= length * length
+  claim u.times(factor).squared() <= (factor * length) * (factor * length)
+
+  mul_monotonic(u.squared(), length * length, factor * factor)
+}
