@@ -79,6 +79,78 @@ proof fn these_are_within(a: Outline, b: Outline, gap: Int, p: Spot, q: Spot) {
   claim come_within(a, b, gap)
 }
 
+// Whether some spot of the outline is farther than `radius` from the axis.
+pub spec fn goes_beyond(outline: Outline, radius: Int) -> Bool {
+  any spot: Spot { covers_spot(outline, spot) and is_beyond(spot, radius) }
+}
+
+spec fn is_beyond(spot: Spot, radius: Int) -> Bool {
+  radius < 0 or spot.at.squared() > (radius * spot.fineness) * (radius * spot.fineness)
+}
+
+pub proof fn spot_is_outside(outline: Outline, radius: Int) {
+  require not outline.is_inside(radius) and step_to(outline.center).squared() > outline.shape.radius
+  claim goes_beyond(outline, radius)
+
+  // Go straight outward from the core's farthest corner. That corner's distance is a square root,
+  // and one round of Heron's method gives a fraction that's close enough to it.
+  (center, shape) = (outline.center, outline.shape)
+  corner = Step {
+    x: if center.x < 0 { center.x - shape.half_width } else { center.x + shape.half_width },
+    y: if center.y < 0 { center.y - shape.half_height } else { center.y + shape.half_height },
+  }
+
+  no_longer(step_to(center), corner)
+  root = outline.reach() - shape.radius - 1
+  prove root >= 0 and root * root < corner.squared() <= (root + 1) * (root + 1)
+  product_grows(root + 1, root + 1, radius - shape.radius, radius - shape.radius)
+  prove radius <= root + shape.radius
+  n = corner.squared() + root * root
+  heron(corner, root, shape.radius)
+  edge_is_covered(outline, corner, corner.times(2 * root), n)
+  this_is_beyond(
+    outline,
+    radius,
+    root + shape.radius,
+    toward_edge(outline, corner, corner.times(2 * root), n),
+  )
+}
+
+proof fn heron(corner: Step, root: Int, radius: Int) {
+  require root >= 0 and root * root < corner.squared() <= (root + 1) * (root + 1)
+  require 0 <= radius < corner.squared()
+
+  spec n = corner.squared() + root * root
+  spec at = corner.times(n).plus(corner.times(2 * root).times(radius))
+  claim corner.times(2 * root).squared() <= n * n
+  claim at.squared() > ((root + radius) * n) * ((root + radius) * n)
+
+  excess = corner.squared() - root * root
+  prove n * n - corner.times(2 * root).squared() == excess * excess
+  spare = n * n + 2 * root * radius * n - radius * radius * excess
+  prove at.squared() - ((root + radius) * n) * ((root + radius) * n) == excess * spare
+  has_spare(n, root, radius, excess)
+  product_grows(1, 1, excess, spare)
+}
+
+proof fn has_spare(n: Int, root: Int, radius: Int, excess: Int) {
+  require 0 <= radius < n and root >= 0 and excess <= 2 * root + 1
+  claim n * n + 2 * root * radius * n > radius * radius * excess
+
+  mul_monotonic(excess, 2 * root + 1, radius * radius)
+  mul_monotonic(radius, n, root * radius)
+}
+
+proof fn this_is_beyond(outline: Outline, radius: Int, farther: Int, spot: Spot) {
+  require covers_spot(outline, spot) and is_beyond(spot, farther) and radius <= farther
+  claim goes_beyond(outline, radius)
+
+  n = spot.fineness
+  product_grows(radius, n, farther, n)
+  product_grows(radius * n, radius * n, farther * n, farther * n)
+  prove is_beyond(spot, radius)
+}
+
 // The spot at `from + way * radius / n`.
 spec fn toward_edge(outline: Outline, from: Step, way: Step, n: Int) -> Spot {
   Spot { at: from.times(n).plus(way.times(outline.shape.radius)), fineness: n }
