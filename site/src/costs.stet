@@ -1,7 +1,6 @@
 // What each feature costs in diameter, counted in the order that they were added.
-import ./changes { changed }
 import ./design { Feature }
-import ./layout { Layout }
+import ./layout { Layout, accept }
 import ./search { search }
 
 // `diameter` is that of a tip with this feature and the earlier ones, and `cost` is how much of
@@ -11,20 +10,35 @@ pub data Step { feature: Feature, diameter: Int, cost: Int }
 // `base` is the diameter of the empty tube.
 pub data Costs { base: Int, steps: List<Step> }
 
-// It works backward from the whole tip, taking out one feature at a time. Each search then starts
-// from a layout that already fits, so bad luck in one can't make a cost negative.
+// It works backward from the whole tip, taking out one feature at a time.
 pub fn costs_of(layout: Layout) -> Costs {
   claim result.base + result.steps.sum(step => step.cost) == layout.diameter()
+  claim every step in result.steps { step.cost >= 0 }
 
-  var rest = copy layout.proposal
-  var diameter: Int = layout.diameter()
-  var steps = List<Step>()
-  for feature in reverse layout.proposal.design.features() {
-    rest = search(changed(rest.design, :remove(feature.tags[0])), rest)
-    without = rest.accepted_diameter() else panic("taking a feature out broke a rule")
-    steps.insert(0, Step { feature, diameter, cost: diameter - without })
-    diameter = without
+  // Each feature has one step, which starts where the one before it ended.
+  claim result.steps.map(step => step.feature) == layout.proposal.design.features()
+  claim every index, step in result.steps {
+    step.diameter - step.cost
+      == if index == 0 { result.base } else { result.steps[index - 1].diameter }
   }
 
-  Costs { base: diameter, steps }
+  claim (result.steps.last()?.diameter else result.base) == layout.diameter()
+
+  var rest = copy layout
+  var steps = List<Step>()
+  for feature in reverse layout.proposal.design.features() {
+    diameter: Int = rest.diameter()
+    rest = closed_up(rest.without(feature.tags[0]))
+    steps.insert(0, Step { feature, diameter, cost: diameter - rest.diameter() })
+  }
+
+  Costs { base: rest.diameter(), steps }
+}
+
+// The parts already fit this tube, so it stands unless the search does as well.
+fn closed_up(loose: Layout) -> Layout {
+  claim result.proposal.design == loose.proposal.design and result.diameter() <= loose.diameter()
+
+  found = accept(search(loose.proposal.design, loose.proposal)) else return loose
+  if found.diameter() <= loose.diameter() { found } else { loose }
 }

@@ -1,6 +1,7 @@
 // The judge. Anything may make a Proposal, but only `accept` makes a Layout, and the page gives a
 // diameter only for one of those.
 import json { Json }
+import ./changes { changed }
 import ./design { Design, Part, Rule }
 import ./geometry { Length, Outline, Point, are_aligned, are_apart, are_opposite, are_within }
 import ./points { covers, distance_squared }
@@ -69,6 +70,39 @@ pub fn Layout.with_parts_of(self, fewer: Layout) -> Layout {
   design = fewer.proposal.design
   centers = @proposal.centers[..design.parts.size]
   Layout { proposal: Proposal { design, centers, diameter: @diameter() } }
+}
+
+// The same tube without this part's feature. That never breaks a wall, a pin or a rule.
+pub fn Layout.without(self, tag: Str) -> Layout {
+  claim result.proposal.design == changed(@proposal.design, :remove(tag))
+  claim result.diameter() == @diameter()
+  claim never panics
+
+  design = changed(@proposal.design, :remove(tag))
+  centers = design.parts.map(part => @proposal.center_of(part))
+  fewer = Proposal { design, centers, diameter: @diameter() }
+  proof stays_sound(@proposal, fewer)
+  Layout { proposal: fewer }
+}
+
+fn Proposal.center_of(self, part: Part) -> Point {
+  require @design.parts.has(part)
+
+  @centers[@design.index_of(part.tag) else panic("the part isn't in the design")]
+}
+
+proof fn stays_sound(whole: Proposal, fewer: Proposal) {
+  require whole.is_sound() and fewer.diameter == whole.diameter
+  require fewer.design.limits == whole.design.limits
+  require every index, part in fewer.design.parts { whole.design.parts.has(part) and fewer.centers[index] == whole.center_of(part) }
+  require every rule in fewer.design.rules {
+    whole.design.rules.has(rule) and every tag in rule.tags() { whole.design.index_of(tag) is none or fewer.design.index_of(tag) is not none }
+  }
+  claim fewer.is_sound()
+
+  prove fewer.has_sound_walls()
+  prove fewer.has_sound_places()
+  prove every tag: Text { fewer.design.index_of(tag) is none or fewer.outline_of(tag) == whole.outline_of(tag) }
 }
 
 // Every chosen part exactly once, with its place.
