@@ -111,13 +111,47 @@ pub data Feature { model: Model, tags: List<Text> } where tags.size > 0
 
 // The features, in the order that they were added.
 pub fn Design.features(self) -> List<Feature> {
+  // Every part is in exactly one feature, so none is left out of the costs or counted twice.
+  claim every part in @parts {
+    any feature in result { feature.model == part.model and feature.tags.has(part.tag) }
+  }
+
+  claim every later in 0..result.size {
+    every earlier in 0..later {
+      every tag in result[earlier].tags { not result[later].tags.has(tag) }
+    }
+  }
+
   var features = List<Feature>()
   for part in @parts {
+    invariant every known in features {
+      any other in @parts { known == @feature_of(other) }
+    }
+
+    invariant every later in 0..features.size {
+      every earlier in 0..later { features[earlier] != features[later] }
+    }
+
     feature = @feature_of(part)
     if not features.has(feature) { features.push(feature) }
   }
 
+  prove every a in @parts {
+    every b in @parts { are_same_or_apart(@feature_of(a), @feature_of(b)) }
+  } by {
+    features_never_overlap(self, a, b)
+  }
+
   features
+}
+
+spec fn are_same_or_apart(a: Feature, b: Feature) -> Bool {
+  a == b or every tag in a.tags { not b.tags.has(tag) }
+}
+
+proof fn features_never_overlap(design: Design, a: Part, b: Part) {
+  require design.parts.has(a) and design.parts.has(b)
+  claim are_same_or_apart(design.feature_of(a), design.feature_of(b))
 }
 
 pub fn Design.feature_of(self, part: Part) -> Feature {

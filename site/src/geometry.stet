@@ -50,6 +50,8 @@ pub fn Outline.is_inside(self, radius: Int) -> Bool {
 
 // The distance between the edges, rounded down. It's negative if they overlap.
 pub fn gap_between(a: Outline, b: Outline) -> Int {
+  claim every gap: Length { (gap <= result) == are_apart(a, b, gap) }
+
   core_distance_squared(a, b).isqrt() - a.shape.radius - b.shape.radius
 }
 

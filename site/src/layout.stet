@@ -94,15 +94,23 @@ fn Proposal.center_of(self, part: Part) -> Point {
 proof fn stays_sound(whole: Proposal, fewer: Proposal) {
   require whole.is_sound() and fewer.diameter == whole.diameter
   require fewer.design.limits == whole.design.limits
-  require every index, part in fewer.design.parts { whole.design.parts.has(part) and fewer.centers[index] == whole.center_of(part) }
-  require every rule in fewer.design.rules {
-    whole.design.rules.has(rule) and every tag in rule.tags() { whole.design.index_of(tag) is none or fewer.design.index_of(tag) is not none }
+  require every index, part in fewer.design.parts {
+    whole.design.parts.has(part) and fewer.centers[index] == whole.center_of(part)
   }
+
+  require every rule in fewer.design.rules {
+    whole.design.rules.has(rule) and every tag in rule.tags() {
+      whole.design.index_of(tag) is none or fewer.design.index_of(tag) is not none
+    }
+  }
+
   claim fewer.is_sound()
 
   prove fewer.has_sound_walls()
   prove fewer.has_sound_places()
-  prove every tag: Text { fewer.design.index_of(tag) is none or fewer.outline_of(tag) == whole.outline_of(tag) }
+  prove every tag: Text {
+    fewer.design.index_of(tag) is none or fewer.outline_of(tag) == whole.outline_of(tag)
+  }
 }
 
 // Every chosen part exactly once, with its place.

@@ -29,13 +29,40 @@ pub data Wall { first: Size, second: Size, thickness: Int }
 
 // It's none unless there are two parts.
 pub fn thinnest_wall(proposal: Proposal) -> Wall? {
+  claim (result is none) == (proposal.centers.size < 2)
+  claim if result is some(wall) {
+    wall.first < wall.second < proposal.centers.size
+      and wall == wall_between(proposal, wall.first, wall.second)
+      and every b in 0..proposal.centers.size {
+        every a in 0..b { wall.thickness <= wall_between(proposal, a, b).thickness }
+      }
+  }
+
+  // The sheet never shows a wall that's thinner than the minimum.
+  claim if result is some(wall) and proposal.accepted_diameter() is not none {
+    wall.thickness >= proposal.design.limits.wall
+  }
+
   var walls = List<Wall>()
   for second in 0..proposal.centers.size {
+    invariant every b in 0..second {
+      every a in 0..b { walls.has(wall_between(proposal, a, b)) }
+    }
+
+    spec before = walls
     for first in 0..second {
-      thickness = gap_between(proposal.outline(first), proposal.outline(second))
-      walls.push(Wall { first, second, thickness })
+      invariant walls.starts_with(before)
+      invariant every a in 0..first { walls.has(wall_between(proposal, a, second)) }
+
+      walls.push(wall_between(proposal, first, second))
     }
   }
 
   walls.min_by(wall => wall.thickness)
+}
+
+fn wall_between(proposal: Proposal, first: Size, second: Size) -> Wall {
+  require first < second < proposal.centers.size
+
+  Wall { first, second, thickness: gap_between(proposal.outline(first), proposal.outline(second)) }
 }
