@@ -20,16 +20,19 @@ pub view KeepButton() {
 }
 
 pub view Comparison(on.open) {
-  live entries = shortlist.kept.sorted_by(entry => entry.proposal.diameter)
+  // A saved layout that the judge refuses goes last, and no other is compared with it.
+  live entries =
+    shortlist.kept.sorted_by(entry => (entry.verdict() is not :fits(_), entry.proposal.diameter))
+  live widest = @entries.map(entry => entry.proposal.diameter).max()
 
   <main class="desk" tabindex="-1">
-    if @entries.first() is some(thinnest) and @entries.last() is some(widest) {
+    if @entries.first() is some(thinnest) and @widest is some(widest) {
       <h2>"Thinnest first, all at one scale"</h2>
       <div class="cards">
         for index, entry in @entries key index {
           <Card
             entry={entry}
-            frame={Frame.around(widest.proposal.diameter)}
+            frame={Frame.around(widest)}
             least={thinnest.proposal.diameter}
             on.open={on.open()}
           />
@@ -50,13 +53,15 @@ view Card(entry: Concept, frame: Frame, least: Int, on.open) {
       <Parts proposal={entry.proposal} frame={frame}/>
     </svg>
     <div class="row">
-      if entry.verdict() is :fits(diameter) {
-        <strong>"Ø {mm(diameter)} mm"</strong>
-        <span class="badge" class.success={diameter == least}>
-          if diameter == least { "thinnest" } else { {signed_mm(diameter - least)} }
-        </span>
-      } else {
-        <strong class="danger">"No fit found"</strong>
+      match entry.verdict() {
+        :searching => <strong class="muted">"Not packed yet"</strong>
+        :no_fit_found => <strong class="danger">"No fit found"</strong>
+        :fits(diameter) => {
+          <strong>"Ø {mm(diameter)} mm"</strong>
+          <span class="badge" class.success={diameter == least}>
+            if diameter == least { "thinnest" } else { {signed_mm(diameter - least)} }
+          </span>
+        }
       }
     </div>
     <h3>{entry.title}</h3>
