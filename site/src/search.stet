@@ -38,6 +38,9 @@ pub fn search(
 ) -> Proposal {
   claim result.design == design
 
+  // The page shows hundredths, so any other diameter would read thinner than it is.
+  claim result.diameter % 10 == 0
+
   found = explore(design, previous, tries, seed)
   if found.accepted_diameter() is not none { return found }
   simpler_miss(found, tries / 4) else found
@@ -61,7 +64,7 @@ fn simpler_miss(miss: Proposal, tries: Int) -> Proposal? {
 }
 
 fn explore(design: Design, previous: Proposal, tries: Int, seed: Int) -> Proposal {
-  claim result.design == design
+  claim result.design == design and result.diameter % diameter_step == 0
 
   var rng = random.new(seed)
   springs = Springs(design)
