@@ -1,0 +1,106 @@
+// The proofs stop at one change and one layout. This follows a whole session through the page, and
+// reads the three main rules off the sheet that comes of it.
+import random
+import test_tabs { BrowserTab, css }
+import ./catalog { Model }
+import ./helpers { diameter, enter, finish_search, micrometers_in, open_with, pin }
+
+with test_tabs
+
+// What the planner has asked for. The pin is in whole millimeters.
+data Wish { tag: Text, model: Model, pin: (Int, Int)? }
+
+fn Wish.label(self) -> Text { "{@tag} {@model.title}" }
+
+// A round part, as the sheet gives it.
+data Disc { x: Int, y: Int, width: Int }
+
+fn expect_on_sheet(tab: BrowserTab, wishes: [Wish], wall: Int) {
+  tab.click("Concept sheet")
+  rows = tab.texts(css(".parts td")).chunks(5).map(cells => cells.list())
+  expect rows.map(cells => cells[0]) == wishes.map(wish => wish.tag)
+
+  var discs = List<Disc>()
+  for index, wish in wishes {
+    cells = rows[index]
+    disc = Disc {
+      x: micrometers_in(cells[3]),
+      y: micrometers_in(cells[4]),
+      width: micrometers_in(cells[2].replace("Ø ", "")),
+    }
+
+    expect cells[1]
+      == if wish.pin is none { "{wish.model.title}" } else { "{wish.model.title} (pinned)" }
+    if wish.pin is some((x, y)) { expect (disc.x, disc.y) == (1000 * x, 1000 * y) }
+    expect 2.0 * F64(disc.x).hypot(F64(disc.y)) <= F64(diameter(tab) - disc.width - 800)
+    for other in discs {
+      expect F64(disc.x - other.x).hypot(F64(disc.y - other.y))
+        >= F64((disc.width + other.width) / 2 + wall)
+    }
+
+    discs.push(disc)
+  }
+
+  tab.click("Workbench")
+}
+
+test "through any session, the sheet has each part once, at its pin and a wall from the rest" {
+  set_time_limit(120s)
+  var rng = random.new(each(0..6))
+  tab = open_with(["Suction"])
+  var wishes: List<Wish> = [Wish { tag: "S1", model: :suction, pin: none }]
+  var wall = 200
+  for _ in 0..20 {
+    before = (copy wishes, wall)
+    index = rng.below(wishes.size)
+    label = wishes[index].label()
+    match rng.below(8) {
+      0..=1 => {
+        var number = 1
+        while wishes.any(wish => wish.tag == "S{number}") { number += 1 }
+        tab.click("Add Forward water")
+        wishes.push(Wish { tag: "S{number}", model: :water, pin: none })
+      }
+      2..=3 => {
+        // Pins that are 3 mm apart leave room for any of these parts.
+        (x, y) = (3 * rng.below(3) - 3, 3 * rng.below(3) - 3)
+        if wishes.any(wish => wish.pin == (x, y)) { continue }
+        pin(tab, label, "{x}", "{y}")
+        wishes[index].pin = (x, y)
+        expect_on_sheet(tab, wishes, wall)
+        continue
+      }
+      4 => if wishes[index].pin is not none {
+        tab.press_in(label, "enter")
+        wishes[index].pin = none
+      }
+      5 => if wishes.size > 1 {
+        tab.press_in(label, "delete")
+        _ = wishes.remove(index)
+      }
+      6 => {
+        tab.focus(label)
+        tab.type("Model", "Suction")
+        wishes[index].model = :suction
+      }
+      else => {
+        wall = 100 + 100 * rng.below(9)
+        tab.click("Target and walls")
+        enter(tab, "Minimum wall", "0.{wall / 100}")
+      }
+    }
+
+    // These come before most of those searches have answered.
+    match rng.below(6) {
+      0 => tab.reload()
+      1 if (wishes, wall) != before => {
+        tab.click("Undo")
+        (wishes, wall) = before
+      }
+      else => {}
+    }
+
+    finish_search()
+    expect_on_sheet(tab, wishes, wall)
+  }
+}
