@@ -1,7 +1,7 @@
 // A failed search is reported as no fit found, and never as impossible. Each place where one can
 // show is read back word for word, and the rest of the page is searched for anything stronger.
 import sim { always }
-import test_tabs { BrowserTab, css }
+import test_tabs { BrowserTab, css, wait }
 import ./helpers { choose, enter, finish_studies, headline, open_with, pin, prices }
 
 const overstatements = [
@@ -85,6 +85,14 @@ test "the chart says no fit found, at some widths or at all of them" with test_t
   expect tab.texts(css(".readout .badge")) == ["No fit found within target: 0.20 mm over"]
   watch(tab, () => tab.click("Swap to 4.2 mm channel"))
   expect headline(tab) == "No fit found"
+}
+
+test "the chart says nothing of a width that it hasn't tried yet" with test_tabs {
+  tab = open_with(["4.2 mm channel", "Suction"])
+  expect tab.texts(css(".outcome")) == ["…"; 7]
+  wait(10ms)
+  expect tab.texts(css(".outcome")).join(" ") == "4.21 … … … … … …"
+  expect tab.texts(css(".trade-off .hint")) == ["Trying each width… Click a point to swap T1."]
 }
 
 test "the sheet says no fit found, but not while the search is running" with test_tabs {
