@@ -42,9 +42,13 @@ A search in floating point proposes layouts, and a small judge in whole micromet
 
 **How far off it may be**
 
-The diameter is the smallest *found*, and these figures are measurements, not bounds. The first one shown has been about 4% wider than a long search's. Once the prices were in, *Search longer* gained at most 0.04 mm on 40 tips of up to a dozen parts, and at most 0.17 mm, or 1.4%, on 20 tips of 16 to 24 parts. A full tip of 24 has no additions to price, so it gains nothing that way.
+The diameter is the smallest *found*, and these figures are measurements, not bounds. The first one shown has been almost 7% wider than one found later. Once the prices were in, further searching has still gained 0.13 mm on a tip of 12 parts, and 0.23 mm, or 2.2%, on one of 14. A full tip of 24 has no additions to price, so pricing never makes it thinner.
 
-A price comes from one ordinary search, so it may be too high by a few percent of the diameter, and the tip then gets thinner after the click. The same goes for the chart, where a wider channel now and then shows a slightly thinner tip.
+**A price can be far too high, even by the whole of it.** It comes from one ordinary search. The click gives that diameter, and the tip may then get thinner, but not wider. Of 332 additions to 66 tips of 5 to 14 parts, 255 came to rest at their price, and 22 at more than 0.2 mm below it. The worst were 0.59 mm too high, or 6.6% of the diameter. Larger tips weren't measured.
+
+For instance, start from Two-channel therapeutic, pin C1 at −0.90, 1.90 before the prices are in, and add a Hotaru Bright. At 8.86 a Hitomi Nano is priced +0.74, but with it the tip rests at 9.01. A Hotaru Slim is priced +0.39, and turns out to be free. So before you give up on a part, add it, wait for the prices and press *Search longer*.
+
+The costs, the savings and the chart come from the same kind of search. In the chart, a wider channel now and then shows a slightly thinner tip.
 
 ## Where the brief was silent
 

@@ -79,6 +79,23 @@ test "a pinned part stays put in a thinner tip" {
     == "C1 | Hitomi 4K (pinned) | 3.4 × 2.6 | -0.900 | 1.900"
 }
 
+// README.md quotes these figures for how far off a price may be, so change the two together.
+test "a price that's far too high is what the click gives, and the tip then only gets thinner" {
+  set_time_limit(240s)
+  tab = open_tab("/")
+  start_from(tab, "Two-channel therapeutic")
+  pin(tab, "C1 Hitomi 4K", "-0.90", "1.90")
+  choose(tab, "Add Hotaru Bright")
+  expect settled_diameter(tab) == 8860
+  expect tab.texts(css("#price-camera_nano")) == ["+0.74"]
+  expect tab.screen().contains("Further searching may bring that down, even to nothing.")
+
+  choose(tab, "Add Hitomi Nano")
+  expect diameter(tab) == 9600
+  always(() => diameter(tab) <= 9600, () => finish_studies())
+  expect settled_diameter(tab) == 9010
+}
+
 test "where nothing thinner turns up, nothing moves" {
   tab = open_with(["2.8 mm channel"])
   expect settled_diameter(tab) == 3800 and tab.texts(css("#price-suction")) == ["+2.01"]

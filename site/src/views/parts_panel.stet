@@ -10,7 +10,7 @@ import ./price { Price }
 
 pub view PartsPanel() {
   <p class="hint">
-    "Click a part to add it. Its price is the diameter that it would add, in millimeters."
+    "Click a part to add it. Its price is the diameter that it would add, in millimeters. Further searching may bring that down, even to nothing."
   </p>
   if studio.chosen.parts.size >= max_parts - 1 {
     <p class="alert">
