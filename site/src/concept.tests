@@ -1,3 +1,4 @@
+import json
 import ./changes { design_of }
 import ./geometry { Point }
 
@@ -21,4 +22,13 @@ test "a miss reads no fit found only if it's the search's answer for the chosen 
   expect concept.verdict() == :no_fit_found
   expect Concept { ..concept, is_draft: true }.verdict() == :searching
   expect Concept { ..concept, design: design_of([:water]) }.verdict() == :searching
+}
+
+test "a saved layout is refused if it has a part twice, or a part with no place" {
+  centers = [Point { x: 0, y: 0 }, Point { x: 3000, y: 0 }]
+  proposal = Proposal { design: design_of([:suction, :suction]), centers, diameter: 8600 }
+  saved = json.encode(proposal)
+  expect json.try_decode<Proposal>(saved) == proposal
+  expect json.try_decode<Proposal>(saved.replace("S2", "S1")) is none
+  expect json.try_decode<Proposal>(saved.replace(`{"x":0,"y":0},`, "")) is none
 }
