@@ -207,7 +207,6 @@ fn remove(edit design: Design, tag: Str) {
   feature = design.feature_of(design.part(tag) else return)
   prove every part in design.parts { feature.tags.has(part.tag) == goes_with(design, tag, part) }
   prove every named in feature.tags { has_tag(gone, named) }
-  prove every part in gone { feature.tags.has(part.tag) }
   prove every rule in design.rules {
     rule.tags().any(named => feature.tags.has(named)) == names_any(rule, gone)
   }

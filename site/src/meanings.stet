@@ -22,8 +22,6 @@ pub proof fn what_next_to_means(proposal: Proposal, a: Size, b: Size, p: Point, 
   claim if is_kept { come_within(first, second, gap) }
   claim if covers(first, p) and covers(second, q) and distance_squared(p, q) < gap * gap { is_kept }
 
-  tag_finds_its_part(proposal, a)
-  tag_finds_its_part(proposal, b)
   if is_kept {
     spots.spots_are_within(first, second, gap)
   } else if covers(first, p) and covers(second, q) {
@@ -41,8 +39,6 @@ pub proof fn what_opposite_means(proposal: Proposal, a: Size, b: Size) {
   claim if is_kept { go_the_same_way(outward, inward, five_degrees) }
   claim if go_the_same_way(outward, inward, nearly_five_degrees) { is_kept }
 
-  tag_finds_its_part(proposal, a)
-  tag_finds_its_part(proposal, b)
   alignment_is_an_angle(proposal.centers[a], Point {
     x: -proposal.centers[b].x,
     y: -proposal.centers[b].y,
@@ -78,13 +74,7 @@ pub proof fn what_at_the_rim_means(proposal: Proposal, index: Size, side: Side, 
     is_kept
   }
 
-  tag_finds_its_part(proposal, index)
   alignment_is_an_angle(proposal.centers[index], side.direction)
   if is_kept { spots.spot_is_outside(outline, rim) }
   if outline.is_inside(rim) and covers(outline, p) { points.points_are_inside(outline, rim, p) }
-}
-
-proof fn tag_finds_its_part(proposal: Proposal, index: Size) {
-  require index < proposal.centers.size
-  claim proposal.outline_of(proposal.design.parts[index].tag) == proposal.outline(index)
 }

@@ -52,7 +52,6 @@ pub fn thinnest_wall(proposal: Proposal) -> Wall? {
     spec before = walls
     for first in 0..second {
       invariant walls.starts_with(before)
-      invariant every a in 0..first { walls.has(wall_between(proposal, a, second)) }
 
       walls.push(wall_between(proposal, first, second))
     }

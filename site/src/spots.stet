@@ -49,14 +49,12 @@ pub proof fn spots_are_within(a: Outline, b: Outline, gap: Length) {
     y: max(0, (a.center.y - b.center.y).abs() - a.shape.half_height - b.shape.half_height),
   })
 
-  prove way.squared() <= n * n
-  (p, q) = (toward_edge(a, from, way, n), toward_edge(b, to, way.back(), n))
   edge_is_covered(a, from, way, n)
   edge_is_covered(b, to, way.back(), n)
   rest_of_the_way(from, to, a.shape.radius, b.shape.radius, gap)
-  these_are_within(a, b, gap, p, q)
 }
 
+// With a radius taken off each end of the way, no more than the gap is left.
 proof fn rest_of_the_way(from: Step, to: Step, first: Int, last: Int, gap: Int) {
   spec n = first + last + gap
   spec way = to.plus(from.back())
@@ -69,14 +67,7 @@ proof fn rest_of_the_way(from: Step, to: Step, first: Int, last: Int, gap: Int) 
       .squared()
     <= (gap * n) * (gap * n)
 
-  prove from.times(n).plus(way.times(first)).plus(to.times(n).plus(way.back().times(last)).back())
-    == way.back().times(gap)
   stretched(way.back(), n, gap)
-}
-
-proof fn these_are_within(a: Outline, b: Outline, gap: Int, p: Spot, q: Spot) {
-  require covers_spot(a, p) and covers_spot(b, q) and are_near(p, q, gap)
-  claim come_within(a, b, gap)
 }
 
 // Whether some spot of the outline is farther than `radius` from the axis.
@@ -102,8 +93,9 @@ pub proof fn spot_is_outside(outline: Outline, radius: Int) {
 
   no_longer(step_to(center), corner)
   root = outline.reach() - shape.radius - 1
+
+  // Heron's first guess is the last whole number below that distance.
   prove root >= 0 and root * root < corner.squared() <= (root + 1) * (root + 1)
-  product_grows(root + 1, root + 1, radius - shape.radius, radius - shape.radius)
   prove radius <= root + shape.radius
   n = corner.squared() + root * root
   heron(corner, root, shape.radius)
@@ -116,6 +108,7 @@ pub proof fn spot_is_outside(outline: Outline, radius: Int) {
   )
 }
 
+// That fraction keeps the spot within the outline, and still takes it past `root + radius`.
 proof fn heron(corner: Step, root: Int, radius: Int) {
   require root >= 0 and root * root < corner.squared() <= (root + 1) * (root + 1)
   require 0 <= radius < corner.squared()
@@ -130,25 +123,16 @@ proof fn heron(corner: Step, root: Int, radius: Int) {
   spare = n * n + 2 * root * radius * n - radius * radius * excess
   prove at.squared() - ((root + radius) * n) * ((root + radius) * n) == excess * spare
   has_spare(n, root, radius, excess)
-  product_grows(1, 1, excess, spare)
 }
 
 proof fn has_spare(n: Int, root: Int, radius: Int, excess: Int) {
   require 0 <= radius < n and root >= 0 and excess <= 2 * root + 1
   claim n * n + 2 * root * radius * n > radius * radius * excess
-
-  mul_monotonic(excess, 2 * root + 1, radius * radius)
-  mul_monotonic(radius, n, root * radius)
 }
 
 proof fn this_is_beyond(outline: Outline, radius: Int, farther: Int, spot: Spot) {
   require covers_spot(outline, spot) and is_beyond(spot, farther) and radius <= farther
   claim goes_beyond(outline, radius)
-
-  n = spot.fineness
-  product_grows(radius, n, farther, n)
-  product_grows(radius * n, radius * n, farther * n, farther * n)
-  prove is_beyond(spot, radius)
 }
 
 // The spot at `from + way * radius / n`.
@@ -163,7 +147,7 @@ proof fn edge_is_covered(outline: Outline, from: Step, way: Step, n: Int) {
   (center, shape) = (outline.center, outline.shape)
   at = toward_edge(outline, from, way, n).at
   stays_beside(from.x, center.x, shape.half_width, n)
-  stays_beside(from.y, center.y, shape.half_height, n)
+  stays_beside(from.y, center.y, shape.half_height, n)  // So `from` is in the magnified core.
   no_longer(
     Step {
       x: max(0, (at.x - center.x * n).abs() - shape.half_width * n),
@@ -171,15 +155,11 @@ proof fn edge_is_covered(outline: Outline, from: Step, way: Step, n: Int) {
     },
     way.times(shape.radius),
   )
-  stretched(way, n, shape.radius)
 }
 
 proof fn stays_beside(at: Int, center: Int, half: Int, n: Int) {
   require n > 0 and center - half <= at <= center + half
   claim center * n - half * n <= at * n <= center * n + half * n
-
-  mul_monotonic(center - half, at, n)
-  mul_monotonic(at, center + half, n)
 }
 
 proof fn stretched(u: Step, length: Int, factor: Int) {
