@@ -19,26 +19,50 @@ A concept configurator that packs a camera, lights, jets, steering wires and cha
 
 A search in floating point proposes layouts, and a small judge in whole micrometers accepts or refuses each one. Saved layouts are judged again when they're loaded.
 
-**Proved**
+**Proved of a layout**
 
 - In an accepted layout, no point of one part is closer than the minimum wall to any point of another, and none is in the outer wall. Points are on a grid of micrometers, and each part has the size that the catalog gives.
-- In an accepted layout, every pinned part is exactly at its pin. Adding or swapping a part, pinning another, or changing a rule or a wall leaves a pin as it is.
+- In an accepted layout, every pinned part is exactly at its pin.
 - A layout lists every part of its design exactly once, and no two parts share a tag.
-- A concept's verdict has a diameter only if its layout is accepted, and is for exactly the design that's chosen.
-- The judge accepts a proposal exactly when it passes the checks of its walls, its pins and every rule. That the checks for next to, opposite and at the rim mean what's said below is only tested, except that opposite parts are proved to be more than 90° apart.
-- The empty tube and the features' costs add up to the whole diameter.
+- The judge accepts a proposal exactly when it passes the checks of its walls, its pins and every rule.
+- A rule that passes means what's said under "Where the brief was silent". One that's met in that sense passes, except at its very edge: an angle over 4.97°, or a distance that no point of the grid is strictly within. The proofs give 5° and 4.97° by their cosines, and those two numbers are only tested.
+- The thinnest wall that's worked out for the sheet is the thinnest, and in an accepted layout it's no less than the minimum.
+
+**Proved of a change**
+
+- A pin lands where it's put, and a release frees it. No change, including a removal, alters a pin that it isn't about.
+- An addition brings one loose part of its model, or two wires, unless there's no room among the 24 or that pair is already there. The other parts and rules stay, and each new rule names a new part.
+- A removal takes just that part or pair, and the rules that name it. What's left of an accepted layout is accepted, in the same tube.
+- A swap changes only that part's model, and a change to the rules or the walls changes only those.
+
+**Proved of verdicts, prices and costs**
+
+- Once the search for exactly the chosen design has answered, the verdict is its diameter if the judge accepts it, and no fit found if not. Until then it's neither. Working out a verdict never panics.
+- A search's diameter is a whole hundredth of a millimeter.
+- A search's answer replaces an accepted tip exactly when it's a thinner accepted layout of the same design, and it never changes the design.
+- A price, whether a diameter or no fit found, comes only from an answer that was recorded for that change to that tip.
 - An addition is never quoted a diameter below the tip's own, so its price isn't negative.
 - Each tip that's priced with one more feature yields an accepted layout of the chosen design that's no wider. Those are remembered until a reload, and no price is given for a tip that's wider than one of them.
-- A search's answer replaces an accepted tip exactly when it's a thinner accepted layout of the same design, and it never changes the design.
+- Each part is in one feature, and each feature has one cost, which isn't negative. The empty tube and the costs add up to the whole diameter.
+
+The proofs stop at those values. None says that a click makes the right change, that a view shows what it's given, or that the search ends, never panics or finds anything.
+
+**Checked as it runs**
+
+- A new part's tag isn't taken. That's checked at every addition, and the proof that tags differ relies on it.
+- A saved design has at most 24 parts and no tag twice, and its layout has a place for each part.
+- An answer that's recorded as an addition's price has the tip's own parts, rules and walls.
 
 **Only tested**
 
-- A failed search reads "No fit found", never "impossible". It shows the nearest attempt and what that missed, and gives no diameter or sheet.
+- A failed search reads "No fit found", never "impossible", on the workbench, the prices, the chart, the sheet and the shortlist. Each is read back word for word, and the text of every view is searched for a list of stronger phrases. The workbench shows the nearest attempt and what that missed, and there's no diameter or sheet.
 - The search finds a fit, and a small one. It comes within 0.02 mm of the known optimum for 1, 2, 3, 5, 7 and 10 equal circles, and four seeds agree to about 0.05 mm on the samples.
-- Adding or removing a feature changes just its own parts and rules, and a removal leaves the other pins alone.
-- Each cost is the right one and isn't negative, and a quoted price is what the change then costs.
+- The judge refuses a wall only if it's really too thin.
+- A jet, a second light and a pair of wires bring the right rules.
+- Each cost is the right one, and a quoted price is what the change costs at first.
 - The page moves to a thinner tip that pricing finds, comes to rest, and then gives every price.
-- Everything that the page draws and does, including the sheet, dragging, Undo, saving and two tabs at once.
+- Through random sessions with round parts, the sheet's own figures have each part once, at its pin and a wall from the rest.
+- Everything else that the page draws and does, including dragging, Undo, saving and two tabs at once.
 
 **How far off it may be**
 
@@ -52,7 +76,7 @@ The costs, the savings and the chart come from the same kind of search. In the c
 
 ## Where the brief was silent
 
-- **Next to** means no farther apart than the minimum wall and the slack. **Opposite** means within 5° of a straight line through the axis, with both centers at least 0.25 mm from it. **At the rim** means within the slack of the outer wall, and within 5° of the named side.
+- **Next to** means no farther apart than the minimum wall and the slack. **Opposite** means within 5° of a straight line through the axis, with both centers at least 0.25 mm from it. **At the rim** means within the slack of the outer wall, with its center within 5° of the named side and at least 0.25 mm from the axis.
 - Square modules stay upright, so that the picture does. A pin is measured from the tube's axis.
 - A feature's cost depends on what came before it, since a small part may fit in a gap for free.
 - Diameters are rounded up to 0.01 mm, and walls down. The search leaves 2 µm to spare, so parts that would fit 5.80 mm exactly are reported as 5.81.
@@ -65,7 +89,8 @@ All of it is in site/src.
 
 | | |
 |-|-|
-| The rules | `geometry`, `points`, `catalog`, `design`, `changes`, `layout` (the judge), `concept`, `quotes` |
+| The rules | `geometry`, `catalog`, `design`, `changes`, `layout` (the judge), `concept`, `quotes` |
+| Proofs of what the judge's formulas mean | `meanings`, `points`, `spots`, `angles` |
 | The search | `search`, `springs` and `descent` (those two run as Wasm), `costs` |
 | Samples, figures and words | `presets`, `measures`, `units`, `wording` |
 | The page's state | `studio`, `studies`, `shortlist` |
