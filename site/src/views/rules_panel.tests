@@ -52,3 +52,13 @@ test "a rule that's unfinished, circular or repeated is turned down" {
   expect tab.texts(css(".rules span")) == ["J1 next to C1", "C1 opposite J1"]
   expect tab.count(role(:alert)) == 0
 }
+
+test "wires that are pinned at the very limit of their rules fit" {
+  tab = open_with(["Up/down wires"])
+  pin(tab, "WU Up/down wires", "0", "3.2")
+
+  // The first is exactly the slack from the outer wall, and the second is 4.98° off.
+  (x, y) = each(("0", "-3"), ("0.27", "-3.1"))
+  pin(tab, "WD Up/down wires", x, y)
+  expect headline(tab) == "Ø 7.80 mm"
+}
