@@ -5,12 +5,12 @@ import ./points { Step, step_to }
 
 // The square of an angle's cosine, in millionths. The prover knows no trigonometry.
 pub const five_degrees = 992_404
-pub const nearly_five_degrees = 992_494
+pub const nearly_five_degrees = 992_405
 
 fn degrees_of(angle: Int) -> F64 { (F64(angle) / 1e6).sqrt().acos().to_degrees() }
 
 expect 4.999 < degrees_of(five_degrees) <= 5.0
-expect 4.97 <= degrees_of(nearly_five_degrees) < 4.971
+expect 4.999 < degrees_of(nearly_five_degrees) < degrees_of(five_degrees)
 
 pub spec fn is_within_angle(u: Step, v: Step, angle: Int) -> Bool {
   dot = u.x * v.x + u.y * v.y

@@ -20,7 +20,9 @@ pub proof fn what_next_to_means(proposal: Proposal, a: Size, b: Size, p: Point, 
   spec second = proposal.outline(b)
   spec gap = proposal.design.limits.wall + proposal.design.limits.slack
   claim if is_kept { come_within(first, second, gap) }
-  claim if covers(first, p) and covers(second, q) and distance_squared(p, q) < gap * gap { is_kept }
+  claim if covers(first, p) and covers(second, q) and distance_squared(p, q) <= gap * gap {
+    is_kept
+  }
 
   if is_kept {
     spots.spots_are_within(first, second, gap)
@@ -69,7 +71,7 @@ pub proof fn what_at_the_rim_means(proposal: Proposal, index: Size, side: Side, 
   }
 
   claim if covers(outline, p)
-      and (rim < 0 or step_to(p).squared() > rim * rim)
+      and (rim < 0 or step_to(p).squared() >= rim * rim)
       and go_the_same_way(outward, toward(side), nearly_five_degrees) {
     is_kept
   }

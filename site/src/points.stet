@@ -1,6 +1,6 @@
 // geometry.stet judges outlines by formulas. This file proves that those formulas say the right
 // thing about the points that the outlines cover. None of it is built into the page.
-import ./geometry { Length, Outline, Point, are_apart }
+import ./geometry { Length, Outline, Point, are_apart, are_within }
 
 pub spec data Step { x: Int, y: Int }
 
@@ -37,6 +37,7 @@ pub spec fn covers(outline: Outline, point: Point) -> Bool {
 pub proof fn points_are_apart(a: Outline, b: Outline, gap: Length, p: Point, q: Point) {
   require are_apart(a, b, gap) and covers(a, p) and covers(b, q)
   claim distance_squared(p, q) >= gap * gap
+  claim distance_squared(p, q) > gap * gap or are_within(a, b, gap)
 
   // If p and q were nearer, the way from one core to the other through them would be too short.
   between = Step { x: p.x - q.x, y: p.y - q.y }
@@ -48,7 +49,7 @@ pub proof fn points_are_apart(a: Outline, b: Outline, gap: Length, p: Point, q: 
   }
 
   no_longer(shortest, between.plus(within))
-  if between.squared() < gap * gap {
+  if between.squared() <= gap * gap {
     triangle(between, gap, within, a.shape.radius + b.shape.radius)
   }
 }
