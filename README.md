@@ -25,7 +25,7 @@ A search in floating point proposes layouts, and a small judge in whole micromet
 - In an accepted layout, every pinned part is exactly at its pin.
 - A layout lists every part of its design exactly once, and no two parts share a tag.
 - The judge accepts a proposal exactly when it passes the checks of its walls, its pins and every rule.
-- A rule that passes means what's said under "Where the brief was silent". One that's met in that sense passes, except at its very edge: an angle over 4.97°, or a distance that no point of the grid is strictly within. The proofs give 5° and 4.97° by their cosines, and those two numbers are only tested.
+- A rule that passes means what's said under "Where the brief was silent". One that's met in that sense passes, even at its limit, unless that's by an angle over 4.999°, or a distance that no point of the grid is within. The proofs give 5° and 4.999° by their cosines, and those two numbers are only tested.
 - The thinnest wall that's worked out for the sheet is the thinnest, and in an accepted layout it's no less than the minimum.
 
 **Proved of a change**

@@ -28,6 +28,6 @@ pub proof fn alignment_is_an_angle(a: Point, b: Point) {
 
   (dot, cross) = (a.x * b.x + a.y * b.y, (a.x * b.y - a.y * b.x).abs())
   prove dot * dot + cross * cross == step_to(a).squared() * step_to(b).squared()
-  product_grows(1000 * cross, 1000 * cross, 87 * dot, 87 * dot)
-  product_grows(87 * dot, 87 * dot, 1000 * cross, 1000 * cross)
+  product_grows(1_000_000 * cross, 1_000_000 * cross, 87_487 * dot, 87_487 * dot)
+  product_grows(87_487 * dot, 87_487 * dot, 1_000_000 * cross, 1_000_000 * cross)
 }

@@ -48,6 +48,12 @@ pub fn Outline.is_inside(self, radius: Int) -> Bool {
   room >= 0 and @corner_distance_squared() <= room * room
 }
 
+// Whether some of the outline is at least `radius` from the axis.
+pub fn Outline.reaches(self, radius: Int) -> Bool {
+  room = radius - @shape.radius
+  room <= 0 or @corner_distance_squared() >= room * room
+}
+
 // The distance between the edges, rounded down. It's negative if they overlap.
 pub fn gap_between(a: Outline, b: Outline) -> Int {
   claim every gap: Length { (gap <= result) == are_apart(a, b, gap) }
@@ -62,8 +68,8 @@ pub fn Outline.reach(self) -> Int {
   @shape.radius + (if root * root == squared { root } else { root + 1 })
 }
 
-// Two directions count as the same within 5°, whose tangent is just over 87 thousandths.
-pub const tangent_per_mille = 87
+// Two directions count as the same within 5°, whose tangent is just over this many millionths.
+const tangent_per_million = 87_487
 
 // A center that's nearer to the axis than this isn't on any side of it.
 pub const least_offset = 250
@@ -72,7 +78,10 @@ pub const least_offset = 250
 pub fn are_aligned(a: Point, b: Point) -> Bool {
   along = a.x * b.x + a.y * b.y
   aside = (a.x * b.y - a.y * b.x).abs()
-  a.is_off_axis() and b.is_off_axis() and along > 0 and aside * 1000 <= along * tangent_per_mille
+  a.is_off_axis()
+    and b.is_off_axis()
+    and along > 0
+    and aside * 1_000_000 <= along * tangent_per_million
 }
 
 pub fn are_opposite(a: Point, b: Point) -> Bool {

@@ -213,7 +213,7 @@ pub fn Proposal.keeps(self, rule: Rule) -> Bool {
     :at_rim(tag, side) => {
       outline = @outline_of(tag) else return false
       are_aligned(outline.center, side.direction)
-        and not outline.is_inside(@inner_radius() - limits.slack)
+        and outline.reaches(@inner_radius() - limits.slack)
     }
   }
 }

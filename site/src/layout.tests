@@ -48,8 +48,8 @@ test "a part that's 6° from opposite is refused" {
 }
 
 test "a part at the rim has to be near it, on the side that's named" {
-  expect faults_with("WU", 0, 3151) == []
-  (x, y) = each((0, 3150), (-3300, 0), (400, 3250))
+  expect faults_with("WU", 0, 3150) == []
+  (x, y) = each((0, 3149), (-3300, 0), (400, 3250))
   expect faults_with("WU", x, y) == [:broken(:at_rim("WU", :top))]
 }
 

@@ -5,7 +5,7 @@ import ./design { Side }
 import ./geometry { Point }
 import ./layout { Layout, Proposal }
 import ./points { Step, covers, distance_squared, step_to }
-import ./spots { come_within, goes_beyond }
+import ./spots { come_within, goes_as_far }
 
 pub proof fn every_rule_is_kept(layout: Layout) {
   claim every rule in layout.proposal.design.rules { layout.proposal.keeps(rule) }
@@ -63,11 +63,11 @@ pub proof fn what_at_the_rim_means(proposal: Proposal, index: Size, side: Side, 
   spec outline = proposal.outline(index)
   spec outward = step_to(proposal.centers[index])
 
-  // The rim is whatever is farther than this from the axis.
+  // The rim is whatever is at least this far from the axis.
   spec rim =
     proposal.diameter / 2 - proposal.design.limits.outer_wall - proposal.design.limits.slack
   claim if is_kept {
-    goes_beyond(outline, rim) and go_the_same_way(outward, toward(side), five_degrees)
+    goes_as_far(outline, rim) and go_the_same_way(outward, toward(side), five_degrees)
   }
 
   claim if covers(outline, p)

@@ -58,6 +58,7 @@ pub proof fn points_are_apart(a: Outline, b: Outline, gap: Length, p: Point, q: 
 pub proof fn points_are_inside(outline: Outline, radius: Int, p: Point) {
   require outline.is_inside(radius) and covers(outline, p)
   claim p.x * p.x + p.y * p.y <= radius * radius
+  claim p.x * p.x + p.y * p.y < radius * radius or outline.reaches(radius)
 
   to_core = Step { x: p.x, y: p.y }.plus(from_core(outline, p).back())
   to_corner = Step {

@@ -70,18 +70,18 @@ proof fn rest_of_the_way(from: Step, to: Step, first: Int, last: Int, gap: Int) 
   stretched(way.back(), n, gap)
 }
 
-// Whether some spot of the outline is farther than `radius` from the axis.
-pub spec fn goes_beyond(outline: Outline, radius: Int) -> Bool {
-  any spot: Spot { covers_spot(outline, spot) and is_beyond(spot, radius) }
+// Whether some spot of the outline is at least `radius` from the axis.
+pub spec fn goes_as_far(outline: Outline, radius: Int) -> Bool {
+  any spot: Spot { covers_spot(outline, spot) and is_as_far(spot, radius) }
 }
 
-spec fn is_beyond(spot: Spot, radius: Int) -> Bool {
-  radius < 0 or spot.at.squared() > (radius * spot.fineness) * (radius * spot.fineness)
+spec fn is_as_far(spot: Spot, radius: Int) -> Bool {
+  radius < 0 or spot.at.squared() >= (radius * spot.fineness) * (radius * spot.fineness)
 }
 
 pub proof fn spot_is_outside(outline: Outline, radius: Int) {
-  require not outline.is_inside(radius) and step_to(outline.center).squared() > outline.shape.radius
-  claim goes_beyond(outline, radius)
+  require outline.reaches(radius) and step_to(outline.center).squared() > outline.shape.radius
+  claim goes_as_far(outline, radius)
 
   // Go straight outward from the core's farthest corner. That corner's distance is a square root,
   // and one round of Heron's method gives a fraction that's close enough to it.
@@ -96,11 +96,24 @@ pub proof fn spot_is_outside(outline: Outline, radius: Int) {
 
   // Heron's first guess is the last whole number below that distance.
   prove root >= 0 and root * root < corner.squared() <= (root + 1) * (root + 1)
-  prove radius <= root + shape.radius
+  if radius > root + shape.radius {
+    // The outline only just reaches, so the distance is a whole number after all.
+    prove radius == root + 1 + shape.radius and corner.squared() == (root + 1) * (root + 1)
+    edge_is_covered(outline, corner, corner, root + 1)
+    exactly_out(corner, root + 1, shape.radius)
+    this_is_as_far(
+      outline,
+      radius,
+      root + 1 + shape.radius,
+      toward_edge(outline, corner, corner, root + 1),
+    )
+    return
+  }
+
   n = corner.squared() + root * root
   heron(corner, root, shape.radius)
   edge_is_covered(outline, corner, corner.times(2 * root), n)
-  this_is_beyond(
+  this_is_as_far(
     outline,
     radius,
     root + shape.radius,
@@ -108,7 +121,13 @@ pub proof fn spot_is_outside(outline: Outline, radius: Int) {
   )
 }
 
-// That fraction keeps the spot within the outline, and still takes it past `root + radius`.
+proof fn exactly_out(corner: Step, length: Int, radius: Int) {
+  require corner.squared() == length * length
+  claim corner.times(length).plus(corner.times(radius)).squared()
+    == ((length + radius) * length) * ((length + radius) * length)
+}
+
+// Heron's fraction keeps the spot within the outline, and still takes it past `root + radius`.
 proof fn heron(corner: Step, root: Int, radius: Int) {
   require root >= 0 and root * root < corner.squared() <= (root + 1) * (root + 1)
   require 0 <= radius < corner.squared()
@@ -130,9 +149,9 @@ proof fn has_spare(n: Int, root: Int, radius: Int, excess: Int) {
   claim n * n + 2 * root * radius * n > radius * radius * excess
 }
 
-proof fn this_is_beyond(outline: Outline, radius: Int, farther: Int, spot: Spot) {
-  require covers_spot(outline, spot) and is_beyond(spot, farther) and radius <= farther
-  claim goes_beyond(outline, radius)
+proof fn this_is_as_far(outline: Outline, radius: Int, farther: Int, spot: Spot) {
+  require covers_spot(outline, spot) and is_as_far(spot, farther) and radius <= farther
+  claim goes_as_far(outline, radius)
 }
 
 // The spot at `from + way * radius / n`.
