@@ -129,3 +129,15 @@ test "removing a wire removes its pair, and they don't come back selected" {
   choose(tab, "Add Up/down wires")
   expect not tab.is_visible("Remove")
 }
+
+test "a typed place is kept when the next click is on the drawing's background" {
+  set_time_limit(120s)
+  tab = open_with(["Suction"])
+  tab.click("S1 Suction")
+  tab.type("X", "1.5")
+  tab.point_at(css("#stage"), -250.0, 250.0)
+  tab.pointer_down()
+  tab.pointer_up()
+  finish_search()
+  expect headline(tab) == "Ø 5.60 mm" and not tab.is_visible("Remove")
+}
