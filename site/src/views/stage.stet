@@ -37,7 +37,8 @@ pub view Stage() {
       on.pointerup={dragging.drop(event)}
       on.pointercancel={dragging.cancel()}
     >
-      <g on.pointerdown={studio.select(none)}>
+      // A press would take the part's fields away before they had reported what was typed.
+      <g on.click={studio.select(none)}>
         <rect x="-290" y="-280" width={size} height={size} fill="transparent"/>
         <Tube proposal={@shown} frame={frame}/>
       </g>
