@@ -1,5 +1,5 @@
 import json
-import test_tabs { css, open_blank_tab }
+import test_tabs { BrowserTab, css, open_blank_tab }
 import ../changes { design_of }
 import ../concept { Concept }
 import ../layout { Proposal }
@@ -140,4 +140,20 @@ test "a typed place is kept when the next click is on the drawing's background" 
   tab.pointer_up()
   finish_search()
   expect headline(tab) == "Ø 5.60 mm" and not tab.is_visible("Remove")
+}
+
+// Presses Tab until this has the focus.
+fn tab_to(tab: BrowserTab, target: Str) {
+  for _ in 0..60 {
+    if not tab.is_focused(target) { tab.press("tab") }
+  }
+
+  expect tab.is_focused(target)
+}
+
+test "the keyboard can swap a camera that isn't the last part" {
+  tab = open_with(["Hitomi HD", "Suction"])
+  tab.press_in("C1 Hitomi HD", "space")
+  tab_to(tab, "Model")
+  expect tab.value("Model") == "camera_hd"
 }
