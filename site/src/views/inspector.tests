@@ -1,5 +1,5 @@
 import json
-import test_tabs { BrowserTab, css, open_blank_tab }
+import test_tabs { BrowserTab, css, open_blank_tab, role }
 import ../changes { design_of }
 import ../concept { Concept }
 import ../layout { Proposal }
@@ -156,4 +156,25 @@ test "the keyboard can swap a camera that isn't the last part" {
   tab.press_in("C1 Hitomi HD", "space")
   tab_to(tab, "Model")
   expect tab.value("Model") == "camera_hd"
+}
+
+test "the keyboard reaches all that a click on a part offers, and changes nothing on the way" {
+  set_time_limit(120s)
+  tab = open_with(["1.2 mm channel", "2.0 mm channel", "Akari LED"])
+  tab.set_reduced_motion(true)
+  finish_studies()
+  part = each("T1 1.2 mm channel", "T2 2.0 mm channel", "L1 Akari LED")
+  tab.click(part)
+  finish_studies()
+  clicked = (tab.screen(), tab.stored(:local, "concept"))
+
+  tab.press("escape")
+  tab.focus("Keep")
+  tab_to(tab, part)
+  tab.press("space")
+  for control in ["Model", "X", "Y", "Pin", role(:button, "Remove"), "Swap to 4.2 mm channel"] {
+    tab_to(tab, control)
+  }
+
+  expect (tab.screen(), tab.stored(:local, "concept")) == clicked
 }
