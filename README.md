@@ -10,7 +10,7 @@ A concept configurator that packs a camera, lights, jets, steering wires and cha
 
 - **Add parts** from the catalog, which shows what each would cost before you click. *Start from* has five sample scopes and an empty tube.
 - **The tip may get thinner by itself.** If pricing finds that the chosen parts and one more feature fit in a thinner tip, the chosen parts take it, and the prices read "…" until they've been worked out again. That's no step for Undo, and changes no part, pin, rule, wall or kept concept. A drag goes on from the arrangement that it began with, and *Search longer* goes on too.
-- **Drag a part** to pin it, and the rest pack around it. Click one to swap it, remove it or type its place. With the focus on a part, the arrows move it, Enter pins or releases it, and Delete removes it. Escape abandons a drag, and Ctrl+Z undoes.
+- **Drag a part** to pin it, and the rest pack around it. Click one to swap it, remove it or type its place. With the focus on a part, the arrows move it, Enter pins or releases it, Space goes to its model and place, and Delete removes it. Escape abandons a drag, and Ctrl+Z undoes.
 - **Set rules:** next to, opposite, or at the rim. A jet comes with a rule that keeps it beside a lens, a second light goes opposite the first, and wires go opposite each other at the rim. Any rule can be dropped.
 - **Read the costs:** how the diameter builds up, the tip for each width of tool channel, and what leaving out each feature would save.
 - **Print the concept sheet,** or download its drawing as SVG. *Keep* puts a concept on a shortlist, where they're compared at one scale.

@@ -6,7 +6,7 @@ import ../studio
 import ./length_field { LengthField }
 
 pub view Inspector() {
-  <div class="inspector" tabindex="-1">
+  <div id="inspector" class="inspector" tabindex="-1">
     if studio.selected is some(part) {
       <Controls key={part.tag} part={part}/>
     } else {

@@ -63,7 +63,9 @@ fn press(tag: Str, event: KeyEvent) {
     "ArrowRight" => nudge(tag, key_step, 0)
     "ArrowUp" => nudge(tag, 0, key_step)
     "ArrowDown" => nudge(tag, 0, -key_step)
-    "Enter" | " " => studio.toggle_pin(part)
+    "Enter" => studio.toggle_pin(part)
+    // Tab can't get there, since it selects each later part on the way.
+    " " => Window.focus("inspector")
     "Delete" | "Backspace" => studio.apply(:remove(tag))
     else => return
   }

@@ -6,6 +6,9 @@ svg.dragging { --glide: 0.08s }
 .target { fill: none; stroke: var(--accent-line); stroke-width: 1.5; stroke-dasharray: 6 5; pointer-events: none }
 .target text { fill: var(--accent-line); stroke: none; font-size: 14px }
 
+.keys { display: none; fill: currentColor; font-size: 14px; text-anchor: end }
+:global(.piece:focus-visible) ~ .keys { display: inline }
+
 .neighbors { stroke: #dfe9f1; stroke-width: 7 }
 .opposite { stroke: #dfe9f1b0; stroke-width: 2.5; stroke-dasharray: 0 7; stroke-linecap: round }
 
