@@ -42,3 +42,11 @@ test "a concept with no fit can't be kept" {
   tab.click("Shortlist")
   expect tab.screen().contains("Nothing is kept yet.")
 }
+
+test "a double click discards one concept" {
+  set_time_limit(120s)
+  tab = keep_two()
+  tab.set_reduced_motion(true)
+  tab.double_click(css(".card:first-child button", text: "Discard"))
+  expect tab.texts(css(".card strong")) == ["Ø 4.61 mm"]
+}
