@@ -7,6 +7,7 @@ import ../units { mm, signed_mm }
 import ../wording { contents_text }
 import ./drawing { Parts, Tube }
 import ./frame { Frame }
+import ./row_button { RowButton }
 
 pub view KeepButton() {
   <button
@@ -75,7 +76,7 @@ view Card(entry: Concept, frame: Frame, least: Int, on.open) {
       >
         "Open"
       </button>
-      <button class="ghost" on.click={shortlist.discard(entry)}>"Discard"</button>
+      <RowButton class="ghost" on.press={shortlist.discard(entry)}>"Discard"</RowButton>
     </div>
   </article>
 }

@@ -2,6 +2,7 @@
 import icons { Icon }
 import ../studio
 import ../wording { fault_text }
+import ./row_button { RowButton }
 
 pub view NoFit() {
   <div class="stack">
@@ -14,13 +15,13 @@ pub view NoFit() {
         <li>
           <div class="danger">{fault_text(fault)}</div>
           if fault is :broken(rule) {
-            <button
+            <RowButton
               class="small"
               aria-label="Drop rule {fault_text(fault)}"
-              on.click={studio.apply(:remove_rule(rule))}
+              on.press={studio.apply(:remove_rule(rule))}
             >
               "Drop rule"
-            </button>
+            </RowButton>
           }
         </li>
       }
@@ -31,9 +32,9 @@ pub view NoFit() {
     <div class="row">
       for part in studio.chosen.parts {
         if part.pin is not none {
-          <button on.click={studio.apply(:unpin(part.tag))}>
+          <RowButton on.press={studio.apply(:unpin(part.tag))}>
             <Icon name={icons.pin_off}/>"Release {part.tag}"
-          </button>
+          </RowButton>
         }
       }
     </div>

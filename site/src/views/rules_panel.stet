@@ -7,6 +7,7 @@ import ../measures { reading }
 import ../studio
 import ../units { mm }
 import ../wording { objection_text, rule_text }
+import ./row_button { RowButton }
 
 pub view RulesPanel() {
   limits = studio.chosen.limits
@@ -36,14 +37,14 @@ view RuleRow(rule: Rule) {
     if studio.verdict is :no_fit_found and not studio.proposal.keeps(rule) {
       <span class="badge danger">"Not met"</span>
     }
-    <button
+    <RowButton
       class="ghost icon small"
       aria-label="Drop {words}"
       data-tip="Drop this rule"
-      on.click={studio.apply(:remove_rule(rule))}
+      on.press={studio.apply(:remove_rule(rule))}
     >
       <Icon name={icons.x}/>
-    </button>
+    </RowButton>
   </li>
 }
 

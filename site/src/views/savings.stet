@@ -5,6 +5,7 @@ import ../changes { Change }
 import ../studio
 import ../wording { feature_text }
 import ./price { Price }
+import ./row_button { RowButton }
 
 pub view Savings() {
   if studio.chosen.parts.is_empty() { return }
@@ -17,13 +18,13 @@ pub view Savings() {
         <li>
           <div>{feature_text(feature)}</div>
           <Price change={removal}/>
-          <button
+          <RowButton
             class="ghost icon small"
             aria-label="Remove {feature_text(feature)}"
-            on.click={studio.apply(removal)}
+            on.press={studio.apply(removal)}
           >
             <Icon name={icons.trash_2}/>
-          </button>
+          </RowButton>
         </li>
       }
     </ul>
