@@ -38,7 +38,7 @@ pub view Stage() {
       on.pointercancel={dragging.cancel()}
     >
       // A press would take the part's fields away before they had reported what was typed.
-      <g on.click={studio.select(none)}>
+      <g role="presentation" on.click={studio.select(none)}>
         <rect x="-290" y="-280" width={size} height={size} fill="transparent"/>
         <Tube proposal={@shown} frame={frame}/>
       </g>
