@@ -94,6 +94,33 @@ test "a price that's far too high is what the click gives, and the tip then only
   expect diameter(tab) == 9600
   always(() => diameter(tab) <= 9600, () => finish_studies())
   expect settled_diameter(tab) == 9010
+
+  // Now it knows better.
+  tab.click("Undo")
+  expect settled_diameter(tab) == 8860 and tab.texts(css("#price-camera_nano")) == ["+0.15"]
+}
+
+test "trying a narrower channel and going back loses nothing" {
+  set_time_limit(120s)
+  tab = open_tab("/")
+  start_from(tab, "Two-channel therapeutic")
+  choose(tab, "Add Hitomi Nano")
+  expect diameter(tab) == 8820
+  choose(tab, "Swap to 1.2 mm channel")
+  choose(tab, "Swap to 3.7 mm channel")
+  expect diameter(tab) == 8820
+}
+
+test "a camera costs as much as it was seen to add" {
+  set_time_limit(240s)
+  tab = open_tab("/")
+  start_from(tab, "Two-channel therapeutic")
+  pin(tab, "C1 Hitomi 4K", "-0.90", "1.90")
+  choose(tab, "Add Hotaru Bright")
+  expect settled_diameter(tab) == 8860
+  choose(tab, "Add Hitomi HD")
+  expect settled_diameter(tab) == 9450
+  expect tab.texts(css(".waterfall li:nth-last-child(2) .figure")) == ["+0.59"]
 }
 
 test "where nothing thinner turns up, nothing moves" {
