@@ -4,7 +4,7 @@ import sim { always }
 import test_tabs { BrowserTab, css, open_blank_tab, open_tab, wait }
 import ./changes { design_of }
 import ./concept { Concept }
-import ./design { Limits }
+import ./design { Design, Limits }
 import ./geometry { Point }
 import ./layout { Proposal }
 import ./search { search }
@@ -231,4 +231,69 @@ test "any tip comes to rest no wider than it fits with one more feature, and its
 
   choose(tab, "Add {offered[choice].title}")
   expect headline(tab) == promised
+}
+
+// Pins put these exactly a wall apart, which is 0.01 mm thinner than any search would make them.
+fn open_tight_tip() -> BrowserTab {
+  tab = open_with(["2.8 mm channel", "Suction"])
+  pin(tab, "T1 2.8 mm channel", "-1", "0")
+  pin(tab, "S1 Suction", "1.6", "0")
+  tab.press("escape")
+  choose(tab, "Release 2 pins")
+  expect diameter(tab) == 5800
+  tab
+}
+
+// Each design that the screen gives a diameter for: in the headline, the chart, a price or a cost.
+fn figures_shown(tab: BrowserTab) -> List<(Design, Int)> {
+  design = saved_concept(tab).design
+  var figures: List<(Design, Int)> = [(design, diameter(tab))]
+  for index, outcome in tab.texts(css(".outcome")) {
+    swapped = changed(design, :swap("T1", Family.channel.models()[index]))
+    figures.push((swapped, micrometers_in(outcome)))
+  }
+
+  removals = design.features().map(feature => Change.remove(feature.tags[0]))
+  priced = Model.all.map(model => Change.add(model)) + removals
+  for index, price in tab.texts(css(".price")) {
+    figures.push((changed(design, priced[index]), diameter(tab) + amount_of(price)))
+  }
+
+  var earlier = copy design, left = diameter(tab)
+  for index, removal in reverse removals {
+    earlier = changed(earlier, removal)
+    left -= amount_of(tab.texts(css(".waterfall .figure"))[index + 1])
+    figures.push((earlier, left))
+  }
+
+  figures
+}
+
+fn amount_of(price: Str) -> Int {
+  if price is "free" | "no change" { 0 } else { micrometers_in(price.replace("−", "-")) }
+}
+
+test "through any session, no figure for a design is wider than a tip that it has had" {
+  set_time_limit(120s)
+  var rng = random.new(each(0..4))
+  tab = open_tight_tip()
+  var thinnest = Map<Design, Int>()
+  for _ in 0..12 {
+    design = saved_concept(tab).design
+    thinnest[design] = diameter(tab)
+    is_narrow = design.parts[0].model == :channel_12
+    match rng.below(4) {
+      0 => tab.click("Swap to {if is_narrow { "2.8" } else { "1.2" }} mm channel")
+      1 => tab.click(
+        if design.parts.size == 2 { "Add Hitomi Zoom" } else { "Remove C1 Hitomi Zoom" }
+      )
+      2 => tab.press_in("S1 Suction", if design.parts[1].pin is none { "right" } else { "enter" })
+      else => if thinnest.size > 1 {
+        tab.click(if tab.is_disabled("Redo") { "Undo" } else { "Redo" })
+      }
+    }
+
+    finish_studies()
+    for (shown, figure) in figures_shown(tab) { expect figure <= (thinnest.get(shown) else figure) }
+  }
 }
