@@ -1,5 +1,6 @@
 // What each feature costs in diameter, counted in the order that they were added.
 import ./design { Feature }
+import ./finds { Finds }
 import ./layout { Layout, accept }
 import ./search { search }
 
@@ -11,7 +12,7 @@ pub data Step { feature: Feature, diameter: Int, cost: Int }
 pub data Costs { base: Int, steps: List<Step> }
 
 // It works backward from the whole tip, taking out one feature at a time.
-pub fn costs_of(layout: Layout) -> Costs {
+pub fn costs_of(layout: Layout, known: Finds) -> Costs {
   claim result.base + result.steps.sum(step => step.cost) == layout.diameter()
   claim every step in result.steps { step.cost >= 0 }
 
@@ -28,7 +29,7 @@ pub fn costs_of(layout: Layout) -> Costs {
   var steps = List<Step>()
   for feature in reverse layout.proposal.design.features() {
     diameter: Int = rest.diameter()
-    rest = closed_up(rest.without(feature.tags[0]))
+    rest = closed_up(rest.without(feature.tags[0]), known)
     steps.insert(0, Step { feature, diameter, cost: diameter - rest.diameter() })
   }
 
@@ -36,9 +37,9 @@ pub fn costs_of(layout: Layout) -> Costs {
 }
 
 // The parts already fit this tube, so it stands unless the search does as well.
-fn closed_up(loose: Layout) -> Layout {
+fn closed_up(loose: Layout, known: Finds) -> Layout {
   claim result.proposal.design == loose.proposal.design and result.diameter() <= loose.diameter()
 
-  found = accept(search(loose.proposal.design, loose.proposal)) else return loose
+  found = accept(known.best_of(search(loose.proposal.design, loose.proposal))) else return loose
   if found.diameter() <= loose.diameter() { found } else { loose }
 }

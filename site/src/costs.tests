@@ -7,7 +7,7 @@ import ./layout { Proposal }
 import ./presets { Preset }
 
 fn costs_for(design: Design) -> Costs {
-  costs_of(accept(search(design, Proposal.blank())) else panic("no fit was found"))
+  costs_of(accept(search(design, Proposal.blank())) else panic("no fit was found"), Finds())
 }
 
 test "a small part is free if it comes after the large ones, but not if it comes first" {
@@ -32,7 +32,7 @@ test "a saved tip that's tighter than the search would make it still has its cos
   design.set_pin("WU", centers[0])
   design.set_pin("WD", centers[1])
   tip = accept(Proposal { design, centers, diameter: 7402 }) else panic("the tip was refused")
-  expect costs_of(tip).steps.map(step => step.cost) == [6602, 0]
+  expect costs_of(tip, Finds()).steps.map(step => step.cost) == [6602, 0]
 }
 
 test "drawn tips with pins, rules and odd walls are costed down to the empty tube" {
@@ -53,7 +53,7 @@ test "drawn tips with pins, rules and odd walls are costed down to the empty tub
   )
   tip = accept(search(design, Proposal.blank(), tries: 20)) else return
 
-  costs = costs_of(tip)
+  costs = costs_of(tip, Finds())
   expect costs.base == (2 * design.limits.outer_wall).round_up(10)
   expect costs.steps.flat_map(step => step.feature.tags) == design.parts.map(part => part.tag)
   expect costs.steps.all(

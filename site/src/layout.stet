@@ -28,7 +28,7 @@ pub fn Fault.tags(self) -> List<Text> {
 pub type Layout { pub readonly proposal: Proposal }
   claim @proposal.is_sound()
 
-spec fn Proposal.is_sound(self) -> Bool {
+pub spec fn Proposal.is_sound(self) -> Bool {
   @has_sound_walls() and @has_sound_places() and every rule in @design.rules { @keeps(rule) }
 }
 

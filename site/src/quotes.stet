@@ -1,21 +1,19 @@
 // What would come of each change to a tip, according to the searches that have tried them.
 import ./changes { Change }
 import ./concept { Verdict }
-import ./design { Design }
+import ./finds { Finds }
 import ./layout { Layout, Proposal, accept }
 
-// `verdicts` are for changes to `tip`. Parts that fit with one more feature also fit without it,
-// and `thinnest` has the best layout that each design has been given that way. It outlasts the
-// verdicts, since Undo or a removal can bring a design back in a wider tip.
+// `verdicts` are for changes to `tip`. The finds outlast them, since Undo or another change can
+// bring a design back in a wider tip.
 pub type Quotes {
   tip: Layout? = none,
   verdicts: Map<Change, Verdict> = Map(),
-  thinnest: Map<Design, Layout> = Map(),
+  pub readonly finds: Finds = Finds(),
 }
-  claim every design, known in @thinnest { known.proposal.design == design }
   claim every change, verdict in @verdicts {
     if change is :add(_) and verdict is :fits(diameter) and @tip is some(tip) {
-      @thinnest.get(tip.proposal.design) is some(known) and known.diameter() <= diameter
+      @finds.knows_fit(tip.proposal.design, diameter)
     }
   }
 
@@ -37,14 +35,14 @@ pub fn Quotes.record(edit self, tip: Layout, change: Change, found: Proposal) {
 
   // A tube that holds one more feature is known to hold the tip's own parts.
   claim if change is :add(_) and found.accepted_diameter() is some(diameter) {
-    @knows_fit(tip.proposal.design, diameter)
+    @finds.knows_fit(tip.proposal.design, diameter)
   }
 
   // No such find is ever forgotten.
-  claim every design, known in old @thinnest { @knows_fit(design, known.diameter()) }
+  claim @finds.knows_all_of(old @finds)
 
   // Unless the tip has been beaten, the quote is the search's answer.
-  claim if @thinner_than(tip) is none {
+  claim if @finds.thinner_than(tip) is none {
     match @quote(tip, change) {
       :fits(diameter) => found.accepted_diameter() == diameter
       :no_fit_found => found.accepted_diameter() is none
@@ -68,26 +66,23 @@ pub fn Quotes.record(edit self, tip: Layout, change: Change, found: Proposal) {
   }
 
   @verdicts[change] = :fits(fitted.diameter())
-  if change is not :add(_) { return }
 
-  design = tip.proposal.design
-  if @thinnest.get(design) is some(known) and known.diameter() <= fitted.diameter() { return }
-  @thinnest[design] = fitted.with_parts_of(tip)
+  // Parts that fit with one more feature also fit without it.
+  if change is :add(_) { @finds.add(fitted.with_parts_of(tip)) }
 }
 
-spec fn Quotes.knows_fit(self, design: Design, diameter: Int) -> Bool {
-  @thinnest.get(design) is some(known) and known.diameter() <= diameter
-}
-
-// A thinner layout of the very same design, if pricing has turned one up.
-pub fn Quotes.thinner_than(self, tip: Layout) -> Layout? {
-  claim (result is not none) == @knows_fit(tip.proposal.design, tip.diameter() - 1)
-  claim if result is some(thinner) {
-    thinner.proposal.design == tip.proposal.design and thinner.diameter() < tip.diameter()
+// Takes a tip that the page has shown. It may be better than another tip's quote for it.
+pub fn Quotes.remember(edit self, shown: Layout) {
+  claim @finds.knows_fit(shown.proposal.design, shown.diameter())
+  claim @finds.knows_all_of(old @finds)
+  claim every tip: Layout {
+    every change: Change {
+      @quote(tip, change) is :searching or @quote(tip, change) == (old self).quote(tip, change)
+    }
   }
 
-  known = try @thinnest.get(tip.proposal.design)
-  if known.diameter() < tip.diameter() { known } else { none }
+  if @tip != shown { (@tip, @verdicts) = (shown, Map()) }
+  @finds.add(shown)
 }
 
 // A tip that has been beaten is about to be replaced, so nothing is quoted for it.
@@ -96,8 +91,8 @@ pub fn Quotes.quote(self, tip: Layout, change: Change) -> Verdict {
   claim if change is :add(_) and result is :fits(diameter) { diameter >= tip.diameter() }
 
   // No price is in while the same parts are known to fit in a thinner tube.
-  claim if @knows_fit(tip.proposal.design, tip.diameter() - 1) { result is :searching }
+  claim if @finds.knows_fit(tip.proposal.design, tip.diameter() - 1) { result is :searching }
 
-  if @tip != tip or @thinner_than(tip) is not none { return :searching }
+  if @tip != tip or @finds.thinner_than(tip) is not none { return :searching }
   @verdicts.get(change) else :searching
 }

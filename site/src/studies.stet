@@ -5,7 +5,6 @@ import ./changes { Change, can_add, changed }
 import ./concept { Verdict }
 import ./costs { Costs, costs_of }
 import ./layout { Layout }
-import ./quotes { Quotes }
 import ./studio
 
 var costed: (Layout, Costs)? = none
@@ -18,7 +17,8 @@ task count_costs {
   restart on studio.accepted
 
   tip = studio.accepted else return
-  counted = await worker.run(() => costs_of(tip)) else costs_of(tip)
+  known = studio.quotes.finds.leading_to(tip.proposal.design)
+  counted = await worker.run(() => costs_of(tip, known)) else costs_of(tip, known)
   @costed = (tip, counted)
 }
 
@@ -29,11 +29,9 @@ pub live channel = if studio.selected is some(part) and part.model.family == :ch
   studio.chosen.parts_in(:channel).first()
 }
 
-var quotes = Quotes()
-
 // A quote runs the very search that making the change would, so the two always agree.
 pub fn quote(change: Change) -> Verdict {
-  @quotes.quote(studio.accepted else return :searching, change)
+  studio.quotes.quote(studio.accepted else return :searching, change)
 }
 
 // The changes are split between two tasks, so that two workers share them.
@@ -53,13 +51,13 @@ task quote_additions {
   restart on studio.accepted
 
   tip = studio.accepted else return
-  if @quotes.thinner_than(tip) is none {
+  if studio.quotes.finds.thinner_than(tip) is none {
     offered = Model.all.filter(model => can_add(studio.chosen, model))
     await quote_each(offered.map(model => Change.add(model)))
   }
 
   // Without the extra feature, the rest can often close up further.
-  thinner = @quotes.thinner_than(tip)?.proposal else return
+  thinner = studio.quotes.finds.thinner_than(tip)?.proposal else return
   closer = await studio.search_in_background(copy thinner.design, copy thinner)
   studio.receive(thinner)
   studio.receive(closer)
@@ -68,7 +66,7 @@ task quote_additions {
 fn quote_each(take wanted: List<Change>) {
   tip = studio.accepted else return
   for change in wanted {
-    if @quotes.has_tried(tip, change) { continue }
+    if studio.quotes.has_tried(tip, change) { continue }
     altered = changed(tip.proposal.design, change)
     found = if altered == tip.proposal.design {
       tip.proposal
@@ -76,6 +74,6 @@ fn quote_each(take wanted: List<Change>) {
       await studio.search_in_background(altered, copy tip.proposal)
     }
 
-    @quotes.record(tip, change, found)
+    studio.record_quote(tip, change, found)
   }
 }

@@ -9,7 +9,8 @@ import ./changes { Change, changed }
 import ./concept { Concept }
 import ./design { Design, Part }
 import ./geometry { Length, Point }
-import ./layout { Proposal, accept }
+import ./layout { Layout, Proposal, accept }
+import ./quotes { Quotes }
 import ./search { long_tries, search, usual_tries }
 import ./wording { progress_text }
 
@@ -21,6 +22,8 @@ var history = History<Concept>.new(max_steps: 200)
 var last_saved: Concept? = none
 
 var selected_tag: Text? = none
+
+pub var quotes = Quotes()
 
 pub live current = @store.value
 pub live title = @current.title
@@ -82,7 +85,10 @@ pub fn step_forward() {
   if @history.redo(edit restored) { save(restored) }
 }
 
-fn save(next: Concept) {
+fn save(take next: Concept) {
+  if @accepted is some(tip) { @quotes.remember(tip) }
+  if not next.needs_search() { next.receive(@quotes.finds.best_of(next.proposal)) }
+
   // A freed tag is used again, and the next part to have it shouldn't arrive selected.
   if @selected_tag is some(tag) and next.design.part(tag) is none { @selected_tag = none }
   if next.design != @chosen or next.proposal != @proposal { search_longer.stop() }
@@ -99,6 +105,10 @@ fn follow_other_tab() {
 
 // Offers the concept a search's answer. That's no step for Undo, and stops no other search.
 pub fn receive(found: Proposal) { @store.change(it => it.receive(found)) }
+
+pub fn record_quote(tip: Layout, change: Change, found: Proposal) {
+  @quotes.record(tip, change, found)
+}
 
 task find_layout {
   run while @verdict is :searching
@@ -131,5 +141,5 @@ pub fn search_in_background(
   found = await worker.run(() => search(wanted, previous, tries: tries, seed: seed))
 
   // If no worker can be started, the page does the work itself.
-  found else search(wanted, previous, tries: tries, seed: seed)
+  @quotes.finds.best_of(found else search(wanted, previous, tries: tries, seed: seed))
 }

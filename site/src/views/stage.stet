@@ -50,7 +50,9 @@ pub view Stage() {
       for placed in @shown.placed() key placed.part.tag {
         <Piece placed={placed} frame={frame} is_at_fault={@at_fault.has(placed.part.tag)}/>
       }
-      <text class="keys" x="284" y="-257">"Arrows move · Enter pins · Space edits · Delete removes"</text>
+      <text class="keys" x="284" y="-257">
+        "Arrows move · Enter pins · Space edits · Delete removes"
+      </text>
     </svg>
   </div>
 }

@@ -1,0 +1,63 @@
+// The thinnest layout that's known for each design. A search's answer depends on where it starts,
+// so a second search of one design can do worse than the first.
+import ./design { Design }
+import ./layout { Layout, Proposal }
+
+pub type Finds { thinnest: Map<Design, Layout> = Map() }
+  claim every design, known in @thinnest { known.proposal.design == design }
+
+pub fn Finds.new() -> Finds { Finds {} }
+
+pub spec fn Finds.knows_fit(self, design: Design, diameter: Int) -> Bool {
+  @thinnest.get(design) is some(known) and known.diameter() <= diameter
+}
+
+pub spec fn Finds.knows_all_of(self, other: Finds) -> Bool {
+  every design, known in other.thinnest { @knows_fit(design, known.diameter()) }
+}
+
+pub fn Finds.add(edit self, tip: Layout) {
+  claim @knows_fit(tip.proposal.design, tip.diameter()) and @knows_all_of(old self)
+
+  design = tip.proposal.design
+  if @thinnest.get(design) is some(known) and known.diameter() <= tip.diameter() { return }
+  @thinnest[design] = tip
+}
+
+// A thinner layout of the very same design.
+pub fn Finds.thinner_than(self, tip: Layout) -> Layout? {
+  claim (result is not none) == @knows_fit(tip.proposal.design, tip.diameter() - 1)
+  claim if result is some(thinner) {
+    thinner.proposal.design == tip.proposal.design and thinner.diameter() < tip.diameter()
+  }
+
+  known = try @thinnest.get(tip.proposal.design)
+  if known.diameter() < tip.diameter() { known } else { none }
+}
+
+// A search's answer, unless a better one is known.
+pub fn Finds.best_of(self, found: Proposal) -> Proposal {
+  claim result.design == found.design
+
+  // A design that has fitted never gets a wider tip, or no fit found.
+  claim every diameter: Int {
+    if @knows_fit(found.design, diameter) { result.is_sound() and result.diameter <= diameter }
+  }
+
+  claim result == found
+    or (result.is_sound() and (not found.is_sound() or result.diameter < found.diameter))
+
+  known = @thinnest.get(found.design) else return found
+  if found.accepted_diameter() is some(own) and own <= known.diameter() { return found }
+  known.proposal
+}
+
+// Just those for this design's first few parts.
+pub fn Finds.leading_to(self, whole: Design) -> Finds {
+  var fewer = Finds()
+  for design, known in @thinnest {
+    if whole.parts.starts_with(design.parts) { fewer.add(known) }
+  }
+
+  fewer
+}
