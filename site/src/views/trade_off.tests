@@ -1,5 +1,11 @@
-import test_tabs { css }
-import ../helpers { choose, enter, finish_studies, headline, open_with, pin }
+import json
+import test_tabs { BrowserTab, css, open_blank_tab }
+import ../changes { changed }
+import ../concept { Concept }
+import ../helpers { choose, enter, finish_studies, headline, micrometers_in, open_with, pin }
+import ../layout { Proposal }
+import ../presets { Preset }
+import ../search { search }
 
 with test_tabs
 
@@ -35,4 +41,30 @@ test "the chart follows the selected channel, and shows where pins leave no fit"
   // The centers are 2.5 mm apart, which leaves T2 a radius of 1.6.
   expect tab.texts(css(".outcome")).find("no fit found") == 4
   expect tab.screen().contains("Click a point to swap T2.")
+}
+
+// The page, with this as its saved tip.
+fn open_at(proposal: Proposal) -> BrowserTab {
+  saved = Concept { ..Concept(:empty), design: proposal.design, proposal, is_draft: false }
+  tab = open_blank_tab()
+  tab.store(:local, "concept", json.encode(saved))
+  tab.visit("/")
+  tab
+}
+
+// The chart's diameters so far, from the narrowest channel to the widest.
+fn charted(tab: BrowserTab) -> List<Int> {
+  tab.texts(css(".outcome:has(circle)")).map(figure => micrometers_in(figure))
+}
+
+test "a crowded colonoscope is no wider with a 2.8 mm channel than with a 3.2" {
+  set_time_limit(120s)
+  var design = Preset.colonoscope.design()
+  for model in [Model.channel_24, :channel_28, :camera_zoom, :channel_24] {
+    design = changed(design, :add(model))
+  }
+
+  tab = open_at(search(design, Proposal.blank()))
+  finish_studies()
+  expect charted(tab)[3..5] == [10_860, 10_860]
 }
