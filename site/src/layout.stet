@@ -1,6 +1,7 @@
 // The judge. Anything may make a Proposal, but only `accept` makes a Layout, and the page gives a
 // diameter only for one of those.
 import json { Json }
+import ./catalog { Model }
 import ./changes { changed }
 import ./design { Design, Part, Rule }
 import ./geometry { Length, Outline, Point, are_aligned, are_apart, are_opposite, are_within }
@@ -58,6 +59,13 @@ pub fn Proposal.accepted_diameter(self) -> Length? {
 
 // Where a search starts if there's nothing to start from.
 pub fn Proposal.blank() -> Proposal { Proposal { design: Design(), centers: [], diameter: 0 } }
+
+// The same places and tube, with this part swapped for another of its family.
+pub fn Proposal.with_model(self, tag: Str, model: Model) -> Proposal {
+  var design = copy @design
+  design.swap_model(tag, model)
+  Proposal { ..self, design }
+}
 
 pub fn Layout.diameter(self) -> Length { @proposal.diameter }
 

@@ -1,4 +1,5 @@
 // What would come of each change to a tip, according to the searches that have tried them.
+import ./catalog { Model }
 import ./changes { Change }
 import ./concept { Verdict }
 import ./finds { Finds }
@@ -36,6 +37,15 @@ pub fn Quotes.record(edit self, tip: Layout, change: Change, found: Proposal) {
   // A tube that holds one more feature is known to hold the tip's own parts.
   claim if change is :add(_) and found.accepted_diameter() is some(diameter) {
     @finds.knows_fit(tip.proposal.design, diameter)
+  }
+
+  // One that holds a wider part is known to hold a narrower one in its place, if the rules allow.
+  claim if change is :swap(tag, wider) and found.is_sound() {
+    every model in Model.all {
+      if model.width <= wider.width and found.with_model(tag, model).is_sound() {
+        @finds.knows_fit(found.with_model(tag, model).design, found.diameter)
+      }
+    }
   }
 
   // No such find is ever forgotten.

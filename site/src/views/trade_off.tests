@@ -1,8 +1,13 @@
 import json
+import random { Rng }
+import sim { always }
 import test_tabs { BrowserTab, css, open_blank_tab }
-import ../changes { changed }
+import ../changes { changed, design_of }
 import ../concept { Concept }
-import ../helpers { choose, enter, finish_studies, headline, micrometers_in, open_with, pin }
+import ../geometry { Point }
+import ../helpers {
+  choose, diameter, enter, finish_studies, headline, micrometers_in, open_with, pin,
+}
 import ../layout { Proposal }
 import ../presets { Preset }
 import ../search { search }
@@ -67,4 +72,45 @@ test "a crowded colonoscope is no wider with a 2.8 mm channel than with a 3.2" {
   tab = open_at(search(design, Proposal.blank()))
   finish_studies()
   expect charted(tab)[3..5] == [10_860, 10_860]
+}
+
+// The channel and a few more parts, packed by a search that's so short that the chart's may beat
+// it.
+fn loose_tip(channel: Model, edit rng: Rng) -> Proposal {
+  loop {
+    others = List.filled_by(6, _ => Model.all[rng.below(Model.all.size)])
+    found = search(design_of([channel] + others), Proposal.blank(), tries: 1)
+    if found.accepted_diameter() is not none { return found }
+  }
+}
+
+test "no chart ever falls as the channel widens, and a click gives its figure" {
+  set_time_limit(120s)
+  var rng = random.new(each(0..8))
+  widths = Family.channel.models()
+  tab = open_at(loose_tip(widths[rng.below(3)], edit rng))
+  always(() => charted(tab) == charted(tab).sorted(), () => finish_studies())
+  figures = charted(tab)
+  expect figures.size == 7 and figures.has(diameter(tab))
+
+  choice = rng.below(7)
+  choose(tab, "Swap to {widths[choice].title}")
+  expect diameter(tab) == figures[choice]
+}
+
+test "a full tip, which has no additions to price, takes a thinner one from the chart" {
+  set_time_limit(120s)
+  var design = design_of([Model.channel_12] + List.filled(23, Model.water))
+  var centers: List<Point> = [Point { x: 0, y: 20_000 }]
+  for number in 1..=23 {
+    center = Point { x: 1300 * (number - 12), y: 0 }
+    design.set_pin("S{number}", center)
+    centers.push(center)
+  }
+
+  tab = open_at(Proposal { design, centers, diameter: 42_200 })
+  finish_studies()
+
+  // The row of pins reaches 14.3 mm from the axis, and then come a radius and the outer wall.
+  expect diameter(tab) == 30_400 and charted(tab) == [30_400; 7]
 }
