@@ -1,7 +1,8 @@
 // The thinnest layout that's known for each design. A search's answer depends on where it starts,
 // so a second search of one design can do worse than the first.
+import ./catalog { Model }
 import ./design { Design }
-import ./layout { Layout, Proposal }
+import ./layout { Layout, Proposal, accept }
 
 pub type Finds { thinnest: Map<Design, Layout> = Map() }
   claim every design, known in @thinnest { known.proposal.design == design }
@@ -22,6 +23,22 @@ pub fn Finds.add(edit self, tip: Layout) {
   design = tip.proposal.design
   if @thinnest.get(design) is some(known) and known.diameter() <= tip.diameter() { return }
   @thinnest[design] = tip
+}
+
+// Tries each model that's no wider in this part's place, and adds those that the judge accepts.
+pub fn Finds.add_narrower(edit self, found: Proposal, tag: Str, wider: Model) {
+  claim @knows_all_of(old self)
+  claim every model in wider.family.models() {
+    if model.width <= wider.width and found.with_model(tag, model).is_sound() {
+      @knows_fit(found.with_model(tag, model).design, found.diameter)
+    }
+  }
+
+  for model in wider.family.models() {
+    if model.width <= wider.width and accept(found.with_model(tag, model)) is some(tip) {
+      @add(tip)
+    }
+  }
 }
 
 // A thinner layout of the very same design.

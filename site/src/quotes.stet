@@ -1,5 +1,4 @@
 // What would come of each change to a tip, according to the searches that have tried them.
-import ./catalog { Model }
 import ./changes { Change }
 import ./concept { Verdict }
 import ./finds { Finds }
@@ -41,7 +40,7 @@ pub fn Quotes.record(edit self, tip: Layout, change: Change, found: Proposal) {
 
   // One that holds a wider part is known to hold a narrower one in its place, if the rules allow.
   claim if change is :swap(tag, wider) and found.is_sound() {
-    every model in Model.all {
+    every model in wider.family.models() {
       if model.width <= wider.width and found.with_model(tag, model).is_sound() {
         @finds.knows_fit(found.with_model(tag, model).design, found.diameter)
       }
@@ -79,6 +78,7 @@ pub fn Quotes.record(edit self, tip: Layout, change: Change, found: Proposal) {
 
   // Parts that fit with one more feature also fit without it.
   if change is :add(_) { @finds.add(fitted.with_parts_of(tip)) }
+  if change is :swap(tag, wider) { @finds.add_narrower(found, tag, wider) }
 }
 
 // Takes a tip that the page has shown. It may be better than another tip's quote for it.

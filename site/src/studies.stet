@@ -39,14 +39,16 @@ task quote_alterations {
   restart on studio.accepted, @channel
 
   if @channel is some(part) {
-    await quote_each(Family.channel.models().map(model => Change.swap(part.tag, model)))
+    // The widest goes first, since the others may do best in its place.
+    await quote_each(Family.channel.models().reversed().map(model => Change.swap(part.tag, model)))
   }
 
   await quote_each(studio.chosen.features().map(feature => Change.remove(feature.tags[0])))
 }
 
-// A search with one more feature may beat the tip itself. The chosen parts then take the thinnest
-// such tip, and every study starts over. That comes to rest, since the diameter falls each time.
+// A search with one more feature or a wider channel may beat the tip itself. The chosen parts then
+// take the thinnest such tip, and every study starts over. That comes to rest, since the diameter
+// falls each time.
 task quote_additions {
   restart on studio.accepted
 
@@ -56,7 +58,9 @@ task quote_additions {
     await quote_each(offered.map(model => Change.add(model)))
   }
 
-  // Without the extra feature, the rest can often close up further.
+  await until studio.quotes.finds.thinner_than(tip) is not none
+
+  // With less in the tube, the rest can often close up further.
   thinner = studio.quotes.finds.thinner_than(tip)?.proposal else return
   closer = await studio.search_in_background(copy thinner.design, copy thinner)
   studio.receive(thinner)

@@ -88,10 +88,10 @@ test "the chart says no fit found, at some widths or at all of them" with test_t
 }
 
 test "the chart says nothing of a width that it hasn't tried yet" with test_tabs {
-  tab = open_with(["4.2 mm channel", "Suction"])
+  tab = open_with(["1.2 mm channel", "Suction"])
   expect tab.texts(css(".outcome")) == ["…"; 7]
   wait(10ms)
-  expect tab.texts(css(".outcome")).join(" ") == "4.21 … … … … … …"
+  expect tab.texts(css(".outcome")).join(" ") == "… … … … … … 7.21"
   expect tab.texts(css(".trade-off .hint")) == ["Trying each width… Click a point to swap T1."]
 }
 
