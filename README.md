@@ -6,10 +6,19 @@ A concept configurator that packs a camera, lights, jets, steering wires and cha
     stet prove
     stet test           # some of the tests need Chromium
 
+## Questions for the owner
+
+- **Should a price take longer, and be nearer the truth?** Each comes from one ordinary search, and can be several percent of the diameter too high (see "How far off it may be"). A second, longer round could run once the prices are in, but the figures would go on changing for longer.
+- **Should *Start from* and *Open* ask first, or keep the concept that they replace?** Only Undo brings it back, and Undo is forgotten at a reload or at another tab's change.
+- **Should the thinnest tip of each design outlast a reload?** Only the open concept and the shortlist are saved. So after a reload the same sheet may share out its costs differently, and an earlier design may come back wider.
+- **Should a jet always be next to a lens?** Removing a camera takes its jet's rule too, even if there's another camera. Adding a camera gives a rule to every jet that has none, even if that was dropped on purpose.
+- **Should the page say when it can't read what was saved?** It starts afresh without a word, and keeps the old text in the browser's storage.
+
 ## Using it
 
 - **Add parts** from the catalog, which shows what each would cost before you click. *Start from* has five sample scopes and an empty tube.
-- **The tip may get thinner by itself.** If pricing finds that the chosen parts and one more feature fit in a thinner tip, the chosen parts take it, and the prices read "…" until they've been worked out again. That's no step for Undo, and changes no part, pin, rule, wall or kept concept. A drag goes on from the arrangement that it began with, and *Search longer* goes on too.
+- **The tip may get thinner by itself.** If pricing finds that the chosen parts fit in a thinner tip with one more feature, or with a wider channel whose place theirs can take, the chosen parts take it, and the prices read "…" until they've been worked out again. That's no step for Undo, and changes no part, pin, rule, wall or kept concept. A drag goes on from the arrangement that it began with, and *Search longer* goes on too.
+- **A design keeps its thinnest tip.** Come back to the same parts, pins, rules and walls, in the same order, and the tip is no wider than it was. Prices, costs and the chart use that tip too. Each tab remembers them until it's reloaded.
 - **Drag a part** to pin it, and the rest pack around it. Click one to swap it, remove it or type its place. With the focus on a part, the arrows move it, Enter pins or releases it, Space goes to its model and place, and Delete removes it. Escape abandons a drag, and Ctrl+Z undoes.
 - **Set rules:** next to, opposite, or at the rim. A jet comes with a rule that keeps it beside a lens, a second light goes opposite the first, and wires go opposite each other at the rim. Any rule can be dropped.
 - **Read the costs:** how the diameter builds up, the tip for each width of tool channel, and what leaving out each feature would save.
@@ -43,6 +52,8 @@ A search in floating point proposes layouts, and a small judge in whole micromet
 - A price, whether a diameter or no fit found, comes only from an answer that was recorded for that change to that tip.
 - An addition is never quoted a diameter below the tip's own, so its price isn't negative.
 - Each tip that's priced with one more feature yields an accepted layout of the chosen design that's no wider. Those are remembered until a reload, and no price is given for a tip that's wider than one of them.
+- A tip that's found for one width of channel is remembered for each narrower one that the judge accepts in its place.
+- A remembered tip gives way only to one that's no wider. Once an answer has been compared with what's remembered, it's no wider than that design's remembered tip, and isn't a miss if there is one.
 - Each part is in one feature, and each feature has one cost, which isn't negative. The empty tube and the costs add up to the whole diameter.
 
 The proofs stop at those values. None says that a click makes the right change, that a view shows what it's given, or that the search ends, never panics or finds anything.
@@ -61,18 +72,20 @@ The proofs stop at those values. None says that a click makes the right change, 
 - A jet, a second light and a pair of wires bring the right rules.
 - Each cost is the right one, and a quoted price is what the change costs at first.
 - The page moves to a thinner tip that pricing finds, comes to rest, and then gives every price.
+- The page remembers each tip that it leaves, and compares every diameter, price, saving and cost with those.
+- The chart never falls as the channel widens, if the channel has no rule.
 - Through random sessions with round parts, the sheet's own figures have each part once, at its pin and a wall from the rest.
 - Everything else that the page draws and does, including dragging, Undo, saving and two tabs at once.
 
 **How far off it may be**
 
-The diameter is the smallest *found*, and these figures are measurements, not bounds. The first one shown has been almost 7% wider than one found later. Once the prices were in, further searching has still gained 0.13 mm on a tip of 12 parts, and 0.23 mm, or 2.2%, on one of 14. A full tip of 24 has no additions to price, so pricing never makes it thinner.
+The diameter is the smallest *found*, and these figures are measurements, not bounds. The first one shown has been almost 7% wider than one found later. Once the prices were in, further searching has still gained 0.13 mm on a tip of 12 parts, and 0.23 mm, or 2.2%, on one of 14. A full tip of 24 has no additions to price, so only the chart's searches make it thinner by itself.
 
-**A price can be far too high, even by the whole of it.** It comes from one ordinary search. The click gives that diameter, and the tip may then get thinner, but not wider. Of 332 additions to 66 tips of 5 to 14 parts, 255 came to rest at their price, and 22 at more than 0.2 mm below it. The worst were 0.59 mm too high, or 6.6% of the diameter. Larger tips weren't measured.
+**A price can be far too high, even by the whole of it.** It comes from one ordinary search. The click gives that diameter, and the tip may then get thinner, but not wider. Of 332 additions to 66 tips of 5 to 14 parts, 255 came to rest at their price, and 22 at more than 0.2 mm below it. The worst were 0.59 mm too high, or 6.6% of the diameter. Of 27 additions to tips of 15 to 23 parts, a longer search beat 22 prices, and 4 by more than 0.2 mm. The worst was 0.43 mm, or 3.5%.
 
 For instance, start from Two-channel therapeutic, pin C1 at −0.90, 1.90 before the prices are in, and add a Hotaru Bright. At 8.86 a Hitomi Nano is priced +0.74, but with it the tip rests at 9.01. A Hotaru Slim is priced +0.39, and turns out to be free. So before you give up on a part, add it, wait for the prices and press *Search longer*.
 
-The costs, the savings and the chart come from the same kind of search. In the chart, a wider channel now and then shows a slightly thinner tip.
+The costs, the savings and the chart come from the same kind of search. If a channel has to be next to a part or at the rim, a wider one may show a thinner tip, since a narrower one in its place could break that rule.
 
 ## Where the brief was silent
 
@@ -89,7 +102,7 @@ All of it is in site/src.
 
 | | |
 |-|-|
-| The rules | `geometry`, `catalog`, `design`, `changes`, `layout` (the judge), `concept`, `quotes` |
+| The rules | `geometry`, `catalog`, `design`, `changes`, `layout` (the judge), `concept`, `finds`, `quotes` |
 | Proofs of what the judge's formulas mean | `meanings`, `points`, `spots`, `angles` |
 | The search | `search`, `springs` and `descent` (those two run as Wasm), `costs` |
 | Samples, figures and words | `presets`, `measures`, `units`, `wording` |
