@@ -101,12 +101,6 @@ pub proof fn spot_is_outside(outline: Outline, radius: Int) {
     prove radius == root + 1 + shape.radius and corner.squared() == (root + 1) * (root + 1)
     edge_is_covered(outline, corner, corner, root + 1)
     exactly_out(corner, root + 1, shape.radius)
-    this_is_as_far(
-      outline,
-      radius,
-      root + 1 + shape.radius,
-      toward_edge(outline, corner, corner, root + 1),
-    )
     return
   }
 
@@ -165,7 +159,7 @@ proof fn edge_is_covered(outline: Outline, from: Step, way: Step, n: Int) {
 
   (center, shape) = (outline.center, outline.shape)
   at = toward_edge(outline, from, way, n).at
-  stays_beside(from.x, center.x, shape.half_width, n)
+  stays_beside(from.x, center.x, shape.half_width, n)   // Magnifying keeps it between the sides.
   stays_beside(from.y, center.y, shape.half_height, n)  // So `from` is in the magnified core.
   no_longer(
     Step {
