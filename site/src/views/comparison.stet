@@ -7,7 +7,6 @@ import ../units { mm, signed_mm }
 import ../wording { contents_text }
 import ./drawing { Parts, Tube }
 import ./frame { Frame }
-import ./row_button { RowButton }
 
 pub view KeepButton() {
   <button
@@ -30,7 +29,7 @@ pub view Comparison(on.open) {
     if @entries.first() is some(thinnest) and @widest is some(widest) {
       <h2>"Thinnest first, all at one scale"</h2>
       <div class="cards">
-        for index, entry in @entries key index {
+        for entry in @entries key entry {
           <Card
             entry={entry}
             frame={Frame.around(widest)}
@@ -76,7 +75,7 @@ view Card(entry: Concept, frame: Frame, least: Int, on.open) {
       >
         "Open"
       </button>
-      <RowButton class="ghost" on.press={shortlist.discard(entry)}>"Discard"</RowButton>
+      <button class="ghost" on.click={shortlist.discard(entry)}>"Discard"</button>
     </div>
   </article>
 }

@@ -2,7 +2,6 @@
 import icons { Icon }
 import ../studio
 import ../wording { fault_text }
-import ./row_button { RowButton }
 
 pub view NoFit() {
   <div class="stack">
@@ -11,17 +10,17 @@ pub view NoFit() {
       "The search didn't find a layout that keeps every rule, though one may still exist. The drawing shows its nearest attempt, which misses these:"
     </p>
     <ul class="list faults">
-      for index, fault in studio.proposal.faults() key index {
+      for fault in studio.proposal.faults() key fault {
         <li>
           <div class="danger">{fault_text(fault)}</div>
           if fault is :broken(rule) {
-            <RowButton
+            <button
               class="small"
               aria-label="Drop rule {fault_text(fault)}"
-              on.press={studio.apply(:remove_rule(rule))}
+              on.click={studio.apply(:remove_rule(rule))}
             >
               "Drop rule"
-            </RowButton>
+            </button>
           }
         </li>
       }
@@ -32,9 +31,9 @@ pub view NoFit() {
     <div class="row">
       for part in studio.chosen.parts {
         if part.pin is not none {
-          <RowButton on.press={studio.apply(:unpin(part.tag))}>
+          <button on.click={studio.apply(:unpin(part.tag))}>
             <Icon name={icons.pin_off}/>"Release {part.tag}"
-          </RowButton>
+          </button>
         }
       }
     </div>

@@ -7,7 +7,6 @@ import ../measures { reading }
 import ../studio
 import ../units { mm }
 import ../wording { objection_text, rule_text }
-import ./row_button { RowButton }
 
 pub view RulesPanel() {
   limits = studio.chosen.limits
@@ -16,7 +15,7 @@ pub view RulesPanel() {
     <p>"There are no rules yet. Jets, a second light and steering wires bring their own."</p>
   }
   <ul class="list rules" tabindex="-1">
-    for index, rule in studio.chosen.rules key index { <RuleRow rule={rule}/> }
+    for rule in studio.chosen.rules key rule { <RuleRow rule={rule}/> }
   </ul>
   if not studio.chosen.parts.is_empty() { <RuleForm/> }
   <p>
@@ -37,14 +36,14 @@ view RuleRow(rule: Rule) {
     if studio.verdict is :no_fit_found and not studio.proposal.keeps(rule) {
       <span class="badge danger">"Not met"</span>
     }
-    <RowButton
+    <button
       class="ghost icon small"
       aria-label="Drop {words}"
       data-tip="Drop this rule"
-      on.press={studio.apply(:remove_rule(rule))}
+      on.click={studio.apply(:remove_rule(rule))}
     >
       <Icon name={icons.x}/>
-    </RowButton>
+    </button>
   </li>
 }
 

@@ -5,7 +5,6 @@ import ../changes { Change }
 import ../studio
 import ../wording { feature_text }
 import ./price { Price }
-import ./row_button { RowButton }
 
 pub view Savings() {
   if studio.chosen.parts.is_empty() { return }
@@ -18,13 +17,13 @@ pub view Savings() {
         <li>
           <div>{feature_text(feature)}</div>
           <Price change={removal}/>
-          <RowButton
+          <button
             class="ghost icon small"
             aria-label="Remove {feature_text(feature)}"
-            on.press={studio.apply(removal)}
+            on.click={studio.apply(removal)}
           >
             <Icon name={icons.trash_2}/>
-          </RowButton>
+          </button>
         </li>
       }
     </ul>

@@ -27,6 +27,7 @@ fn open_showing(list: Rows) -> BrowserTab {
   tab
 }
 
+// A row that was keyed by its position would hand its button on to the next.
 test "one gesture takes one row out of any list" {
   set_time_limit(120s)
   list = Rows.all[each(0..Rows.all.size)]
