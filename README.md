@@ -6,13 +6,14 @@ A concept configurator that packs a camera, lights, jets, steering wires and cha
     stet prove
     stet test           # some of the tests need Chromium
 
-## Questions for the owner
+## What the owner decided
 
-- **Should a price take longer, and be nearer the truth?** Each comes from one ordinary search, and can be several percent of the diameter too high (see "How far off it may be"). A second, longer round could run once the prices are in, but the figures would go on changing for longer.
-- **Should *Start from* and *Open* ask first, or keep the concept that they replace?** Only Undo brings it back, and Undo is forgotten at a reload or at another tab's change.
-- **Should the thinnest tip of each design outlast a reload?** Only the open concept and the shortlist are saved. So after a reload the same sheet may share out its costs differently, and an earlier design may come back wider.
-- **Should a jet always be next to a lens?** Removing a camera takes its jet's rule too, even if there's another camera. Adding a camera gives a rule to every jet that has none, even if that was dropped on purpose.
-- **Should the page say when it can't read what was saved?** It starts afresh without a word, and keeps the old text in the browser's storage.
+- **Every price is searched twice.** Once the first prices are in, the additions, the chart's widths and the savings are each searched again in the background, four times as long. A quoted diameter gives way only to a thinner one, and no fit found only to a fit. A click gives the diameter that's quoted at that moment. No change waits for this round. Until both rounds are over, the workbench and the sheet say "Still searching", also in print. Printing and *Keep* work meanwhile.
+- **A missed rule's reading shows the miss.** A distance or an angle that's beyond its limit is rounded away from that limit, and a part that's too near the axis is named.
+- ***Start from* and *Open* ask first,** unless the open concept has the name, target, parts, pins, rules and walls of a kept concept or a sample. The arrangement doesn't count, and nor does the order of the parts or the rules. *Keep and replace* is offered only for an accepted layout. *Cancel* and Escape change nothing, and a replacement is one step for Undo.
+- **A jet that has no next-to rule with any camera gets a warning** on the workbench and the sheet, which refuses no layout. Removing a camera takes its jet's rule, even if there's another camera, and adding one gives a rule to every jet that has none.
+- **Saved work that can't be read gets a notice,** which says whether that's the open concept, the shortlist or both, and stays until it's dismissed. Whichever can be read still opens. The old text stays in the browser's storage, and moves to "concept.unread" or "shortlist.unread" when it's saved over.
+- **Remembered tips last only until a reload.** After one, the same sheet may share out its costs differently, and an earlier design may come back wider.
 
 ## Using it
 
