@@ -62,3 +62,38 @@ test "wires that are pinned at the very limit of their rules fit" {
   pin(tab, "WD Up/down wires", x, y)
   expect headline(tab) == "Ø 7.80 mm"
 }
+
+// Each rule, its reading and any badge.
+fn rule_rows(tab: BrowserTab) -> List<Text> { tab.texts(css(".rules span, .rules small")) }
+
+test "neighbors that are 0.402 mm apart don't read as the 0.40 that's allowed" {
+  tab = open_with(["Hitomi Zoom", "Shizuku Slim"])
+  pin(tab, "C1 Hitomi Zoom", "0", "0")
+  pin(tab, "J1 Shizuku Slim", "2.65", "0.10")
+  tab.click("Rules")
+  expect headline(tab) == "No fit found"
+  expect rule_rows(tab) == ["J1 next to C1", "0.41 mm apart", "Not met"]
+}
+
+fn open_two_lights(x: Str, y: Str) -> BrowserTab {
+  tab = open_with(["Hotaru Slim", "Hotaru Slim"])
+  pin(tab, "L1 Hotaru Slim", "2", "0")
+  pin(tab, "L2 Hotaru Slim", x, y)
+  tab.click("Rules")
+  tab
+}
+
+test "lights that are 174.86° apart don't read as the 175° that's allowed" {
+  tab = open_two_lights("-2", "0.18")
+  expect headline(tab) == "No fit found"
+  expect rule_rows(tab) == ["L1 opposite L2", "174° apart", "Not met"]
+
+  pin(tab, "L2 Hotaru Slim", "-2", "0.17")
+  expect headline(tab) == "Ø 5.52 mm" and rule_rows(tab) == ["L1 opposite L2", "175° apart"]
+}
+
+test "a light that's too near the axis is named" {
+  tab = open_two_lights("-0.10", "0")
+  expect headline(tab) == "No fit found"
+  expect rule_rows(tab) == ["L1 opposite L2", "L2 is too near the axis", "Not met"]
+}
