@@ -36,6 +36,7 @@ A search in floating point proposes layouts, and a small judge in whole micromet
 - A layout lists every part of its design exactly once, and no two parts share a tag.
 - The judge accepts a proposal exactly when it passes the checks of its walls, its pins and every rule.
 - A rule that passes means what's said under "Where the brief was silent". One that's met in that sense passes, even at its limit, unless that's by an angle over 4.999°, or a distance that no point of the grid is within. The proofs give 5° and 4.999° by their cosines, and those two numbers are only tested.
+- The figures that are worked out for a missed rule are never all within its limits, even when they're rounded as the page rounds them.
 - The thinnest wall that's worked out for the sheet is the thinnest, and in an accepted layout it's no less than the minimum.
 
 **Proved of a change**
@@ -70,6 +71,7 @@ The proofs stop at those values. None says that a click makes the right change, 
 - A failed search reads "No fit found", never "impossible", on the workbench, the prices, the chart, the sheet and the shortlist. Each is read back word for word, and the text of every view is searched for a list of stronger phrases. The workbench shows the nearest attempt and what that missed, and there's no diameter or sheet.
 - The search finds a fit, and a small one. It comes within 0.02 mm of the known optimum for 1, 2, 3, 5, 7 and 10 equal circles, and four seeds agree to about 0.05 mm on the samples.
 - The judge refuses a wall only if it's really too thin.
+- A reading's words have the right figures, and a rule that's met reads as met.
 - A jet, a second light and a pair of wires bring the right rules.
 - Each cost is the right one, and a quoted price is what the change costs at first.
 - The page moves to a thinner tip that pricing finds, comes to rest, and then gives every price.

@@ -61,11 +61,25 @@ pub fn gap_between(a: Outline, b: Outline) -> Int {
   core_distance_squared(a, b).isqrt() - a.shape.radius - b.shape.radius
 }
 
+// The distance between the edges, rounded up.
+pub fn gap_rounded_up(a: Outline, b: Outline) -> Int {
+  claim every gap: Length { (result <= gap) == are_within(a, b, gap) }
+
+  root_rounded_up(core_distance_squared(a, b)) - a.shape.radius - b.shape.radius
+}
+
 // How far the outline reaches from the axis, rounded up.
-pub fn Outline.reach(self) -> Int {
-  squared = @corner_distance_squared()
+pub fn Outline.reach(self) -> Int { @shape.radius + root_rounded_up(@corner_distance_squared()) }
+
+pub fn Outline.reach_rounded_down(self) -> Int {
+  claim result >= 0 and every radius: Length { (radius <= result) == @reaches(radius) }
+
+  @shape.radius + @corner_distance_squared().isqrt()
+}
+
+fn root_rounded_up(squared: Int) -> Int {
   root = squared.isqrt()
-  @shape.radius + (if root * root == squared { root } else { root + 1 })
+  if root * root == squared { root } else { root + 1 }
 }
 
 // Two directions count as the same within 5°, whose tangent is just over this many millionths.
@@ -91,4 +105,4 @@ pub fn are_opposite(a: Point, b: Point) -> Bool {
   are_aligned(a, Point { x: -b.x, y: -b.y })
 }
 
-fn Point.is_off_axis(self) -> Bool { @x * @x + @y * @y >= least_offset * least_offset }
+pub fn Point.is_off_axis(self) -> Bool { @x * @x + @y * @y >= least_offset * least_offset }

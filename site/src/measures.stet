@@ -1,27 +1,79 @@
 // Figures that are read off a proposal, for people to check it by.
-import ./design { Rule }
-import ./geometry { Point, gap_between }
+import ./design { Limits, Rule }
+import ./geometry { Point, are_aligned, gap_between, gap_rounded_up }
 import ./layout { Proposal }
 import ./units { mm }
 
 // What a rule is about, as it measures in this proposal.
 pub fn reading(proposal: Proposal, rule: Rule) -> Text? {
+  match try measure(proposal, rule) {
+    :gap(length) => "{mm(length)} mm apart"
+    :angle(degrees) => "{degrees}° apart"
+    :rim(depth, degrees) => "{mm(depth)} mm in, {degrees}° off"
+    :near_axis([only]) => "{only} is too near the axis"
+    :near_axis(tags) => "{tags.join(" and ")} are too near the axis"
+  }
+}
+
+type Measure =
+  | gap(length: Int)
+  | angle(degrees: Int)
+  | rim(depth: Int, degrees: Int)
+  | near_axis(tags: List<Text>)
+
+// Whether its figures are within their limits, once `mm` has rounded the lengths down.
+spec fn Measure.looks_met(self, limits: Limits) -> Bool {
+  match self {
+    :gap(length) => length - length.floor_mod(10) <= limits.wall + limits.slack
+    :angle(degrees) => degrees >= 175
+    :rim(depth, degrees) => depth - depth.floor_mod(10) <= limits.slack and degrees <= 5
+    :near_axis(_) => false
+  }
+}
+
+// A figure that's beyond its limit is rounded away from it.
+fn measure(proposal: Proposal, rule: Rule) -> Measure? {
+  claim if result is some(measured) and not proposal.keeps(rule) {
+    not measured.looks_met(proposal.design.limits)
+  }
+
   match rule {
-    :neighbors(a, b) =>
-      "{mm(gap_between(try proposal.outline_of(a), try proposal.outline_of(b)))} mm apart"
-    :opposite(a, b) => {
+    :neighbors(a, b) => {
       (first, second) = (try proposal.outline_of(a), try proposal.outline_of(b))
-      "{degrees_between(first.center, second.center)}° apart"
+      if proposal.keeps(rule) { return :gap(gap_between(first, second)) }
+      :gap(gap_rounded_up(first, second).round_up(10))
+    }
+    :opposite(a, b) => {
+      (first, second) = ((try proposal.outline_of(a)).center, (try proposal.outline_of(b)).center)
+      match (first.is_off_axis(), second.is_off_axis()) {
+        (false, false) => :near_axis([a, b])
+        (false, true) => :near_axis([a])
+        (true, false) => :near_axis([b])
+        (true, true) => :angle(180 - degrees_off(first, Point { x: -second.x, y: -second.y }))
+      }
     }
     :at_rim(tag, side) => {
       outline = try proposal.outline_of(tag)
-      "{mm(proposal.inner_radius() - outline.reach())} mm in, {degrees_between(outline.center, side.direction)}° off"
+      if not outline.center.is_off_axis() { return :near_axis([tag]) }
+      room = proposal.inner_radius()
+      depth = if outline.reaches(room - proposal.design.limits.slack) {
+        room - outline.reach()
+      } else {
+        (room - outline.reach_rounded_down()).round_up(10)
+      }
+
+      :rim(depth, degrees_off(outline.center, side.direction))
     }
   }
 }
 
-fn degrees_between(a: Point, b: Point) -> Text {
-  F64(a.x * b.y - a.y * b.x).abs().atan2(F64(a.x * b.x + a.y * b.y)).to_degrees().to_fixed(0)
+// How far two directions are from the same.
+fn degrees_off(a: Point, b: Point) -> Int {
+  angle = F64(a.x * b.y - a.y * b.x).abs().atan2(F64(a.x * b.x + a.y * b.y)).to_degrees()
+  if are_aligned(a, b) { return angle.round().to_int_clamped(0, 180) }
+
+  // The judge's limit is a hair under 5°, so rounding up isn't always enough.
+  max(6, angle.ceil().to_int_clamped(0, 180))
 }
 
 // The wall between the parts that have these two indexes.
