@@ -45,6 +45,7 @@ A search in floating point proposes layouts, and a small judge in whole micromet
 - An addition brings one loose part of its model, or two wires, unless there's no room among the 24 or that pair is already there. The other parts and rules stay, and each new rule names a new part.
 - A removal takes just that part or pair, and the rules that name it. What's left of an accepted layout is accepted, in the same tube.
 - A swap changes only that part's model, and a change to the rules or the walls changes only those.
+- The jets that are listed for a warning are exactly those that have no next-to rule with any camera.
 
 **Proved of verdicts, prices and costs**
 

@@ -183,12 +183,29 @@ fn usual_rules(design: Design, tag: Str, family: Family) -> List<Rule> {
       camera = cameras.min_by(it => jets.count(jet => rinses(design, jet, it))) else return []
       [:neighbors(tag, camera.tag)]
     }
-    :camera => {
-      idle = jets.filter(jet => not cameras.any(camera => rinses(design, jet, camera)))
-      idle.map(jet => Rule.neighbors(jet.tag, tag))
-    }
+    :camera => untied_jets(design).map(jet => Rule.neighbors(jet.tag, tag))
     :light => if design.parts_in(:light) is [only] { [:opposite(only.tag, tag)] } else { [] }
     else => []
+  }
+}
+
+// The jets that have no next-to rule with any camera.
+pub fn untied_jets(design: Design) -> List<Part> {
+  claim every jet: Part {
+    result.has(jet)
+      == (design.parts.has(jet) and jet.model.family == :jet and not is_tied(design, jet))
+  }
+
+  cameras = design.parts_in(:camera)
+  design.parts_in(:jet).filter(jet => not cameras.any(camera => rinses(design, jet, camera)))
+}
+
+spec fn is_tied(design: Design, jet: Part) -> Bool {
+  any lens in design.parts {
+    lens.model.family == :camera and any rule in design.rules {
+      rule is :neighbors(a, b)
+        and ((a == jet.tag and b == lens.tag) or (a == lens.tag and b == jet.tag))
+    }
   }
 }
 

@@ -50,6 +50,13 @@ pub fn pin(tab: BrowserTab, part: Str, x: Str, y: Str) {
   enter(tab, "Y", y)
 }
 
+pub fn add_rule(tab: BrowserTab, first: Str, relation: Str, second: Str) {
+  tab.type("Part", first)
+  tab.type("Where it goes", relation)
+  tab.type("Other part", second)
+  choose(tab, "Add rule")
+}
+
 // Waits for every search that runs in the background.
 pub fn finish_studies() { wait(1s) }
 

@@ -1,14 +1,7 @@
 import test_tabs { BrowserTab, css, role }
-import ../helpers { choose, headline, open_with, pin }
+import ../helpers { add_rule, choose, headline, open_with, pin }
 
 with test_tabs
-
-fn add_rule(tab: BrowserTab, first: Str, relation: Str, second: Str) {
-  tab.type("Part", first)
-  tab.type("Where it goes", relation)
-  tab.type("Other part", second)
-  choose(tab, "Add rule")
-}
 
 test "each rule is listed with what it measures" {
   tab = open_with(["Hitomi HD", "Shizuku Slim", "Up/down wires"])

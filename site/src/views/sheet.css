@@ -25,6 +25,7 @@ dd { margin: 0; font-size: 1.2em; font-weight: 700 }
 
 footer { padding-top: 0.8em; border-top: 1px solid var(--border) }
 footer p { max-width: none; margin: 0; font-size: 0.9em }
+footer :global(.jet-warnings) { margin-bottom: 0.7em }
 .kept { columns: 21em; margin: 0 0 0.7em; padding: 0; list-style: none }
 .kept li { margin: 0 }
 

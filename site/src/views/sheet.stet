@@ -8,6 +8,7 @@ import ../studio
 import ../units { mm }
 import ../wording { rule_text }
 import ./costs_panel { Waterfall }
+import ./jet_warnings { JetWarnings }
 import ./parts_table { PartsTable }
 import ./plan { Plan, download_plan }
 import ./readout { Readout }
@@ -73,6 +74,7 @@ view Sheet(tip: Layout) {
       </div>
     </div>
     <footer>
+      <JetWarnings/>
       <RulesKept tip={tip}/>
       <p class="muted">
         "Dimensions are in millimeters, from the tube's axis. This is the smallest tip that the search found, and a smaller one may exist. The parts are invented. Not for manufacture."

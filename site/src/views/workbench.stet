@@ -4,6 +4,7 @@ import ../studio
 import ./comparison { KeepButton }
 import ./costs_panel { CostsPanel }
 import ./inspector { Inspector }
+import ./jet_warnings { JetWarnings }
 import ./limits_panel { LimitsPanel }
 import ./no_fit { NoFit }
 import ./parts_panel { PartsPanel }
@@ -25,6 +26,7 @@ pub view Workbench() {
       <Inspector/>
     </section>
     <aside class="findings" aria-label="Findings">
+      <JetWarnings/>
       if studio.verdict is :no_fit_found {
         <NoFit/>
       } else {
