@@ -3,12 +3,14 @@ import widgets/shortcuts { Command }
 import widgets/tabs
 import widgets/toasts { ToastList }
 import widgets/tooltips { Tooltips }
+import ./shortlist
 import ./studio
 import ./views/comparison { Comparison }
 import ./views/dragging
 import ./views/sheet { SheetScreen }
 import ./views/top_bar { Screen, TopBar }
 import ./views/workbench { Workbench }
+import ./wording { unreadable_text }
 
 const config = site.Config { wasm: ["site/src/springs"] }
 
@@ -28,6 +30,20 @@ fn run(shortcut: Shortcut) {
       dragging.cancel()
       studio.select(none)
     }
+  }
+}
+
+// The notice outlasts the trouble, since the first search saves over a concept that can't be read.
+task report_unreadable_work {
+  var had_concept = false, had_shortlist = false
+  loop {
+    (concept, kept) = (studio.is_unreadable, shortlist.is_unreadable)
+    if unreadable_text(concept and not had_concept, kept and not had_shortlist) is some(text) {
+      toasts.show(text, kind: :error, duration: 0s)
+    }
+
+    (had_concept, had_shortlist) = (concept, kept)
+    await until (studio.is_unreadable, shortlist.is_unreadable) != (concept, kept)
   }
 }
 

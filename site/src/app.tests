@@ -1,5 +1,5 @@
 import json
-import test_tabs { css, open_tab, wait }
+import test_tabs { BrowserTab, css, open_tab, wait }
 import ./concept { Concept }
 import ./helpers { choose, drawn_tags, finish_search, headline, open_page, open_with, start_from }
 
@@ -83,6 +83,75 @@ test "a saved layout that was tampered with isn't accepted" {
   tab.store(:local, "concept", saved.replace(`"diameter":2600`, `"diameter":2590`))
   tab.reload()
   expect headline(tab) == "No fit found"
+}
+
+fn notices(tab: BrowserTab) -> List<Text> { tab.texts(css(".toast")).map(text => text.cut('.').0) }
+
+// Two concepts are kept, and the second is open.
+fn open_saved_work() -> BrowserTab {
+  tab = open_with(["Suction"])
+  tab.click("Keep")
+  choose(tab, "Add Forward water")
+  tab.click("Keep")
+  tab
+}
+
+// Gives a saved part a model that doesn't exist, and returns the text that's now saved.
+fn spoil(tab: BrowserTab, key: Str) -> Text {
+  spoiled = (tab.stored(:local, key) else panic("nothing was saved")).replace("water", "laser")
+  tab.store(:local, key, spoiled)
+  spoiled
+}
+
+test "a first visit has no notice, and nor has work that can be read" {
+  expect notices(open_page()) == []
+  tab = open_saved_work()
+  tab.reload()
+  finish_search()
+  expect notices(tab) == []
+}
+
+test "a notice says which saved work couldn't be read, until it's dismissed" {
+  (keys, subject): (List<Text>, Text) = each(
+    (["shortlist"], "The shortlist"),
+    (["concept"], "The open concept"),
+    (["concept", "shortlist"], "The open concept and the shortlist"),
+  )
+
+  tab = open_saved_work()
+  spoiled = keys.map(key => spoil(tab, key))
+  tab.reload()
+  finish_search()
+  expect notices(tab) == ["{subject} couldn't be read"]
+
+  // The rest still opens.
+  expect if keys.has("concept") {
+    headline(tab) == "Ø 6.65 mm"
+  } else {
+    drawn_tags(tab) == ["S1", "S2"]
+  }
+
+  expect tab.is_visible(if keys.has("shortlist") { "Shortlist" } else { "Shortlist (2)" })
+
+  // Saving over the old text loses neither that nor the notice.
+  start_from(tab, "Empty tube")
+  tab.click("Keep")
+  wait(10m)
+  expect keys.map(key => tab.stored(:local, "{key}.unread") else "") == spoiled
+  expect notices(tab) == ["{subject} couldn't be read"]
+  tab.click("Dismiss")
+  choose(tab, "Add Suction")
+  expect notices(tab) == []
+}
+
+test "work that's spoiled while the page is open gets one notice too" {
+  tab = open_saved_work()
+  _ = spoil(tab, "shortlist")
+  _ = spoil(tab, "concept")
+  finish_search()
+
+  // The newest is first.
+  expect notices(tab) == ["The open concept couldn't be read", "The shortlist couldn't be read"]
 }
 
 test "two tabs share the concept, and neither can undo the other's work" {

@@ -7,6 +7,7 @@ import ./studio
 live store = storage.slot("shortlist", List<Concept>())
 
 pub live kept = @store.value
+pub live is_unreadable = @store.is_unreadable
 pub live has_current = @kept.has(studio.current)
 
 pub fn keep_current() {

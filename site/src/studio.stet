@@ -26,6 +26,7 @@ var selected_tag: Text? = none
 pub var quotes = Quotes()
 
 pub live current = @store.value
+pub live is_unreadable = @store.is_unreadable
 pub live title = @current.title
 pub live target = @current.target
 pub live chosen = @current.design
