@@ -10,7 +10,7 @@ A concept configurator that packs a camera, lights, jets, steering wires and cha
 
 - **Every price is searched twice.** Once the first prices are in, the additions, the chart's widths and the savings are each searched again in the background, four times as long. A quoted diameter gives way only to a thinner one, and no fit found only to a fit. A click gives the diameter that's quoted at that moment. No change waits for this round. Until both rounds are over, the workbench and the sheet say "Still searching", also in print. Printing and *Keep* work meanwhile.
 - **A missed rule's reading shows the miss.** A distance or an angle that's beyond its limit is rounded away from that limit, and a part that's too near the axis is named.
-- ***Start from* and *Open* ask first,** unless the open concept has the name, target, parts, pins, rules and walls of a kept concept or a sample. The arrangement doesn't count, and nor does the order of the parts or the rules. *Keep and replace* is offered only for an accepted layout. *Cancel* and Escape change nothing, and a replacement is one step for Undo.
+- ***Start from* and *Open* ask first,** unless the open concept has the name, target, parts, pins, rules and walls of a kept concept or a sample. The arrangement doesn't count, and nor does the order of the parts or the rules. *Keep and replace* is offered only for an accepted layout. *Cancel* and Escape change nothing, and a replacement is one step for Undo. While the browser refuses to save the shortlist, nothing on it counts as kept, so *Keep and replace* replaces nothing.
 - **A jet that has no next-to rule with any camera gets a warning** on the workbench and the sheet, which refuses no layout. Removing a camera takes its jet's rule, even if there's another camera, and adding one gives a rule to every jet that has none.
 - **Saved work that can't be read gets a notice,** which says whether that's the open concept, the shortlist or both, and stays until it's dismissed. Whichever can be read still opens. The old text stays in the browser's storage, and moves to "concept.unread" or "shortlist.unread" when it's saved over.
 - **Remembered tips last only until a reload.** After one, the same sheet may share out its costs differently, and an earlier design may come back wider.
@@ -46,6 +46,11 @@ A search in floating point proposes layouts, and a small judge in whole micromet
 - A removal takes just that part or pair, and the rules that name it. What's left of an accepted layout is accepted, in the same tube.
 - A swap changes only that part's model, and a change to the rules or the walls changes only those.
 - The jets that are listed for a warning are exactly those that have no next-to rule with any camera.
+
+**Proved of Start from and Open**
+
+- A concept counts as kept only if its name, target, walls, parts, pins and rules are all in one kept concept or sample. One that differs from a kept concept only in its arrangement does count.
+- No handler opens a concept except through the one function that asks. That it asks at the right times and obeys the answer is only tested, and so is that having fewer parts or rules is work too.
 
 **Proved of verdicts, prices and costs**
 
@@ -110,7 +115,7 @@ All of it is in site/src.
 | Proofs of what the judge's formulas mean | `meanings`, `points`, `spots`, `angles` |
 | The search | `search`, `springs` and `descent` (those two run as Wasm), `costs` |
 | Samples, figures and words | `presets`, `measures`, `units`, `wording` |
-| The page's state | `studio`, `studies`, `shortlist` |
+| The page's state | `studio`, `studies`, `shortlist`, `replacing` |
 | What it shows | `app`, and views/ |
 
-Of Stet's own parts, it uses the look, icons, tabs, menus, tooltips, toasts, shortcuts, extra/undo and extra/data_table. It leaves extra/zoomable, since a drag on the drawing moves a part and the drawing scales itself, and extra/panes, since the three columns have to restack on a narrow screen.
+Of Stet's own parts, it uses the look, icons, tabs, menus, dialog, tooltips, toasts, shortcuts, extra/undo and extra/data_table. It leaves extra/zoomable, since a drag on the drawing moves a part and the drawing scales itself, and extra/panes, since the three columns have to restack on a narrow screen.

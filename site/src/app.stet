@@ -3,10 +3,13 @@ import widgets/shortcuts { Command }
 import widgets/tabs
 import widgets/toasts { ToastList }
 import widgets/tooltips { Tooltips }
+import ./concept { Concept }
+import ./replacing
 import ./shortlist
 import ./studio
 import ./views/comparison { Comparison }
 import ./views/dragging
+import ./views/replace_dialog { ReplaceDialog }
 import ./views/sheet { SheetScreen }
 import ./views/top_bar { Screen, TopBar }
 import ./views/workbench { Workbench }
@@ -37,30 +40,43 @@ fn run(shortcut: Shortcut) {
 task report_unreadable_work {
   var had_concept = false, had_shortlist = false
   loop {
-    (concept, kept) = (studio.is_unreadable, shortlist.is_unreadable)
-    if unreadable_text(concept and not had_concept, kept and not had_shortlist) is some(text) {
+    (is_concept, is_shortlist) = (studio.is_unreadable, shortlist.is_unreadable)
+    if unreadable_text(is_concept and not had_concept, is_shortlist and not had_shortlist)
+        is some(text) {
       toasts.show(text, kind: :error, duration: 0s)
     }
 
-    (had_concept, had_shortlist) = (concept, kept)
-    await until (studio.is_unreadable, shortlist.is_unreadable) != (concept, kept)
+    (had_concept, had_shortlist) = (is_concept, is_shortlist)
+    await until (studio.is_unreadable, shortlist.is_unreadable) != (is_concept, is_shortlist)
   }
 }
 
 view Page() {
+  // No handler gets round the question about unkept work.
+  claim never uses studio.open except [replacing.replace_with]
+
   var screen = Screen.workbench
   var listener = shortcuts.Listener()
 
+  action open(next: Concept, then: Screen) {
+    skip if running
+
+    if await replacing.replace_with(next) { @screen = then }
+  }
+
   <div on.keydown={if @listener.press(event, commands) is some(shortcut) { run(shortcut) }}>
-    <TopBar screen={edit @screen}/>
+    <TopBar screen={edit @screen} on.start={open(value, @screen)}/>
     <tabs.Panel id="screens" style.padding="0">
       match @screen {
         :workbench => <Workbench/>
         :sheet => <SheetScreen/>
-        :shortlist => <Comparison on.open={@screen = :workbench}/>
+        :shortlist => <Comparison on.open={open(value, :workbench)}/>
       }
     </tabs.Panel>
     <ToastList/>
     <Tooltips/>
   </div>
+
+  // This is outside the shortcuts, so that its Escape does nothing else.
+  <ReplaceDialog/>
 }

@@ -134,7 +134,7 @@ test "a notice says which saved work couldn't be read, until it's dismissed" {
   expect tab.is_visible(if keys.has("shortlist") { "Shortlist" } else { "Shortlist (2)" })
 
   // Saving over the old text loses neither that nor the notice.
-  start_from(tab, "Empty tube")
+  choose(tab, "Add Hotaru Slim")
   tab.click("Keep")
   wait(10m)
   expect keys.map(key => tab.stored(:local, "{key}.unread") else "") == spoiled

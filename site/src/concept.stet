@@ -24,6 +24,38 @@ pub fn Concept.new(preset: Preset) -> Concept {
 
 pub fn Concept.needs_search(self) -> Bool { @proposal.design != @design or @is_draft }
 
+// Whether this is the same work as a sample or one of these, however its parts are arranged.
+pub fn Concept.is_among(self, kept: [Concept]) -> Bool {
+  // Nothing that the planner has set is missing from that other concept.
+  claim if result {
+    (any other in kept { @is_saved_in(other.title, other.target, other.design) })
+      or any preset in Preset.all { @is_saved_in(preset.title, preset.target, preset.design()) }
+  }
+
+  claim if kept.any(
+    other => (other.title, other.target, other.design) == (@title, @target, @design)
+  ) {
+    result
+  }
+
+  kept.any(other => @is_same_work(other))
+    or Preset.all.any(preset => @is_same_work(Concept(preset)))
+}
+
+spec fn Concept.is_saved_in(self, title: Str, target: Int, design: Design) -> Bool {
+  @title == title
+    and @target == target
+    and @design.limits == design.limits
+    and (every part in @design.parts { design.parts.has(part) })
+    and every rule in @design.rules { design.rules.has(rule) or design.rules.has(rule.mirrored()) }
+}
+
+fn Concept.is_same_work(self, other: Concept) -> Bool {
+  (@title, @target, @design.limits) == (other.title, other.target, other.design.limits)
+    and @design.has_all_of(other.design)
+    and other.design.has_all_of(@design)
+}
+
 // Takes a search's answer, unless the design has changed since the search began, or the concept
 // already has a tip that's as thin.
 pub fn Concept.receive(edit self, found: Proposal) {

@@ -98,6 +98,12 @@ pub fn Design.builds_on(self, smaller: Design) -> Bool {
     and @limits == smaller.limits
 }
 
+// Whether this has each of the other's parts, pins and rules, in any order.
+pub fn Design.has_all_of(self, other: Design) -> Bool {
+  other.parts.all(part => @parts.has(part))
+    and other.rules.all(rule => @rules.has(rule) or @rules.has(rule.mirrored()))
+}
+
 pub fn Design.index_of(self, tag: Str) -> Size? { @parts.find_where(part => part.tag == tag) }
 
 pub fn Design.part(self, tag: Str) -> Part? { @parts.first_where(part => part.tag == tag) }

@@ -8,6 +8,7 @@ live store = storage.slot("shortlist", List<Concept>())
 
 pub live kept = @store.value
 pub live is_unreadable = @store.is_unreadable
+pub live has_failed = @store.has_failed
 pub live has_current = @kept.has(studio.current)
 
 pub fn keep_current() {

@@ -52,25 +52,28 @@ pub fn toggle_pin(part: Part) {
 }
 
 pub fn apply(change: Change) {
-  open(Concept { ..@current, design: changed(@chosen, change) })
+  take_step(Concept { ..@current, design: changed(@chosen, change) })
 }
 
 // A blank name is ignored.
 pub fn rename(name: Str) {
   trimmed = unicode.trim(name)
-  if not trimmed.is_empty() { open(Concept { ..@current, title: trimmed }) }
+  if not trimmed.is_empty() { take_step(Concept { ..@current, title: trimmed }) }
 }
 
-pub fn set_target(diameter: Length) { open(Concept { ..@current, target: diameter }) }
+pub fn set_target(diameter: Length) { take_step(Concept { ..@current, target: diameter }) }
 
 // Takes a draft's design, and searches on from its arrangement.
 pub fn continue_from(draft: Proposal) {
   if draft.design == @chosen { return }
-  open(Concept { ..@current, design: draft.design, proposal: draft, is_draft: true })
+  take_step(Concept { ..@current, design: draft.design, proposal: draft, is_draft: true })
 }
 
-// Replaces the concept, as one step for Undo.
-pub fn open(next: Concept) {
+// Puts another concept in this one's place. A claim in app.stet says when that may be done.
+pub fn open(other: Concept) { take_step(other) }
+
+// One step for Undo.
+fn take_step(next: Concept) {
   if next == @current { return }
   @history.record(@current)
   save(next)

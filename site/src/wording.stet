@@ -69,9 +69,9 @@ pub fn fault_text(fault: Fault) -> Text {
 // The notice for saved work that couldn't be read.
 pub table unreadable_text(is_concept: Bool, is_shortlist: Bool) -> Str? {
   false | false => none
-  true | false => "The open concept couldn't be read. Its saved text is still in this browser."
-  false | true => "The shortlist couldn't be read. Its saved text is still in this browser."
-  true | true => "The open concept and the shortlist couldn't be read. Their saved text is still in this browser."
+  true  | false => "The open concept couldn't be read. Its saved text is still in this browser."
+  false | true  => "The shortlist couldn't be read. Its saved text is still in this browser."
+  true  | true  => "The open concept and the shortlist couldn't be read. Their saved text is still in this browser."
 }
 
 // What came of a longer search, given the diameters before and after it.

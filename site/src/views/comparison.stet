@@ -19,7 +19,7 @@ pub view KeepButton() {
   </button>
 }
 
-pub view Comparison(on.open) {
+pub view Comparison(on.open: Concept) {
   // A saved layout that the judge refuses goes last, and no other is compared with it.
   live entries =
     shortlist.kept.sorted_by(entry => (entry.verdict() is not :fits(_), entry.proposal.diameter))
@@ -34,7 +34,7 @@ pub view Comparison(on.open) {
             entry={entry}
             frame={Frame.around(widest)}
             least={thinnest.proposal.diameter}
-            on.open={on.open()}
+            on.open={on.open(entry)}
           />
         }
       </div>
@@ -67,14 +67,7 @@ view Card(entry: Concept, frame: Frame, least: Int, on.open) {
     <h3>{entry.title}</h3>
     <p class="hint">{contents_text(entry.design)}</p>
     <div class="row">
-      <button
-        on.click={
-          studio.open(entry)
-          on.open()
-        }
-      >
-        "Open"
-      </button>
+      <button on.click={on.open()}>"Open"</button>
       <button class="ghost" on.click={shortlist.discard(entry)}>"Discard"</button>
     </div>
   </article>

@@ -12,7 +12,7 @@ pub table Screen | title: Str {
   shortlist      | "Shortlist"
 }
 
-pub view TopBar(edit screen: Screen) {
+pub view TopBar(edit screen: Screen, on.start: Concept) {
   <header>
     <h1><img src="/icon.svg" alt=""/>"Endoscope Tip Cross Section"</h1>
     <tabs.Tabs
@@ -50,7 +50,7 @@ pub view TopBar(edit screen: Screen) {
       <menus.Menu aria-label="Start from">
         view label() { "Start from" <Icon name={icons.chevron_down}/> }
         for preset in Preset.all {
-          <menus.MenuItem on.click={studio.open(Concept(preset))}>{preset.title}</menus.MenuItem>
+          <menus.MenuItem on.click={on.start(Concept(preset))}>{preset.title}</menus.MenuItem>
         }
       </menus.Menu>
     </div>
