@@ -1,4 +1,4 @@
-import test_tabs { BrowserTab, css, open_tab, wait }
+import test_tabs { BrowserTab, becomes_true, css, open_tab, wait }
 
 // In a test, each of a worker's jobs takes this long.
 pub fn finish_search() { wait(10ms) }
@@ -59,6 +59,13 @@ pub fn add_rule(tab: BrowserTab, first: Str, relation: Str, second: Str) {
 
 // Waits for every search that runs in the background.
 pub fn finish_studies() { wait(1s) }
+
+pub fn is_still_searching(tab: BrowserTab) -> Bool { tab.is_visible("Still searching") }
+
+pub fn come_to_rest(tab: BrowserTab) {
+  finish_studies()
+  expect becomes_true(1m, () => not is_still_searching(tab))
+}
 
 // The price of each part that the catalog offers.
 pub fn prices(tab: BrowserTab) -> List<Text> { tab.texts(css(".offer .price")) }

@@ -9,8 +9,8 @@ import ./geometry { Point }
 import ./layout { Proposal }
 import ./search { search }
 import ./helpers {
-  choose, diameter, drawn_tags, enter, finish_studies, headline, micrometers_in, open_loose_tip,
-  open_with, pin, prices, start_from,
+  add_rule, come_to_rest, is_still_searching, choose, diameter, drawn_tags, enter, finish_studies,
+  headline, micrometers_in, open_loose_tip, open_with, pin, prices, start_from,
 }
 import ./units { mm }
 import ./wording { progress_text }
@@ -98,6 +98,44 @@ test "a price that's far too high is what the click gives, and the tip then only
   // Now it knows better.
   tab.click("Undo")
   expect settled_diameter(tab) == 8860 and tab.texts(css("#price-camera_nano")) == ["+0.15"]
+}
+
+// The diameter that the catalog quotes for the tip with this part.
+fn quoted_with(tab: BrowserTab, model: Model) -> Int {
+  diameter(tab) + amount_of(tab.texts(css("#price-{model.name}")).join(""))
+}
+
+test "an LED that was first priced at 5.76 comes down, and the click gives the lower price" {
+  set_time_limit(480s)
+  tab = open_with([])
+  for title in ["3.7 mm channel", "Left/right wires", "Up/down wires", "Hotaru Slim"] {
+    tab.click("Add {title}")
+    come_to_rest(tab)
+  }
+
+  tab.click("Rules")
+  add_rule(tab, "WR", "opposite", "L1")
+  come_to_rest(tab)
+  tab.click("Drop WU at the top rim")
+  come_to_rest(tab)
+  tab.click("Parts")
+  quoted = quoted_with(tab, :led)
+  expect quoted <= 8150
+  choose(tab, "Add Akari LED")
+  expect diameter(tab) <= quoted
+}
+
+test "a camera that was first priced at 0.74 comes down, while the sheet says still searching" {
+  set_time_limit(480s)
+  tab = open_tab("/")
+  start_from(tab, "Two-channel therapeutic")
+  pin(tab, "C1 Hitomi 4K", "-0.90", "1.90")
+  tab.click("Add Hotaru Bright")
+  tab.click("Concept sheet")
+  was_searching = is_still_searching(tab)
+  come_to_rest(tab)
+  tab.click("Workbench")
+  expect quoted_with(tab, :camera_nano) <= 9300 and was_searching
 }
 
 test "trying a narrower channel and going back loses nothing" {
