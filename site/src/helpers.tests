@@ -1,4 +1,7 @@
-import test_tabs { BrowserTab, becomes_true, css, open_tab, wait }
+import json
+import test_tabs { BrowserTab, becomes_true, css, open_blank_tab, open_tab, wait }
+import ./concept { Concept }
+import ./layout { Proposal }
 
 // In a test, each of a worker's jobs takes this long.
 pub fn finish_search() { wait(10ms) }
@@ -16,6 +19,15 @@ pub fn open_with(titles: [Str]) -> BrowserTab {
   start_from(tab, "Empty tube")
   for title in titles { choose(tab, "Add {title}") }
 
+  tab
+}
+
+// The page, with this as its saved tip.
+pub fn open_at(proposal: Proposal) -> BrowserTab {
+  saved = Concept { ..Concept(:empty), design: proposal.design, proposal, is_draft: false }
+  tab = open_blank_tab()
+  tab.store(:local, "concept", json.encode(saved))
+  tab.visit("/")
   tab
 }
 

@@ -47,6 +47,14 @@ pub fn Quotes.record(edit self, tip: Layout, change: Change, found: Proposal) {
     }
   }
 
+  // A price that's in never gets wider or loses its fit, whatever a later search answers.
+  claim if @finds.thinner_than(tip) is none and (old self).quote(tip, change) is :fits(earlier) {
+    @quote(tip, change) is :fits(later) and later <= earlier
+  }
+
+  // The answer is remembered, so a click or a later tip can have it.
+  claim if found.is_sound() { @finds.knows_fit(found.design, found.diameter) }
+
   // No such find is ever forgotten.
   claim @finds.knows_all_of(old @finds)
 

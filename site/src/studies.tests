@@ -10,7 +10,7 @@ import ./layout { Proposal }
 import ./search { search }
 import ./helpers {
   add_rule, come_to_rest, is_still_searching, choose, diameter, drawn_tags, enter, finish_studies,
-  headline, micrometers_in, open_loose_tip, open_with, pin, prices, start_from,
+  headline, micrometers_in, open_at, open_loose_tip, open_with, pin, prices, start_from,
 }
 import ./units { mm }
 import ./wording { progress_text }
@@ -269,6 +269,36 @@ test "any tip comes to rest no wider than it fits with one more feature, and its
 
   choose(tab, "Add {offered[choice].title}")
   expect headline(tab) == promised
+}
+
+// Wires, a light and a channel, with rules that leave the search few ways to go.
+fn knotted_tip(edit rng: Rng) -> Proposal {
+  loop {
+    var design = design_of([:left_right, :fiber_slim, Family.channel.models()[rng.below(7)]])
+    tags = design.parts.map(part => part.tag)
+    for _ in 0..2 {
+      (a, b) = (tags[rng.below(4)], tags[rng.below(4)])
+      design =
+        changed(design, :add_rule(if rng.chance(0.7) { :opposite(a, b) } else { :neighbors(a, b) }))
+    }
+
+    found = search(design, Proposal.blank())
+    if found.accepted_diameter() is not none { return found }
+  }
+}
+
+test "at rest, no price is far above what a search of our own finds" {
+  set_time_limit(240s)
+  var rng = random.new(each(30..36))
+  tab = open_at(knotted_tip(edit rng))
+  come_to_rest(tab)
+  design = saved_concept(tab).design
+  for model in Model.all.filter(it => can_add(design, it)) {
+    own = search(changed(design, :add(model)), Proposal.blank(), seed: 99).accepted_diameter()
+      else continue
+    expect tab.texts(css("#price-{model.name}")) != ["no fit found"]
+    expect quoted_with(tab, model) <= own * 105 / 100
+  }
 }
 
 // Pins put these exactly a wall apart, which is 0.01 mm thinner than any search would make them.

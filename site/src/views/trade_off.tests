@@ -1,12 +1,10 @@
-import json
 import random { Rng }
 import sim { always }
-import test_tabs { BrowserTab, css, open_blank_tab }
+import test_tabs { BrowserTab, css }
 import ../changes { changed, design_of }
-import ../concept { Concept }
 import ../geometry { Point }
 import ../helpers {
-  choose, diameter, enter, finish_studies, headline, micrometers_in, open_with, pin,
+  choose, diameter, enter, finish_studies, headline, micrometers_in, open_at, open_with, pin,
 }
 import ../layout { Proposal }
 import ../presets { Preset }
@@ -46,15 +44,6 @@ test "the chart follows the selected channel, and shows where pins leave no fit"
   // The centers are 2.5 mm apart, which leaves T2 a radius of 1.6.
   expect tab.texts(css(".outcome")).find("no fit found") == 4
   expect tab.screen().contains("Click a point to swap T2.")
-}
-
-// The page, with this as its saved tip.
-fn open_at(proposal: Proposal) -> BrowserTab {
-  saved = Concept { ..Concept(:empty), design: proposal.design, proposal, is_draft: false }
-  tab = open_blank_tab()
-  tab.store(:local, "concept", json.encode(saved))
-  tab.visit("/")
-  tab
 }
 
 // The chart's diameters so far, from the narrowest channel to the widest.
