@@ -91,7 +91,7 @@ fn explore(design: Design, previous: Proposal, tries: Int, seed: Int) -> Proposa
     rough = relaxed(trial, springs, rough_pressure, rough_steps)
     if rough.energy < energy - 1e-5 {
       (state, energy) = (rough.state, rough.energy)
-      if best.may_lose_to(energy) {
+      if best.may_lose_to(energy) or (tries > usual_tries and best.is_much_wider_than(state)) {
         best.consider(proposal_of(design, polished(copy state, springs)), energy)
       }
     }
@@ -104,6 +104,12 @@ fn explore(design: Design, previous: Proposal, tries: Int, seed: Int) -> Proposa
 fn Best.may_lose_to(self, energy: F64) -> Bool {
   extra_radius = (energy - @energy) / rough_pressure
   @diameter is none or extra_radius < 0.01
+}
+
+// Energy can mislead, since a rough state may bend an angle that then takes a far wider tube to
+// straighten. So a search that has the time also goes by the radius.
+fn Best.is_much_wider_than(self, state: [F64]) -> Bool {
+  millimeters(@proposal.inner_radius()) > state[state.size - 1] + 0.3
 }
 
 fn Best.consider(edit self, take proposal: Proposal, energy: F64) {

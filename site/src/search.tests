@@ -58,6 +58,16 @@ test "every preset meets its target, and other seeds agree to within 0.05 mm" {
   }
 }
 
+// The lights have to be on opposite sides, which puts the LED beside the right wire. Side by side
+// at the rim, they need a tube of 12.76 mm to be within 5° of each other.
+test "a longer search isn't held by an arrangement that only looks tight while it's rough" {
+  set_time_limit(120s)
+  var design = design_of([:left_right, :fiber_slim, :channel_37, :led])
+  design = changed(design, :add_rule(:opposite("WR", "L1")))
+  found = search(design, Proposal.blank(), tries: 4 * usual_tries, seed: each(0..8))
+  expect found.accepted_diameter() is some(diameter) and diameter <= 8150
+}
+
 test "the largest design that the page allows finds a fit" {
   crowded = design_of([Model.up_down, :left_right] + List.filled(20, Model.channel_42))
   expect smallest(changed(crowded, :set_limits(Limits { wall: 1500, outer_wall: 1500, slack: 50 })))
