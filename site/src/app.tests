@@ -112,6 +112,7 @@ test "a first visit has no notice, and nor has work that can be read" {
 }
 
 test "a notice says which saved work couldn't be read, until it's dismissed" {
+  set_time_limit(120s)
   (keys, subject): (List<Text>, Text) = each(
     (["shortlist"], "The shortlist"),
     (["concept"], "The open concept"),

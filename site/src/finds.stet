@@ -9,6 +9,8 @@ pub type Finds { thinnest: Map<Design, Layout> = Map() }
 
 pub fn Finds.new() -> Finds { Finds {} }
 
+pub fn Finds.get(self, design: Design) -> read Layout? { @thinnest.get(design) }
+
 pub spec fn Finds.knows_fit(self, design: Design, diameter: Int) -> Bool {
   @thinnest.get(design) is some(known) and known.diameter() <= diameter
 }
@@ -17,17 +19,33 @@ pub spec fn Finds.knows_all_of(self, other: Finds) -> Bool {
   every design, known in other.thinnest { @knows_fit(design, known.diameter()) }
 }
 
+// A tie goes to the later tip, which is likelier to be arranged as the one on the screen is.
 pub fn Finds.add(edit self, tip: Layout) {
   claim @knows_fit(tip.proposal.design, tip.diameter()) and @knows_all_of(old self)
+  claim every other: Design {
+    other == tip.proposal.design or @get(other) == (old self).get(other)
+  }
+
+  claim @get(tip.proposal.design) == tip or identical(self, old self)
 
   design = tip.proposal.design
-  if @thinnest.get(design) is some(known) and known.diameter() <= tip.diameter() { return }
+  if @thinnest.get(design) is some(known) and known.diameter() < tip.diameter() { return }
   @thinnest[design] = tip
 }
 
 // Tries each model that's no wider in this part's place, and adds those that the judge accepts.
 pub fn Finds.add_narrower(edit self, found: Proposal, tag: Str, wider: Model) {
   claim @knows_all_of(old self)
+  claim every other: Design {
+    other.parts.size == found.design.parts.size or @get(other) == (old self).get(other)
+  }
+
+  // A layout of the found design itself that's at least as good stays as good, and no better.
+  claim if (old self).get(found.design) is some(known)
+      and (not found.is_sound() or known.diameter() <= found.diameter) {
+    @get(found.design)?.diameter() == known.diameter()
+  }
+
   claim every model in wider.family.models() {
     if model.width <= wider.width and found.with_model(tag, model).is_sound() {
       @knows_fit(found.with_model(tag, model).design, found.diameter)

@@ -69,15 +69,22 @@ pub fn add_rule(tab: BrowserTab, first: Str, relation: Str, second: Str) {
   choose(tab, "Add rule")
 }
 
-// Waits for every search that runs in the background.
+// That's long enough for both rounds of pricing, unless the tip gets thinner meanwhile.
 pub fn finish_studies() { wait(1s) }
+
+// Waits only for the first prices, since a large tip's second round is slow to run.
+pub fn finish_prices(tab: BrowserTab) {
+  for _ in 0..500 {
+    if not tab.texts(css(".price, .outcome")).has("…") { return }
+    finish_search()
+  }
+
+  panic("the prices never came")
+}
 
 pub fn is_still_searching(tab: BrowserTab) -> Bool { tab.is_visible("Still searching") }
 
-pub fn come_to_rest(tab: BrowserTab) {
-  finish_studies()
-  expect becomes_true(1m, () => not is_still_searching(tab))
-}
+pub fn come_to_rest(tab: BrowserTab) { expect becomes_true(1m, () => not is_still_searching(tab)) }
 
 // The price of each part that the catalog offers.
 pub fn prices(tab: BrowserTab) -> List<Text> { tab.texts(css(".offer .price")) }

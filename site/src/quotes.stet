@@ -1,19 +1,24 @@
 // What would come of each change to a tip, according to the searches that have tried them.
 import ./changes { Change }
 import ./concept { Verdict }
+import ./design { Design }
 import ./finds { Finds }
 import ./layout { Layout, Proposal, accept }
 
-// `verdicts` are for changes to `tip`. The finds outlast them, since Undo or another change can
-// bring a design back in a wider tip.
+// `tried` has changes to `tip`, with the design that each makes. A change's quote is the thinnest
+// find for that design. The finds outlast the tip, since it may get thinner, or a design may come
+// back.
 pub type Quotes {
   tip: Layout? = none,
-  verdicts: Map<Change, Verdict> = Map(),
+  tried: Map<Change, Design> = Map(),
   pub readonly finds: Finds = Finds(),
 }
-  claim every change, verdict in @verdicts {
-    if change is :add(_) and verdict is :fits(diameter) and @tip is some(tip) {
-      @finds.knows_fit(tip.proposal.design, diameter)
+  claim every change, altered in @tried {
+    if change is :add(_) and @tip is some(tip) {
+      altered.parts.size > tip.proposal.design.parts.size
+        and if @finds.get(altered) is some(larger) {
+          @finds.knows_fit(tip.proposal.design, larger.diameter())
+        }
     }
   }
 
@@ -26,12 +31,27 @@ pub fn Quotes.new() -> Quotes {
 }
 
 pub fn Quotes.has_tried(self, tip: Layout, change: Change) -> Bool {
-  @tip == tip and @verdicts.has(change)
+  @tip == tip and @tried.has(change)
 }
 
-// Takes the answer of the search that tried this change.
+spec fn is_no_worse(after: Verdict, before: Verdict) -> Bool {
+  match before {
+    :searching => true
+    :no_fit_found => after is not :searching
+    :fits(earlier) => after is :fits(later) and later <= earlier
+  }
+}
+
+// Takes the answer of a search that tried this change, whether or not another has.
 pub fn Quotes.record(edit self, tip: Layout, change: Change, found: Proposal) {
-  require change is not :add(_) or found.design.builds_on(tip.proposal.design)
+  require if change is :add(_) {
+    found.design.builds_on(tip.proposal.design)
+      and found.design.parts.size > tip.proposal.design.parts.size
+  } else {
+    found.design.parts.size <= tip.proposal.design.parts.size
+  }
+
+  require not @has_tried(tip, change) or @tried.get(change) == found.design
 
   // A tube that holds one more feature is known to hold the tip's own parts.
   claim if change is :add(_) and found.accepted_diameter() is some(diameter) {
@@ -47,46 +67,47 @@ pub fn Quotes.record(edit self, tip: Layout, change: Change, found: Proposal) {
     }
   }
 
-  // A price that's in never gets wider or loses its fit, whatever a later search answers.
-  claim if @finds.thinner_than(tip) is none and (old self).quote(tip, change) is :fits(earlier) {
-    @quote(tip, change) is :fits(later) and later <= earlier
-  }
-
-  // The answer is remembered, so a click or a later tip can have it.
+  // The answer is remembered, and no find is ever forgotten.
   claim if found.is_sound() { @finds.knows_fit(found.design, found.diameter) }
-
-  // No such find is ever forgotten.
   claim @finds.knows_all_of(old @finds)
 
-  // Unless the tip has been beaten, the quote is the search's answer.
+  // Unless the tip has been beaten, the quote is the best of the search's answer and whatever was
+  // known of that design, even from another tip.
   claim if @finds.thinner_than(tip) is none {
     match @quote(tip, change) {
-      :fits(diameter) => found.accepted_diameter() == diameter
-      :no_fit_found => found.accepted_diameter() is none
+      :fits(diameter) => (old @finds).best_of(found).accepted_diameter() == diameter
+      :no_fit_found => (old @finds).best_of(found).accepted_diameter() is none
       :searching => false
     }
   }
 
-  // It's no answer for any other change or tip, so one miss can't make another read no fit found.
+  // Until then, no quote for this tip gets wider, loses its fit or is withdrawn.
+  claim if @finds.thinner_than(tip) is none {
+    every any_change: Change {
+      is_no_worse(@quote(tip, any_change), (old self).quote(tip, any_change))
+    }
+  }
+
+  // It's no first answer for any other change or tip, so one miss can't make another read no fit
+  // found.
   claim every other_tip: Layout {
     every other: Change {
       (other_tip == tip and other == change)
         or @quote(other_tip, other) is :searching
-        or @quote(other_tip, other) == (old self).quote(other_tip, other)
+        or (other_tip == tip and (old self).quote(tip, other) is not :searching)
     }
   }
 
-  if @tip != tip { (@tip, @verdicts) = (tip, Map()) }
-  fitted = accept(found) else {
-    @verdicts[change] = :no_fit_found
-    return
+  if @tip != tip { (@tip, @tried) = (tip, Map()) }
+  if accept(@finds.best_of(found)) is some(fitted) {
+    @finds.add(fitted)
+
+    // Parts that fit with one more feature also fit without it.
+    if change is :add(_) { @finds.add(fitted.with_parts_of(tip)) }
+    if change is :swap(tag, wider) { @finds.add_narrower(found, tag, wider) }
   }
 
-  @verdicts[change] = :fits(fitted.diameter())
-
-  // Parts that fit with one more feature also fit without it.
-  if change is :add(_) { @finds.add(fitted.with_parts_of(tip)) }
-  if change is :swap(tag, wider) { @finds.add_narrower(found, tag, wider) }
+  @tried[change] = found.design
 }
 
 // Takes a tip that the page has shown. It may be better than another tip's quote for it.
@@ -95,11 +116,13 @@ pub fn Quotes.remember(edit self, shown: Layout) {
   claim @finds.knows_all_of(old @finds)
   claim every tip: Layout {
     every change: Change {
-      @quote(tip, change) is :searching or @quote(tip, change) == (old self).quote(tip, change)
+      @quote(tip, change) is :searching
+        or ((old self).quote(tip, change) is not :searching
+          and is_no_worse(@quote(tip, change), (old self).quote(tip, change)))
     }
   }
 
-  if @tip != shown { (@tip, @verdicts) = (shown, Map()) }
+  if @tip != shown { (@tip, @tried) = (shown, Map()) }
   @finds.add(shown)
 }
 
@@ -112,5 +135,17 @@ pub fn Quotes.quote(self, tip: Layout, change: Change) -> Verdict {
   claim if @finds.knows_fit(tip.proposal.design, tip.diameter() - 1) { result is :searching }
 
   if @tip != tip or @finds.thinner_than(tip) is not none { return :searching }
-  @verdicts.get(change) else :searching
+  altered = @tried.get(change) else return :searching
+  :fits(@finds.get(altered)?.diameter() else return :no_fit_found)
+}
+
+// The layout whose diameter is quoted.
+pub fn Quotes.layout_for(self, tip: Layout, change: Change) -> Layout? {
+  claim match @quote(tip, change) {
+    :fits(diameter) => result is some(quoted) and quoted.diameter() == diameter
+    else => result is none
+  }
+
+  if @quote(tip, change) is :searching { return none }
+  @finds.get(try @tried.get(change))
 }

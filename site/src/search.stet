@@ -9,6 +9,7 @@ import ./units { millimeters }
 
 // How many arrangements a search tries.
 pub const usual_tries = 240
+pub const second_tries = 4 * usual_tries
 pub const long_tries = 4000
 
 // Diameters are rounded up to a hundredth of a millimeter.

@@ -4,7 +4,9 @@ import ./catalog { Family, Model }
 import ./changes { Change, can_add, changed }
 import ./concept { Verdict }
 import ./costs { Costs, costs_of }
+import ./design { Design }
 import ./layout { Layout }
+import ./search { search, second_tries }
 import ./studio
 
 var costed: (Layout, Costs)? = none
@@ -29,21 +31,29 @@ pub live channel = if studio.selected is some(part) and part.model.family == :ch
   studio.chosen.parts_in(:channel).first()
 }
 
-// A quote runs the very search that making the change would, so the two always agree.
+// The widest goes first, since the others may do best in its place.
+live swaps: List<Change> = if @channel is some(part) {
+  Family.channel.models().reversed().map(model => Change.swap(part.tag, model))
+} else {
+  []
+}
+
+live removals = studio.chosen.features().map(feature => Change.remove(feature.tags[0]))
+
+live additions =
+  Model.all.filter(model => can_add(studio.chosen, model)).map(model => Change.add(model))
+
+live priced = @additions + @swaps + @removals
+
 pub fn quote(change: Change) -> Verdict {
   studio.quotes.quote(studio.accepted else return :searching, change)
 }
 
-// The changes are split between two tasks, so that two workers share them.
+// The first round's changes are split between two tasks, so that two workers share them.
 task quote_alterations {
   restart on studio.accepted, @channel
 
-  if @channel is some(part) {
-    // The widest goes first, since the others may do best in its place.
-    await quote_each(Family.channel.models().reversed().map(model => Change.swap(part.tag, model)))
-  }
-
-  await quote_each(studio.chosen.features().map(feature => Change.remove(feature.tags[0])))
+  await quote_each(@swaps + @removals)
 }
 
 // A search with one more feature or a wider channel may beat the tip itself. The chosen parts then
@@ -53,10 +63,7 @@ task quote_additions {
   restart on studio.accepted
 
   tip = studio.accepted else return
-  if studio.quotes.finds.thinner_than(tip) is none {
-    offered = Model.all.filter(model => can_add(studio.chosen, model))
-    await quote_each(offered.map(model => Change.add(model)))
-  }
+  if studio.quotes.finds.thinner_than(tip) is none { await quote_each(@additions) }
 
   await until studio.quotes.finds.thinner_than(tip) is not none
 
@@ -80,4 +87,34 @@ fn quote_each(take wanted: List<Change>) {
 
     studio.record_quote(tip, change, found)
   }
+}
+
+// The designs that have had their second, longer search. Its find is remembered, so a tip that gets
+// thinner goes on with the round, and doesn't begin it again.
+var searched_again = Set<Design>()
+
+live are_prices_in = @priced.all(change => quote(change) is not :searching)
+
+live next_to_search =
+  @priced.first_where(change => not @searched_again.has(changed(studio.chosen, change)))
+
+pub live is_still_searching = match studio.verdict {
+  :searching => true
+  :no_fit_found => false
+  :fits(_) => not @are_prices_in or @next_to_search is not none
+}
+
+// The second round takes one worker, and any change stops it.
+task quote_again {
+  run while @are_prices_in
+  restart on studio.accepted, @next_to_search
+
+  (some(tip), some(change)) = (studio.accepted, @next_to_search) else return
+  altered = changed(tip.proposal.design, change)
+
+  // The first round's seed would only retrace its steps. With no worker there's no second search,
+  // since it would hold up the page.
+  found = await worker.run(() => search(altered, tip.proposal, tries: second_tries, seed: 1))
+  if found is some(answer) { studio.record_quote(tip, change, answer) }
+  @searched_again.add(altered)
 }

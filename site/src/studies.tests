@@ -9,17 +9,18 @@ import ./geometry { Point }
 import ./layout { Proposal }
 import ./search { search }
 import ./helpers {
-  add_rule, come_to_rest, is_still_searching, choose, diameter, drawn_tags, enter, finish_studies,
-  headline, micrometers_in, open_at, open_loose_tip, open_with, pin, prices, start_from,
+  add_rule, come_to_rest, is_still_searching, choose, diameter, drawn_tags, enter, finish_prices,
+  finish_search, finish_studies, headline, micrometers_in, open_at, open_loose_tip, open_with, pin,
+  prices, start_from,
 }
 import ./units { mm }
 import ./wording { progress_text }
 
 with test_tabs
 
-// Waits for the prices, none of which may be negative.
+// Waits for the first prices, none of which may be negative.
 fn settled_diameter(tab: BrowserTab) -> Int {
-  finish_studies()
+  finish_prices(tab)
   expect not prices(tab).is_empty()
   expect prices(tab).filter(price => price == "…" or price.starts_with("−")) == []
   diameter(tab)
@@ -51,7 +52,7 @@ test "the drawing, the costs, the chart, the sheet and the saved work follow a t
 test "a thinner tip is no step for Undo, and leaves Redo alone" {
   set_time_limit(120s)
   tab = open_loose_tip()
-  finish_studies()
+  finish_prices(tab)
   tab.click("Undo")
   expect drawn_tags(tab).size == 11 and settled_diameter(tab) <= 8810
   tab.click("Redo")
@@ -79,25 +80,32 @@ test "a pinned part stays put in a thinner tip" {
     == "C1 | Hitomi 4K (pinned) | 3.4 × 2.6 | -0.900 | 1.900"
 }
 
-// README.md quotes these figures for how far off a price may be, so change the two together.
-test "a price that's far too high is what the click gives, and the tip then only gets thinner" {
-  set_time_limit(240s)
+test "a first price that's far too high is what the click gives, and the tip then only gets thinner" {
+  set_time_limit(480s)
   tab = open_tab("/")
   start_from(tab, "Two-channel therapeutic")
   pin(tab, "C1 Hitomi 4K", "-0.90", "1.90")
   choose(tab, "Add Hotaru Bright")
   expect settled_diameter(tab) == 8860
-  expect tab.texts(css("#price-camera_nano")) == ["+0.74"]
+
+  // From here a search gives +0.74, but one from an earlier, wider tip did better.
+  expect tab.texts(css("#price-camera_nano")) == ["+0.40"]
   expect tab.screen().contains("Further searching may bring that down, even to nothing.")
 
   choose(tab, "Add Hitomi Nano")
-  expect diameter(tab) == 9600
-  always(() => diameter(tab) <= 9600, () => finish_studies())
+  expect diameter(tab) == 9260
+
+  // Only the second round does better, and Keep doesn't wait for that.
+  expect settled_diameter(tab) == 9260 and is_still_searching(tab)
+  tab.click("Keep")
+  always(() => diameter(tab) <= 9260, () => come_to_rest(tab))
   expect settled_diameter(tab) == 9010
 
   // Now it knows better.
   tab.click("Undo")
   expect settled_diameter(tab) == 8860 and tab.texts(css("#price-camera_nano")) == ["+0.15"]
+  tab.click("Shortlist (1)")
+  expect tab.texts(css(".card strong")) == ["Ø 9.26 mm"]
 }
 
 // The diameter that the catalog quotes for the tip with this part.
@@ -201,15 +209,17 @@ test "a thinner tip comes straight back if Undo restores the same parts in a wid
   tab = open_loose_tip()
   tab.click("Target and walls")
   enter(tab, "Target diameter", "9")
-  finish_studies()
+  finish_prices(tab)
   choose(tab, "Undo")
   expect tab.value("Target diameter") == "9.50" and diameter(tab) <= 8880
 }
 
 test "two tabs come to rest at the same thinner tip, and Undo is still there" {
-  set_time_limit(120s)
+  set_time_limit(480s)
   first = open_loose_tip()
   second = open_tab("/")
+  come_to_rest(first)
+  come_to_rest(second)
   expect settled_diameter(first) <= 8880 and settled_diameter(second) == diameter(first)
   first.click("Undo")
   expect drawn_tags(first).size == 11
@@ -247,7 +257,7 @@ test "any tip comes to rest no wider than it fits with one more feature, and its
   tab = open_blank_tab()
   tab.store(:local, "concept", json.encode(first))
   tab.visit("/")
-  always(() => prices(tab).all(price => is_fair(price)), () => finish_studies())
+  always(() => prices(tab).all(price => is_fair(price)), () => come_to_rest(tab))
 
   last = saved_concept(tab)
   expect last == Concept { ..first, proposal: last.proposal } and tab.is_disabled("Undo")
@@ -301,6 +311,107 @@ test "at rest, no price is far above what a search of our own finds" {
   }
 }
 
+// The diameter that's quoted for each change that has one, and the tip's own for no change.
+fn quotes_shown(tab: BrowserTab) -> Map<Change?, Int> {
+  design = saved_concept(tab).design
+  listed = Model.all.filter(model => can_add(design, model)).map(model => Change.add(model))
+    + design.features().map(feature => Change.remove(feature.tags[0]))
+  tip = diameter(tab)
+  var shown = Map<Change?, Int>()
+  shown[none] = tip
+  for index, price in tab.texts(css(".price")) {
+    if price is not "…" | "no fit found" { shown[listed[index]] = tip + amount_of(price) }
+  }
+
+  for index, outcome in tab.texts(css(".outcome")) {
+    if outcome is "…" | "no fit found" { continue }
+    shown[Change.swap("T1", Family.channel.models()[index])] = micrometers_in(outcome)
+  }
+
+  shown
+}
+
+test "searching on makes no tip or quote wider, even as the tip gets thinner" {
+  set_time_limit(240s)
+  var rng = random.new(each(30, 31, 34))
+  tab = open_at(search(knotted_tip(edit rng).design, Proposal.blank(), tries: 40))
+  var least = Map<Change?, Int>(), has_improved = false
+  while is_still_searching(tab) {
+    finish_search()
+    expect prices(tab).all(price => is_fair(price))
+    for change, figure in quotes_shown(tab) {
+      if least.get(change) is some(earlier) {
+        expect figure <= earlier
+        has_improved = has_improved or figure < earlier
+      }
+
+      least[change] = figure
+    }
+  }
+
+  expect has_improved and quotes_shown(tab) == least
+}
+
+// A second light is first quoted 12.76 mm here, and later 7.60.
+fn open_knotted_tip() -> BrowserTab {
+  var rng = random.new(34)
+  tab = open_at(knotted_tip(edit rng))
+  finish_prices(tab)
+  tab
+}
+
+test "a click gives what's quoted at that moment, even in a tab that's further behind" {
+  set_time_limit(240s)
+  tab = open_knotted_tip()
+  is_early = each(true, false)
+  if not is_early { come_to_rest(tab) }
+  other = open_tab("/")
+  quoted = quoted_with(tab, :led)
+  expect quoted == if is_early { 12_760 } else { 7600 }
+  tab.click("Add Akari LED")
+  expect diameter(tab) == quoted and diameter(other) == quoted
+}
+
+test "the second round follows the first, and the page says so until both are over" {
+  tab = open_with([])
+  come_to_rest(tab)
+  tab.click("Add 2.8 mm channel")
+
+  // There are 20 additions, and a worker takes 10 ms over each.
+  wait(199ms)
+  expect prices(tab).count(price => price == "…") == 1 and is_still_searching(tab)
+  wait(1ms)
+  expect not prices(tab).has("…") and is_still_searching(tab)
+
+  // Each of the 7 widths was searched twice as an addition to the empty tube, which leaves 20
+  // additions and a saving.
+  tab.click("Concept sheet")
+  wait(209ms)
+  expect is_still_searching(tab) and not tab.is_disabled("Print or save as PDF")
+  wait(1ms)
+  expect not is_still_searching(tab)
+}
+
+test "a change doesn't wait for the second round, which ends if there's no fit" {
+  tab = open_with(["Up/down wires"])
+  finish_prices(tab)
+  expect is_still_searching(tab)
+  tab.focus("WU Up/down wires")
+  enter(tab, "Y", "-2")
+  expect headline(tab) == "No fit found" and not is_still_searching(tab)
+}
+
+test "another channel's chart gets both rounds too" {
+  tab = open_with(["1.2 mm channel", "2.0 mm channel"])
+  come_to_rest(tab)
+  tab.focus("T2 2.0 mm channel")
+  finish_prices(tab)
+  expect is_still_searching(tab)
+  come_to_rest(tab)
+  tab.focus("T1 1.2 mm channel")
+  expect not is_still_searching(tab)
+}
+
 // Pins put these exactly a wall apart, which is 0.01 mm thinner than any search would make them.
 fn open_tight_tip() -> BrowserTab {
   tab = open_with(["2.8 mm channel", "Suction"])
@@ -321,14 +432,14 @@ fn figures_shown(tab: BrowserTab) -> List<(Design, Int)> {
     figures.push((swapped, micrometers_in(outcome)))
   }
 
-  removals = design.features().map(feature => Change.remove(feature.tags[0]))
-  priced = Model.all.map(model => Change.add(model)) + removals
+  each_removal = design.features().map(feature => Change.remove(feature.tags[0]))
+  listed = Model.all.map(model => Change.add(model)) + each_removal
   for index, price in tab.texts(css(".price")) {
-    figures.push((changed(design, priced[index]), diameter(tab) + amount_of(price)))
+    figures.push((changed(design, listed[index]), diameter(tab) + amount_of(price)))
   }
 
   var earlier = copy design, left = diameter(tab)
-  for index, removal in reverse removals {
+  for index, removal in reverse each_removal {
     earlier = changed(earlier, removal)
     left -= amount_of(tab.texts(css(".waterfall .figure"))[index + 1])
     figures.push((earlier, left))

@@ -51,8 +51,14 @@ pub fn toggle_pin(part: Part) {
   )
 }
 
+// A change that has been quoted takes the quote's own layout, which a new search might not find.
 pub fn apply(change: Change) {
-  take_step(Concept { ..@current, design: changed(@chosen, change) })
+  var next = Concept { ..@current, design: changed(@chosen, change) }
+  if @accepted is some(tip) and @quotes.layout_for(tip, change) is some(quoted) {
+    next.receive(quoted.proposal)
+  }
+
+  take_step(next)
 }
 
 // A blank name is ignored.

@@ -2,7 +2,7 @@
 // show is read back word for word, and the rest of the page is searched for anything stronger.
 import sim { always }
 import test_tabs { BrowserTab, css, wait }
-import ./helpers { choose, enter, finish_studies, headline, open_with, pin, prices }
+import ./helpers { choose, enter, finish_studies, headline, open_with, pin, prices, start_from }
 
 const overstatements = [
   "possib", "feasib", "can't", "can’t", "cannot", "can not", "won't", "won’t", "will not", "never",
@@ -99,7 +99,7 @@ test "the sheet says no fit found, but not while the search is running" with tes
   tab = open_miss()
   tab.click("Add Suction")
   tab.click("Concept sheet")
-  expect tab.texts(css("main")) == ["Packing…"]
+  expect tab.texts(css("main")) == ["Packing… Still searching"]
   watch(tab, () => {})
   expect tab.texts(css("main"))
     == ["No fit found, so there's no sheet yet. The workbench shows what was missed."]
@@ -116,10 +116,14 @@ test "a sheet that's over its target says that a smaller tip may exist" with tes
 }
 
 test "the shortlist says no fit found of a saved layout that the judge refuses" with test_tabs {
+  set_time_limit(120s)
   tab = open_with(["Suction"])
   tab.click("Keep")
   choose(tab, "Add Suction")
   tab.click("Keep")
+
+  // Pricing this one won't come across the refused design, and remember a fit for it.
+  start_from(tab, "Slim bronchoscope")
   saved = tab.stored(:local, "shortlist") else panic("nothing was saved")
   tab.store(:local, "shortlist", saved.replace(`"diameter":2600`, `"diameter":2590`))
   tab.reload()

@@ -1,6 +1,6 @@
 import test_tabs { BrowserTab, css }
 import ../helpers {
-  choose, diameter, drawn_at, drawn_tags, finish_search, finish_studies, headline, open_loose_tip,
+  choose, diameter, drawn_at, drawn_tags, finish_search, finish_prices, headline, open_loose_tip,
   open_with,
 }
 
@@ -94,7 +94,7 @@ test "a thinner tip that arrives during a drag moves nothing under the pointer" 
   hold(tab, "L3 Hotaru Bright")
   tab.point_at(css("#stage"), 150.0, 0.0)
   (light, others) = (drawn_at(tab, "L3 Hotaru Bright"), large_parts(tab))
-  finish_studies()
+  finish_prices(tab)
   expect diameter(tab) <= 8880 and large_parts(tab) == others
   expect drawn_at(tab, "L3 Hotaru Bright") == light
 
@@ -109,7 +109,7 @@ test "a thinner tip that arrives during a press is drawn at its release" {
   tab = open_loose_tip(may_glide: false)
   before = large_parts(tab)
   hold(tab, "L3 Hotaru Bright")
-  finish_studies()
+  finish_prices(tab)
   expect large_parts(tab) == before
   tab.pointer_up()
   expect diameter(tab) <= 8880 and tab.count(css(".pin")) == 0

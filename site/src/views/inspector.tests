@@ -5,8 +5,8 @@ import ../concept { Concept }
 import ../layout { Proposal }
 import ../units { mm }
 import ../helpers {
-  choose, drawn_at, drawn_tags, enter, finish_search, finish_studies, headline, open_loose_tip,
-  open_page, open_with,
+  choose, drawn_at, drawn_tags, enter, finish_prices, finish_search, finish_studies, headline,
+  open_loose_tip, open_page, open_with,
 }
 
 // These tests need Chromium, which can be slow to start.
@@ -65,7 +65,7 @@ test "a place that's half typed outlasts a thinner tip, and is one step for Undo
   tab = open_loose_tip()
   tab.focus("L3 Hotaru Bright")
   tab.type("X", "1")
-  finish_studies()
+  finish_prices(tab)
   for key in [".", "5", "0", "enter", "tab"] { tab.press(key) }
 
   finish_search()

@@ -1,5 +1,5 @@
 import test_tabs { css }
-import ../helpers { choose, finish_studies, headline, open_page, open_with }
+import ../helpers { choose, finish_prices, finish_studies, headline, open_page, open_with }
 
 with test_tabs
 
@@ -16,7 +16,7 @@ test "the catalog prices each part, and forgets its prices at a change" {
 test "adding a part to a full-sized tip costs exactly its price" {
   set_time_limit(120s)
   tab = open_page()
-  finish_studies()
+  finish_prices(tab)
   price = tab.texts(css("#price-channel_20"))[0].to_float() else panic("there's no price")
   choose(tab, "Add 2.0 mm channel")
   expect price > 0.0 and headline(tab) == "Ø {(6.65 + price).to_fixed(2)} mm"

@@ -1,5 +1,6 @@
 // The headline above the drawing: the smallest diameter found, and how it compares with the target.
 import icons { Icon }
+import ../studies
 import ../studio
 import ../units { mm }
 
@@ -14,7 +15,14 @@ pub view Readout() {
         <TargetBadge diameter={diameter} target={studio.target}/>
       }
     }
+    <StillSearching/>
   </div>
+}
+
+pub view StillSearching() {
+  if studies.is_still_searching {
+    <span class="status still-searching">"Still searching"</span>
+  }
 }
 
 pub view TargetBadge(diameter: Int, target: Int) {

@@ -11,7 +11,7 @@ import ./costs_panel { Waterfall }
 import ./jet_warnings { JetWarnings }
 import ./parts_table { PartsTable }
 import ./plan { Plan, download_plan }
-import ./readout { Readout }
+import ./readout { Readout, StillSearching }
 
 pub view SheetScreen() {
   <main class="desk">
@@ -19,7 +19,7 @@ pub view SheetScreen() {
       <Toolbar/>
       <Sheet tip={tip}/>
     } else if studio.verdict is :searching {
-      <p class="empty">"Packing…"</p>
+      <p class="empty">"Packing… " <StillSearching/></p>
     } else {
       <p class="empty">
         "No fit found, so there's no sheet yet. The workbench shows what was missed."

@@ -1,5 +1,7 @@
 import test_tabs { BrowserTab, css }
-import ../helpers { choose, enter, finish_search, headline, open_with, pin }
+import ../helpers {
+  choose, enter, finish_search, come_to_rest, is_still_searching, headline, open_with, pin,
+}
 
 with test_tabs
 
@@ -90,4 +92,16 @@ test "a full tip takes no more parts, and its sheet has all 24" {
   tab.click("Concept sheet")
   expect tab.texts(css(".parts td:first-child")) == List.filled_by(24, index => "S{index + 1}")
   expect tab.count(css("#plan .part")) == 24 and tab.count(css(".callout")) == 25
+}
+
+test "a sheet that's printed early says still searching, and has its warnings" {
+  set_time_limit(120s)
+  tab = open_with(["Shizuku Slim"])
+  tab.click("Concept sheet")
+  finish_search()
+  tab.set_printing(true)
+  expect tab.is_visible(css(".paper .readout .still-searching")) and is_still_searching(tab)
+  expect tab.is_visible("J1 isn't tied to a lens") and not tab.is_visible("Download drawing")
+  come_to_rest(tab)
+  expect headline(tab) == "Ø 1.50 mm"
 }

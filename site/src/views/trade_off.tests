@@ -4,7 +4,8 @@ import test_tabs { BrowserTab, css }
 import ../changes { changed, design_of }
 import ../geometry { Point }
 import ../helpers {
-  choose, diameter, enter, finish_studies, headline, micrometers_in, open_at, open_with, pin,
+  choose, diameter, enter, come_to_rest, finish_prices, finish_studies, headline, micrometers_in,
+  open_at, open_with, pin,
 }
 import ../layout { Proposal }
 import ../presets { Preset }
@@ -59,7 +60,7 @@ test "a crowded colonoscope is no wider with a 2.8 mm channel than with a 3.2" {
   }
 
   tab = open_at(search(design, Proposal.blank()))
-  finish_studies()
+  finish_prices(tab)
   expect charted(tab)[3..5] == [10_860, 10_860]
 }
 
@@ -78,7 +79,7 @@ test "no chart ever falls as the channel widens, and a click gives its figure" {
   var rng = random.new(each(0..8))
   widths = Family.channel.models()
   tab = open_at(loose_tip(widths[rng.below(3)], edit rng))
-  always(() => charted(tab) == charted(tab).sorted(), () => finish_studies())
+  always(() => charted(tab) == charted(tab).sorted(), () => come_to_rest(tab))
   figures = charted(tab)
   expect figures.size == 7 and figures.has(diameter(tab))
 
@@ -98,7 +99,7 @@ test "a full tip, which has no additions to price, takes a thinner one from the 
   }
 
   tab = open_at(Proposal { design, centers, diameter: 42_200 })
-  finish_studies()
+  finish_prices(tab)
 
   // The row of pins reaches 14.3 mm from the axis, and then come a radius and the outer wall.
   expect diameter(tab) == 30_400 and charted(tab) == [30_400; 7]
