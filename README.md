@@ -6,9 +6,14 @@ A concept configurator that packs a camera, lights, jets, steering wires and cha
     stet prove
     stet test           # some of the tests need Chromium
 
+## Questions for the owner
+
+- **Should the costs be searched twice too?** They're counted once for each tip, so the last feature's saving can end up larger than its cost.
+- **Should the notice about unreadable work outlast a reload?** It shows at each load that can't read something. An unreadable concept is saved over at once, so its notice shows only that once, while a shortlist's comes back until something is kept.
+
 ## What the owner decided
 
-- **Every price is searched twice.** Once the first prices are in, the additions, the chart's widths and the savings are each searched again in the background, four times as long. A quoted diameter gives way only to a thinner one, and no fit found only to a fit. A click gives the diameter that's quoted at that moment. No change waits for this round. Until both rounds are over, the workbench and the sheet say "Still searching", also in print. Printing and *Keep* work meanwhile.
+- **Every price is searched twice.** Once the first prices are in, the additions, the chart's widths and the savings are each searched again in the background, four times as long. A quoted diameter gives way only to a thinner one, and no fit found only to a fit. A click gives the diameter that's quoted at that moment. No change waits for this round. A design gets its second search once, so a tip that gets thinner goes on with the round. A browser that can't start a worker skips it, since it would hold up the page. Until both rounds are over, the workbench and the sheet say "Still searching", also in print. Printing and *Keep* work meanwhile.
 - **A missed rule's reading shows the miss.** A distance or an angle that's beyond its limit is rounded away from that limit, and a part that's too near the axis is named.
 - ***Start from* and *Open* ask first,** unless the open concept has the name, target, parts, pins, rules and walls of a kept concept or a sample. The arrangement doesn't count, and nor does the order of the parts or the rules. *Keep and replace* is offered only for an accepted layout. *Cancel* and Escape change nothing, and a replacement is one step for Undo. While the browser refuses to save the shortlist, nothing on it counts as kept, so *Keep and replace* replaces nothing.
 - **A jet that has no next-to rule with any camera gets a warning** on the workbench and the sheet, which refuses no layout. Removing a camera takes its jet's rule, even if there's another camera, and adding one gives a rule to every jet that has none.
@@ -18,8 +23,8 @@ A concept configurator that packs a camera, lights, jets, steering wires and cha
 ## Using it
 
 - **Add parts** from the catalog, which shows what each would cost before you click. *Start from* has five sample scopes and an empty tube.
-- **The tip may get thinner by itself.** If pricing finds that the chosen parts fit in a thinner tip with one more feature, or with a wider channel whose place theirs can take, the chosen parts take it, and the prices read "…" until they've been worked out again. That's no step for Undo, and changes no part, pin, rule, wall or kept concept. A drag goes on from the arrangement that it began with, and *Search longer* goes on too.
-- **A design keeps its thinnest tip.** Come back to the same parts, pins, rules and walls, in the same order, and the tip is no wider than it was. Prices, costs and the chart use that tip too. Each tab remembers them until it's reloaded.
+- **The tip may get thinner by itself.** If either round of pricing finds that the chosen parts fit in a thinner tip, perhaps with one more feature or with a wider channel whose place theirs can take, the chosen parts take it, and the prices read "…" until they've been worked out again. That's no step for Undo, and changes no part, pin, rule, wall or kept concept. A drag goes on from the arrangement that it began with, and *Search longer* goes on too.
+- **A design keeps its thinnest tip.** Come back to the same parts, pins, rules and walls, in the same order, and the tip is no wider than it was. Prices, costs and the chart use that tip too. That goes for a design that has only been priced, too. Each tab remembers them until it's reloaded.
 - **Drag a part** to pin it, and the rest pack around it. Click one to swap it, remove it or type its place. With the focus on a part, the arrows move it, Enter pins or releases it, Space goes to its model and place, and Delete removes it. Escape abandons a drag, and Ctrl+Z undoes.
 - **Set rules:** next to, opposite, or at the rim. A jet comes with a rule that keeps it beside a lens, a second light goes opposite the first, and wires go opposite each other at the rim. Any rule can be dropped.
 - **Read the costs:** how the diameter builds up, the tip for each width of tool channel, and what leaving out each feature would save.
@@ -57,7 +62,9 @@ A search in floating point proposes layouts, and a small judge in whole micromet
 - Once the search for exactly the chosen design has answered, the verdict is its diameter if the judge accepts it, and no fit found if not. Until then it's neither. Working out a verdict never panics.
 - A search's diameter is a whole hundredth of a millimeter.
 - A search's answer replaces an accepted tip exactly when it's a thinner accepted layout of the same design, and it never changes the design.
-- A price, whether a diameter or no fit found, comes only from an answer that was recorded for that change to that tip.
+- A price, whether a diameter or no fit found, is given only once an answer has been recorded for that change to that tip. It's then the better of that answer and what was remembered of the same design, from any tip.
+- Recording an answer never makes a quote for that tip wider, or takes away its fit. It withdraws the quotes only if the tip itself has been beaten.
+- Each quoted diameter is that of an accepted layout, which is held for the click.
 - An addition is never quoted a diameter below the tip's own, so its price isn't negative.
 - Each tip that's priced with one more feature yields an accepted layout of the chosen design that's no wider. Those are remembered until a reload, and no price is given for a tip that's wider than one of them.
 - A tip that's found for one width of channel is remembered for each narrower one that the judge accepts in its place.
@@ -70,7 +77,7 @@ The proofs stop at those values. None says that a click makes the right change, 
 
 - A new part's tag isn't taken. That's checked at every addition, and the proof that tags differ relies on it.
 - A saved design has at most 24 parts and no tag twice, and its layout has a place for each part.
-- An answer that's recorded as an addition's price has the tip's own parts, rules and walls.
+- An answer that's recorded as an addition's price has the tip's own parts, rules and walls, and more parts. Any other has no more parts than the tip, and a second answer is for the same design as the first.
 
 **Only tested**
 
@@ -79,7 +86,9 @@ The proofs stop at those values. None says that a click makes the right change, 
 - The judge refuses a wall only if it's really too thin.
 - A reading's words have the right figures, and a rule that's met reads as met.
 - A jet, a second light and a pair of wires bring the right rules.
-- Each cost is the right one, and a quoted price is what the change costs at first.
+- Each cost is the right one, and a click takes the layout that was quoted.
+- The second round starts after the first, covers every price and holds up no change, and "Still searching" shows until it's over.
+- The warnings and the notice are shown, and the old text of unreadable work is kept.
 - The page moves to a thinner tip that pricing finds, comes to rest, and then gives every price.
 - The page remembers each tip that it leaves, and compares every diameter, price, saving and cost with those.
 - The chart never falls as the channel widens, if the channel has no rule.
@@ -88,13 +97,23 @@ The proofs stop at those values. None says that a click makes the right change, 
 
 **How far off it may be**
 
-The diameter is the smallest *found*, and these figures are measurements, not bounds. The first one shown has been almost 7% wider than one found later. Once the prices were in, further searching has still gained 0.13 mm on a tip of 12 parts, and 0.23 mm, or 2.2%, on one of 14. A full tip of 24 has no additions to price, so only the chart's searches make it thinner by itself.
+The diameter is the smallest *found*, and these figures are measurements, not bounds. They come from running both rounds outside the browser on drawn tips, some with a pin or extra rules. Each result was compared with a new search of 4,000 tries, about four times the second round's. A still longer one could do better.
 
-**A price can be far too high, even by the whole of it.** It comes from one ordinary search. The click gives that diameter, and the tip may then get thinner, but not wider. Of 332 additions to 66 tips of 5 to 14 parts, 255 came to rest at their price, and 22 at more than 0.2 mm below it. The worst were 0.59 mm too high, or 6.6% of the diameter. Of 27 additions to tips of 15 to 23 parts, a longer search beat 22 prices, and 4 by more than 0.2 mm. The worst was 0.43 mm, or 3.5%.
+| | 55 tips of 5 to 14 parts | 11 tips of 15 to 23 parts |
+|-|-|-|
+| The first diameter, over the one at rest | up to 2.7% | up to 3.7% |
+| Tips at rest that the longer search beat | 7, by up to 0.07 mm | 3, by up to 0.05 mm |
+| Additions that were checked | 275 | 55 |
+| First prices over 0.2 mm too high | 12, by up to 0.48 mm | 5, by up to 0.29 mm |
+| Prices at rest that were too high at all | 73 | 21 |
+| Prices at rest over 0.2 mm too high | 2 | none |
+| The worst price at rest | 0.27 mm, or 2.3% of the diameter | 0.11 mm, or 0.8% |
 
-For instance, start from Two-channel therapeutic, pin C1 at −0.90, 1.90 before the prices are in, and add a Hotaru Bright. At 8.86 a Hitomi Nano is priced +0.74, but with it the tip rests at 9.01. A Hotaru Slim is priced +0.39, and turns out to be free. So before you give up on a part, add it, wait for the prices and press *Search longer*.
+**Rules that put two parts on one side of the axis can still leave a price far too high.** An Akari LED was priced for 300 small tips with two extra rules each, mostly "opposite". Its first price was over 1 mm too high for 36 of them, at worst by 9.72 mm. After the second search that was so for 2, at worst by 2.64 mm. So wait for "Still searching" to go, and if a price still looks odd, add the part and press *Search longer*.
 
-The costs, the savings and the chart come from the same kind of search. If a channel has to be next to a part or at the rim, a wider one may show a thinner tip, since a narrower one in its place could break that rule.
+On a machine with four cores, the second round took 5 to 8 seconds for the larger samples, and 27 for a tip of 23 parts.
+
+The savings and the chart get the same two searches, and the costs get one. If a channel has to be next to a part or at the rim, a wider one may show a thinner tip, since a narrower one in its place could break that rule.
 
 ## Where the brief was silent
 
