@@ -6,19 +6,25 @@ A concept configurator that packs a camera, lights, jets, steering wires and cha
     stet prove
     stet test           # some of the tests need Chromium
 
-## Questions for the owner
-
-- **Should the costs be searched twice too?** They're counted once for each tip, so the last feature's saving can end up larger than its cost.
-- **Should the notice about unreadable work outlast a reload?** It shows at each load that can't read something. An unreadable concept is saved over at once, so its notice shows only that once, while a shortlist's comes back until something is kept.
-
 ## What the owner decided
 
-- **Every price is searched twice.** Once the first prices are in, the additions, the chart's widths and the savings are each searched again in the background, four times as long. A quoted diameter gives way only to a thinner one, and no fit found only to a fit. A click gives the diameter that's quoted at that moment. No change waits for this round. A design gets its second search once, so a tip that gets thinner goes on with the round. A browser that can't start a worker skips it, since it would hold up the page. Until both rounds are over, the workbench and the sheet say "Still searching", also in print. Printing and *Keep* work meanwhile.
+- **Every price is searched twice.** Once the first prices are in, the additions, the chart's widths and the savings are each searched again in the background, four times as long. A quoted diameter gives way only to a thinner one, and no fit found only to a fit. A click gives the diameter that's quoted at that moment. No change waits for this round. A design gets its second search once, so a tip that gets thinner goes on with the round. A browser that can't start a worker skips it, since it would hold up the page. Until both rounds are over, the workbench and the sheet say "Still searching", also in print. Printing and *Keep* work meanwhile. The costs are searched once, so the last feature's saving can end up larger than its cost.
 - **A missed rule's reading shows the miss.** A distance or an angle that's beyond its limit is rounded away from that limit, and a part that's too near the axis is named.
 - ***Start from* and *Open* ask first,** unless the open concept has the name, target, parts, pins, rules and walls of a kept concept or a sample. The arrangement doesn't count, and nor does the order of the parts or the rules. *Keep and replace* is offered only for an accepted layout. *Cancel* and Escape change nothing, and a replacement is one step for Undo. While the browser refuses to save the shortlist, nothing on it counts as kept, so *Keep and replace* replaces nothing.
 - **A jet that has no next-to rule with any camera gets a warning** on the workbench and the sheet, which refuses no layout. Removing a camera takes its jet's rule, even if there's another camera, and adding one gives a rule to every jet that has none.
-- **Saved work that can't be read gets a notice,** which says whether that's the open concept, the shortlist or both, and stays until it's dismissed. Whichever can be read still opens. The old text stays in the browser's storage, and moves to "concept.unread" or "shortlist.unread" when it's saved over.
+- **Saved work that can't be read gets a notice,** which says whether that's the open concept, the shortlist or the own parts, and stays until it's dismissed. It needn't outlast a reload. Whichever can be read still opens. The old text stays in the browser's storage, and moves to "concept.unread", "shortlist.unread" or "own_parts.unread" when it's saved over.
 - **Remembered tips last only until a reload.** After one, the same sheet may share out its costs differently, and an earlier design may come back wider.
+
+## Own parts
+
+- ***New part* makes one,** in any family but steering wires, with sizes in millimeters to 0.01. A camera or light is round, or an upright rectangle with a corner radius of 0 to half its shorter side, and a jet is round. Diameters and sides are 0.30 to 8.00. A channel has a bore of 0.20 to 7.00 and a liner of 0.02 to 0.50, and its outside is the bore and two liners.
+- **A name has 1 to 24 characters** after trimming, and differs from every other in the catalog, ignoring case. The catalog holds up to 12 own parts. A refusal says what's allowed, keeps what was typed and changes nothing else. The other length fields say what's allowed too.
+- **It's used like any other part,** and making it adds nothing to the tip. The catalog, the sheet, its drawing and the shortlist's cards mark it "Own", and give its whole name and exact sizes.
+- **The chart has every tool channel in the catalog, and the charted part itself,** in order of bore. "The widest found to fit" goes by bore, with a tie to the thinner tip. If the channel has no rule, one that's narrower outside never shows a wider tip.
+- **An edit can change anything but the family.** It also changes each part of the open concept that had exactly that entry's family, name and sizes, as one step for Undo. Tags, pins and rules stay. Deleting asks first, and changes no concept. Undo and Redo never change the catalog.
+- **Every concept carries its own parts' names and sizes,** and they count as work for *Start from* and *Open*. A part that matches no entry goes on working at its size, is called "Not in the catalog", and can be swapped. A kept concept keeps its sizes, layout and diameter, whatever happens to the catalog.
+- **Every diameter, price and cost is for the sizes that are shown,** never for an earlier size under the same name.
+- **They're saved in the browser,** and shared between tabs. They get the shortlist's notices when they can't be read or saved, and concepts open without them.
 
 ## Using it
 
