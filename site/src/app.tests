@@ -1,5 +1,5 @@
 import json
-import test_tabs { BrowserTab, css, open_tab, wait }
+import test_tabs { BrowserTab, css, open_blank_tab, open_tab, wait }
 import ./concept { Concept }
 import ./helpers { choose, drawn_tags, finish_search, headline, open_page, open_with, start_from }
 
@@ -109,6 +109,46 @@ test "a first visit has no notice, and nor has work that can be read" {
   tab.reload()
   finish_search()
   expect notices(tab) == []
+}
+
+// These are as the page saved them before it had own parts.
+const earlier_concept =
+  `{"title":"Empty tube","target":6000,"design":{"parts":[{"tag":"L1","model":"led"},`
+    + `{"tag":"S1","model":"suction","pin":{"x":1500,"y":549}}],"rules":[],"limits":{"wall":200,`
+    + `"outer_wall":400,"slack":200}},"proposal":{"design":{"parts":[{"tag":"L1","model":"led"},`
+    + `{"tag":"S1","model":"suction","pin":{"x":1500,"y":549}}],"rules":[],"limits":{"wall":200,`
+    + `"outer_wall":400,"slack":200}},"centers":[{"x":0,"y":-953},{"x":1500,"y":549}],`
+    + `"diameter":5800},"is_draft":false}`
+
+const earlier_shortlist =
+  `[{"title":"Slim bronchoscope","target":4000,"design":{"parts":[{"tag":"C1",`
+    + `"model":"camera_nano"},{"tag":"L1","model":"fiber_slim"},{"tag":"T1","model":"channel_12"},`
+    + `{"tag":"WU","model":"up_down"},{"tag":"WD","model":"up_down"}],"rules":[{"opposite":["WU",`
+    + `"WD"]},{"at_rim":["WU","top"]},{"at_rim":["WD","bottom"]}],"limits":{"wall":200,`
+    + `"outer_wall":400,"slack":200}},"proposal":{"design":{"parts":[{"tag":"C1",`
+    + `"model":"camera_nano"},{"tag":"L1","model":"fiber_slim"},{"tag":"T1","model":"channel_12"},`
+    + `{"tag":"WU","model":"up_down"},{"tag":"WD","model":"up_down"}],"rules":[{"opposite":["WU",`
+    + `"WD"]},{"at_rim":["WU","top"]},{"at_rim":["WD","bottom"]}],"limits":{"wall":200,`
+    + `"outer_wall":400,"slack":200}},"centers":[{"x":-761,"y":-216},{"x":-705,"y":885},{"x":732,`
+    + `"y":58},{"x":95,"y":1178},{"x":0,"y":-1182}],"diameter":3770},"is_draft":false}]`
+
+test "work that was saved before there were own parts opens unchanged, with no notice" {
+  tab = open_blank_tab()
+  tab.store(:local, "concept", earlier_concept)
+  tab.store(:local, "shortlist", earlier_shortlist)
+  tab.visit("/")
+  tab.click("Concept sheet")
+  expect headline(tab) == "Ø 5.80 mm"
+  expect tab.texts(css(".parts td")).chunks(5).map(cells => cells.join(" | ")) == [
+    "L1 | Akari LED | 1.2 × 0.8 | 0.000 | -0.953",
+    "S1 | Suction (pinned) | Ø 1.8 | 1.500 | 0.549",
+  ]
+
+  tab.click("Shortlist (1)")
+  expect tab.texts(css(".card strong, .card .hint"))
+    == ["Ø 3.77 mm", "Hitomi Nano, 1.2 mm channel, Hotaru Slim, Up/down wires, 0.20 mm walls"]
+  expect notices(tab) == []
+    and json.encode(json.decode<Concept>(earlier_concept)) == earlier_concept
 }
 
 test "a notice says which saved work couldn't be read, until it's dismissed" {

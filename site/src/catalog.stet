@@ -1,5 +1,7 @@
 // The parts that a planner can choose from. All of them are invented.
+import codec
 import json { Json }
+import unicode
 import ./geometry { Length, Shape }
 
 pub table Family | title: Str       | letter: Str | color: Literal {
@@ -11,56 +13,159 @@ pub table Family | title: Str       | letter: Str | color: Literal {
   steering       | "Steering wires" | "W"         | "#f29470"
 }
 
-// Sizes are in micrometers, and `corner` is the radius of the corners. A channel's size includes
-// its liner, so it's wider than the bore in its name.
-pub table Model | family: Family | title: Str | note: Str | width: Length | height: Length
-    | corner: Length {
-  camera_nano  | :camera   | "Hitomi Nano"      | "400p"          | 1100 | 1100 | 100
-  camera_hd    | :camera   | "Hitomi HD"        | "720p"          | 2000 | 2000 | 250
-  camera_4k    | :camera   | "Hitomi 4K"        | "2160p"         | 3400 | 2600 | 350
-  camera_zoom  | :camera   | "Hitomi Zoom"      | "80× optics"    | 3800 | 3800 | 1900
-  channel_12   | :channel  | "1.2 mm channel"   | "Fine forceps"  | 1400 | 1400 | 700
-  channel_20   | :channel  | "2.0 mm channel"   | "Biopsy"        | 2200 | 2200 | 1100
-  channel_24   | :channel  | "2.4 mm channel"   | "Snares"        | 2600 | 2600 | 1300
-  channel_28   | :channel  | "2.8 mm channel"   | "Clips"         | 3000 | 3000 | 1500
-  channel_32   | :channel  | "3.2 mm channel"   | "Knives"        | 3400 | 3400 | 1700
-  channel_37   | :channel  | "3.7 mm channel"   | "Balloons"      | 3900 | 3900 | 1950
-  channel_42   | :channel  | "4.2 mm channel"   | "Stents"        | 4400 | 4400 | 2200
-  fiber_slim   | :light    | "Hotaru Slim"      | "Fiber, 6 lm"   | 700  | 700  | 350
-  fiber_bright | :light    | "Hotaru Bright"    | "Fiber, 24 lm"  | 1400 | 1400 | 700
-  led          | :light    | "Akari LED"        | "LED, 15 lm"    | 1200 | 800  | 100
-  jet_slim     | :jet      | "Shizuku Slim"     | "Water"         | 700  | 700  | 350
-  jet_dual     | :jet      | "Shizuku Dual"     | "Air and water" | 1100 | 1100 | 550
-  water        | :service  | "Forward water"    | "Irrigation"    | 1000 | 1000 | 500
-  suction      | :service  | "Suction"          | "Its own line"  | 1800 | 1800 | 900
-  up_down      | :steering | "Up/down wires"    | "A pair"        | 600  | 600  | 300
-  left_right   | :steering | "Left/right wires" | "A pair"        | 600  | 600  | 300
+// What a planner may give a part of their own.
+pub const max_name_length = 24
+
+pub table Dimension | label: Str      | least: Int | most: Int {
+  diameter          | "Diameter"      | 300        | 8000
+  width             | "Width"         | 300        | 8000
+  height            | "Height"        | 300        | 8000
+  corner            | "Corner radius" | 0          | 4000
+  bore              | "Bore"          | 200        | 7000
+  liner             | "Liner"         | 20         | 500
 }
+
+pub fn Dimension.allows(self, length: Int) -> Bool {
+  @least <= length <= @most and length % 10 == 0
+}
+
+pub type Form =
+  | round(diameter: Length)
+  | rectangle(width: Length, height: Length, corner: Length)
+  | tube(bore: Length, liner: Length)
+
+pub fn Form.suits(self, family: Family) -> Bool {
+  match self {
+    :round(diameter) => family is :camera | :light | :jet and Dimension.diameter.allows(diameter)
+    :rectangle(width, height, corner) => family is :camera | :light
+      and Dimension.width.allows(width)
+      and Dimension.height.allows(height)
+      and Dimension.corner.allows(corner)
+      and 2 * corner <= min(width, height)
+    :tube(bore, liner) => family is :channel | :service
+      and Dimension.bore.allows(bore)
+      and Dimension.liner.allows(liner)
+  }
+}
+
+// A letter and its accents are one character, as they are to the planner.
+pub type Name = Text where 1 <= unicode.grapheme_count(it) <= max_name_length
+
+// A part that a planner has made. It has no id, so one with another name or size is another part,
+// and nothing that's known about the one is taken for the other.
+pub data Own { family: Family, name: Name, form: Form } where form.suits(family)
+
+// An own model is held whole, so a design never depends on what's in the catalog.
+pub type Model =
+  | camera_nano
+  | camera_hd
+  | camera_4k
+  | camera_zoom
+  | channel_12
+  | channel_20
+  | channel_24
+  | channel_28
+  | channel_32
+  | channel_37
+  | channel_42
+  | fiber_slim
+  | fiber_bright
+  | led
+  | jet_slim
+  | jet_dual
+  | water
+  | suction
+  | up_down
+  | left_right
+  | own(Own)
 
 pub Model is Json
 
-// The thickness of a channel's liner.
-pub const liner = 100
+pub const built_in_models: List<Model> = [
+  :camera_nano, :camera_hd, :camera_4k, :camera_zoom, :channel_12, :channel_20, :channel_24,
+  :channel_28, :channel_32, :channel_37, :channel_42, :fiber_slim, :fiber_bright, :led, :jet_slim,
+  :jet_dual, :water, :suction, :up_down, :left_right,
+]
+
+claim every model: Model { built_in_models.has(model) == (model is not :own(_)) }
+
+// A model's family, title and note, and then its width, its height and the radius of its corners,
+// in micrometers. A channel's size includes its liner, so it's wider than the bore in its name.
+table facts_of(model: Model) -> (Family, Str, Str, Length, Length, Length) {
+  :camera_nano  => (:camera, "Hitomi Nano", "400p", 1100, 1100, 100)
+  :camera_hd    => (:camera, "Hitomi HD", "720p", 2000, 2000, 250)
+  :camera_4k    => (:camera, "Hitomi 4K", "2160p", 3400, 2600, 350)
+  :camera_zoom  => (:camera, "Hitomi Zoom", "80× optics", 3800, 3800, 1900)
+  :channel_12   => (:channel, "1.2 mm channel", "Fine forceps", 1400, 1400, 700)
+  :channel_20   => (:channel, "2.0 mm channel", "Biopsy", 2200, 2200, 1100)
+  :channel_24   => (:channel, "2.4 mm channel", "Snares", 2600, 2600, 1300)
+  :channel_28   => (:channel, "2.8 mm channel", "Clips", 3000, 3000, 1500)
+  :channel_32   => (:channel, "3.2 mm channel", "Knives", 3400, 3400, 1700)
+  :channel_37   => (:channel, "3.7 mm channel", "Balloons", 3900, 3900, 1950)
+  :channel_42   => (:channel, "4.2 mm channel", "Stents", 4400, 4400, 2200)
+  :fiber_slim   => (:light, "Hotaru Slim", "Fiber, 6 lm", 700, 700, 350)
+  :fiber_bright => (:light, "Hotaru Bright", "Fiber, 24 lm", 1400, 1400, 700)
+  :led          => (:light, "Akari LED", "LED, 15 lm", 1200, 800, 100)
+  :jet_slim     => (:jet, "Shizuku Slim", "Water", 700, 700, 350)
+  :jet_dual     => (:jet, "Shizuku Dual", "Air and water", 1100, 1100, 550)
+  :water        => (:service, "Forward water", "Irrigation", 1000, 1000, 500)
+  :suction      => (:service, "Suction", "Its own line", 1800, 1800, 900)
+  :up_down      => (:steering, "Up/down wires", "A pair", 600, 600, 300)
+  :left_right   => (:steering, "Left/right wires", "A pair", 600, 600, 300)
+  :own(own)     => own.facts()
+}
+
+fn Own.facts(self) -> (Family, Str, Str, Length, Length, Length) {
+  (width, height, corner) = match @form {
+    :round(diameter) => (diameter, diameter, diameter / 2)
+    :rectangle(across, up, radius) => (across, up, radius)
+    :tube(bore, liner) => (bore + 2 * liner, bore + 2 * liner, bore / 2 + liner)
+  }
+
+  (@family, @name, "Own", width, height, corner)
+}
+
+pub fn Model.family(self) -> Family { facts_of(self).0 }
+pub fn Model.title(self) -> Str { facts_of(self).1 }
+pub fn Model.note(self) -> Str { facts_of(self).2 }
+pub fn Model.width(self) -> Length { facts_of(self).3 }
+pub fn Model.height(self) -> Length { facts_of(self).4 }
+pub fn Model.corner(self) -> Length { facts_of(self).5 }
+
+// A word that no other model has, for the page's markup.
+pub fn Model.id(self) -> Text {
+  if self is :own(_) { "own-{codec.hex(json.encode(self))}" } else { @name }
+}
+
+const built_in_liner = 100
 
 pub fn Model.shape(self) -> Shape {
   // What's packed is exactly as large as the catalog says.
-  claim 2 * (result.half_width + result.radius) == @width
-  claim 2 * (result.half_height + result.radius) == @height
-  claim result.radius == @corner
+  claim 2 * (result.half_width + result.radius) == @width()
+  claim 2 * (result.half_height + result.radius) == @height()
+  claim result.radius == @corner()
 
-  Shape { half_width: @width / 2 - @corner, half_height: @height / 2 - @corner, radius: @corner }
+  (_, _, _, width, height, corner) = facts_of(self)
+  Shape { half_width: width / 2 - corner, half_height: height / 2 - corner, radius: corner }
 }
 
-pub fn Model.is_round(self) -> Bool { @width == 2 * @corner and @height == @width }
+pub fn Model.is_round(self) -> Bool { @width() == 2 * @corner() and @height() == @width() }
+
+// The thickness of a channel's liner.
+pub fn Model.liner(self) -> Int {
+  if self is :own(own) and own.form is :tube(_, liner) { liner } else { built_in_liner }
+}
 
 // The width of the hole through a channel.
-pub fn Model.bore(self) -> Int { @width - 2 * liner }
+pub fn Model.bore(self) -> Int { @width() - 2 * @liner() }
 
-pub fn Family.models(self) -> List<Model> { Model.all.filter(model => model.family == self) }
+pub fn Family.models(self) -> List<Model> {
+  built_in_models.filter(model => model.family() == self)
+}
 
 test "a tool channel is named for its bore" {
   for model in Family.channel.models() {
-    expect model.title == "{(F64(model.bore()) / 1000.0).to_fixed(1)} mm channel"
+    expect model.title() == "{(F64(model.bore()) / 1000.0).to_fixed(1)} mm channel"
     expect model.is_round()
   }
 }

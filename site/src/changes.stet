@@ -72,13 +72,13 @@ pub fn changed(design: Design, change: Change) -> Design {
 }
 
 spec fn part_after(change: Change, part: Part) -> Part {
-  family = part.model.family
+  family = part.model.family()
   match change {
     :pin(tag, point) if tag == part.tag => Part { ..part, pin: point }
     :unpin(tag) if tag == part.tag => Part { ..part, pin: none }
     :unpin_all => Part { ..part, pin: none }
     :swap(tag, model)
-      if tag == part.tag and model.family == family and family != :steering => Part {
+      if tag == part.tag and model.family() == family and family != :steering => Part {
         ..part,
         model,
       }
@@ -89,7 +89,7 @@ spec fn part_after(change: Change, part: Part) -> Part {
 // Whether this is the part that has the tag, or the other wire of its pair.
 spec fn goes_with(design: Design, tag: Str, part: Part) -> Bool {
   part.tag == tag
-    or (part.model.family == :steering
+    or (part.model.family() == :steering
       and design.parts.any(named => named.tag == tag and named.model == part.model))
 }
 
@@ -103,7 +103,7 @@ spec fn names_any(rule: Rule, parts: [Part]) -> Bool {
 spec fn has_tag(parts: [Part], tag: Str) -> Bool { parts.any(part => part.tag == tag) }
 
 spec fn count_added(design: Design, model: Model) -> Int {
-  is_pair = model.family == :steering
+  is_pair = model.family() == :steering
   count = if is_pair { 2 } else { 1 }
   is_repeat = is_pair and design.parts.any(part => part.model == model)
   if is_repeat or design.parts.size + count > max_parts { 0 } else { count }
@@ -118,7 +118,7 @@ pub fn design_of(models: [Model]) -> Design {
 }
 
 pub fn can_add(design: Design, model: Model) -> Bool {
-  if model.family != :steering { return design.parts.size < max_parts }
+  if model.family() != :steering { return design.parts.size < max_parts }
   design.parts.size + 2 <= max_parts and not design.parts.any(part => part.model == model)
 }
 
@@ -152,8 +152,8 @@ fn add(edit design: Design, model: Model) {
     else => {}
   }
 
-  tag = free_tag(design, model.family)
-  design.rules += usual_rules(design, tag, model.family)
+  tag = free_tag(design, model.family())
+  design.rules += usual_rules(design, tag, model.family())
   design.add_part(tag, model)
 }
 
@@ -193,7 +193,7 @@ fn usual_rules(design: Design, tag: Str, family: Family) -> List<Rule> {
 pub fn untied_jets(design: Design) -> List<Part> {
   claim every jet: Part {
     result.has(jet)
-      == (design.parts.has(jet) and jet.model.family == :jet and not is_tied(design, jet))
+      == (design.parts.has(jet) and jet.model.family() == :jet and not is_tied(design, jet))
   }
 
   cameras = design.parts_in(:camera)
@@ -202,7 +202,7 @@ pub fn untied_jets(design: Design) -> List<Part> {
 
 spec fn is_tied(design: Design, jet: Part) -> Bool {
   any lens in design.parts {
-    lens.model.family == :camera and any rule in design.rules {
+    lens.model.family() == :camera and any rule in design.rules {
       rule is :neighbors(a, b)
         and ((a == jet.tag and b == lens.tag) or (a == lens.tag and b == jet.tag))
     }

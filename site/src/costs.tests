@@ -1,5 +1,5 @@
 import random
-import ./catalog { Model }
+import ./catalog { built_in_models }
 import ./changes { design_of }
 import ./design { Design, Limits, Rule }
 import ./geometry { Point }
@@ -38,8 +38,9 @@ test "a saved tip that's tighter than the search would make it still has its cos
 test "drawn tips with pins, rules and odd walls are costed down to the empty tube" {
   set_time_limit(120s)
   var rng = random.new(each(0..24))
-  var design =
-    design_of(List.filled_by(2 + rng.below(4), _ => Model.all[rng.below(Model.all.size)]))
+  var design = design_of(
+    List.filled_by(2 + rng.below(4), _ => built_in_models[rng.below(built_in_models.size)])
+  )
   design.limits = Limits {
     wall: 50 + rng.below(1451),
     outer_wall: 50 + rng.below(1451),
@@ -57,6 +58,6 @@ test "drawn tips with pins, rules and odd walls are costed down to the empty tub
   expect costs.base == (2 * design.limits.outer_wall).round_up(10)
   expect costs.steps.flat_map(step => step.feature.tags) == design.parts.map(part => part.tag)
   expect costs.steps.all(
-    step => step.diameter >= step.feature.model.width + 2 * design.limits.outer_wall
+    step => step.diameter >= step.feature.model.width() + 2 * design.limits.outer_wall
   )
 }

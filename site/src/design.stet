@@ -79,7 +79,7 @@ pub fn Design.remove_parts(edit self, tags: [Text]) {
 // The part keeps its tag, its pin and its rules, so it has to stay in its family.
 pub fn Design.swap_model(edit self, tag: Str, model: Model) {
   index = @index_of(tag) else return
-  if model.family == @parts[index].model.family and model.family != :steering {
+  if model.family() == @parts[index].model.family() and model.family() != :steering {
     @parts[index].model = model
   }
 }
@@ -109,7 +109,7 @@ pub fn Design.index_of(self, tag: Str) -> Size? { @parts.find_where(part => part
 pub fn Design.part(self, tag: Str) -> Part? { @parts.first_where(part => part.tag == tag) }
 
 pub fn Design.parts_in(self, family: Family) -> List<Part> {
-  @parts.filter(part => part.model.family == family)
+  @parts.filter(part => part.model.family() == family)
 }
 
 // A feature is what's added or removed in one go. That's one part, or a pair of steering wires.
@@ -161,7 +161,7 @@ proof fn features_never_overlap(design: Design, a: Part, b: Part) {
 }
 
 pub fn Design.feature_of(self, part: Part) -> Feature {
-  if part.model.family != :steering { return Feature { model: part.model, tags: [part.tag] } }
+  if part.model.family() != :steering { return Feature { model: part.model, tags: [part.tag] } }
   wires = @parts.filter(other => other.model == part.model)
   Feature { model: part.model, tags: wires.map(wire => wire.tag) }
 }

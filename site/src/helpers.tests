@@ -1,7 +1,10 @@
 import json
 import test_tabs { BrowserTab, becomes_true, css, open_blank_tab, open_tab, wait }
+import ./catalog { Family, Form, Model, Own }
 import ./concept { Concept }
 import ./layout { Proposal }
+
+pub fn own(family: Family, name: Str, form: Form) -> Model { :own(Own { family, name, form }) }
 
 // In a test, each of a worker's jobs takes this long.
 pub fn finish_search() { wait(10ms) }

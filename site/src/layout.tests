@@ -1,4 +1,6 @@
+import ./changes { design_of }
 import ./design { Limits }
+import ./helpers { own }
 
 // A 2 mm square camera, a 3 mm channel, a 0.7 mm jet and a 0.6 mm wire, in an 8 mm tube. The camera
 // and the channel are exactly a wall apart, and the wire touches the outer wall.
@@ -31,6 +33,19 @@ test "a proposal that only just keeps its walls is accepted" {
 test "a wall that's a micrometer too thin is refused" {
   expect faults_with("T1", 0, -1599) == [:thin_wall("C1", "T1")]
   expect faults_with("WU", 0, 3301) == [:thin_outer_wall("WU")]
+}
+
+test "own parts with sharp corners keep the wall, even if they cross with no corner inside" {
+  design = design_of([
+    own(:camera, "Flat", :rectangle(4010, 310, 0)),
+    own(:camera, "Tall", :rectangle(310, 4010, 0)),
+  ])
+
+  (x, y, is_sound) =
+    each((0, 0, false), (2359, 0, false), (2360, 0, true), (2280, 2319, false), (2280, 2320, true))
+
+  centers = [Point { x: 0, y: 0 }, Point { x, y }]
+  expect (accept(Proposal { design, centers, diameter: 20_000 }) is not none) == is_sound
 }
 
 test "a pinned part may not move by a micrometer" {

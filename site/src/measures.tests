@@ -37,7 +37,7 @@ fn near_or_far(edit rng: Rng) -> Int {
 fn borderline(rule: Rule, edit rng: Rng) -> Proposal {
   var design = design_of([Family.camera.models()[rng.below(4)], :jet_slim])
   design.limits = Limits { wall: 50 + rng.below(400), slack: 50 + rng.below(400) }
-  width: Int = design.parts[0].model.width
+  width: Int = design.parts[0].model.width()
   tilt = 3.5 + 3.0 * rng.float()
   offset = near_or_far(edit rng)
   centers: List<Point> = match rule {

@@ -152,7 +152,7 @@ fn starting_state(design: Design, previous: Proposal, edit rng: Rng) -> List<F64
 // The radius of a tube that the parts and their walls would nearly fill.
 fn likely_radius(design: Design) -> F64 {
   wall = design.limits.wall
-  area = design.parts.sum(part => (part.model.width + wall) * (part.model.height + wall))
+  area = design.parts.sum(part => (part.model.width() + wall) * (part.model.height() + wall))
   0.56 * millimeters(area.isqrt())
 }
 

@@ -1,6 +1,7 @@
 import ./catalog { Model }
 import ./changes { changed, design_of }
 import ./design { Limits }
+import ./helpers { own }
 import ./presets { Preset }
 
 fn smallest(design: Design) -> Int? { search(design, Proposal.blank()).accepted_diameter() }
@@ -19,6 +20,34 @@ test "equal channels reach the known optimum, to within 0.02 mm" {
 test "a lone camera needs a tube as wide as its diagonal" {
   // Its 1.5 mm core has a diagonal of 2.121 mm. The corners add 0.5, and the outer wall 0.8.
   expect smallest(design_of([:camera_hd])) == 3430
+}
+
+test "an own part is packed at its exact size" {
+  (model, diameter) = each(
+    (own(:camera, "Brick", :rectangle(4000, 3000, 0)), 5800),
+    (own(:camera, "Brick", :rectangle(3000, 4000, 500)), 5410),
+    (own(:light, "Pill", :rectangle(310, 7990, 150)), 8800),
+    (own(:jet, "Dot", :round(310)), 1110),
+    (own(:channel, "Thin", :tube(3000, 50)), 3900),
+  )
+
+  expect smallest(design_of([model])) == diameter
+}
+
+test "a full tip of the largest, thinnest or smallest own parts finds a fit" {
+  set_time_limit(120s)
+  (width, height) = each((8000, 8000), (8000, 300), (300, 300))
+  models = List.filled_by(
+    22,
+    index => own(
+      :camera,
+      "Odd",
+      if index % 2 == 0 { :rectangle(width, height, 0) } else { :rectangle(height, width, 0) },
+    ),
+  )
+
+  design = design_of([Model.up_down] + models)
+  expect smallest(changed(design, :set_limits(Limits { wall: each(50, 1500) }))) is not none
 }
 
 test "an empty tube is just its outer wall" { expect smallest(Design()) == 800 }

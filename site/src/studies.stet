@@ -1,6 +1,6 @@
 // Further searches that run in the background once a tip fits, to put a price on things.
 import worker
-import ./catalog { Family, Model }
+import ./catalog { Family, built_in_models }
 import ./changes { Change, can_add, changed }
 import ./concept { Verdict }
 import ./costs { Costs, costs_of }
@@ -25,7 +25,7 @@ task count_costs {
 }
 
 // The tool channel whose other widths are tried. It's the selected one, or else the first.
-pub live channel = if studio.selected is some(part) and part.model.family == :channel {
+pub live channel = if studio.selected is some(part) and part.model.family() == :channel {
   some(part)
 } else {
   studio.chosen.parts_in(:channel).first()
@@ -41,7 +41,7 @@ live swaps: List<Change> = if @channel is some(part) {
 live removals = studio.chosen.features().map(feature => Change.remove(feature.tags[0]))
 
 live additions =
-  Model.all.filter(model => can_add(studio.chosen, model)).map(model => Change.add(model))
+  built_in_models.filter(model => can_add(studio.chosen, model)).map(model => Change.add(model))
 
 live priced = @additions + @swaps + @removals
 

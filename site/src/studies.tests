@@ -109,8 +109,8 @@ test "a first price that's far too high is what the click gives, and the tip the
 }
 
 // The diameter that the catalog quotes for the tip with this part.
-fn quoted_with(tab: BrowserTab, model: Model) -> Int {
-  diameter(tab) + amount_of(tab.texts(css("#price-{model.name}")).join(""))
+fn quoted_with(tab: BrowserTab, model: catalog.Model) -> Int {
+  diameter(tab) + amount_of(tab.texts(css("#price-{model.id()}")).join(""))
 }
 
 test "an LED that was first priced at 5.76 comes down, and the click gives the lower price" {
@@ -228,7 +228,7 @@ test "two tabs come to rest at the same thinner tip, and Undo is still there" {
 // A few parts, perhaps with a pin, packed by a search that's so short that pricing often beats it.
 fn loose_concept(edit rng: Rng) -> Concept {
   loop {
-    models = List.filled_by(3 + rng.below(3), _ => Model.all[rng.below(Model.all.size)])
+    models = List.filled_by(3 + rng.below(3), _ => built_in_models[rng.below(built_in_models.size)])
     var design = design_of(models)
     design.limits = Limits { wall: 50 + rng.below(400), slack: 50 + rng.below(400) }
     if rng.chance(0.5) {
@@ -264,7 +264,7 @@ test "any tip comes to rest no wider than it fits with one more feature, and its
   expect last == first or last.proposal.diameter < first.proposal.diameter
   expect settled_diameter(tab) == last.proposal.diameter and saved_concept(tab) == last
 
-  offered = Model.all.filter(model => can_add(first.design, model))
+  offered = built_in_models.filter(model => can_add(first.design, model))
   for model in offered {
     larger = search(changed(first.design, :add(model)), first.proposal)
     expect last.proposal.diameter <= (larger.accepted_diameter() else continue)
@@ -277,7 +277,7 @@ test "any tip comes to rest no wider than it fits with one more feature, and its
     price => "Ø {mm(diameter(tab) + micrometers_in(price))} mm"
   }
 
-  choose(tab, "Add {offered[choice].title}")
+  choose(tab, "Add {offered[choice].title()}")
   expect headline(tab) == promised
 }
 
@@ -303,10 +303,10 @@ test "at rest, no price is far above what a search of our own finds" {
   tab = open_at(knotted_tip(edit rng))
   come_to_rest(tab)
   design = saved_concept(tab).design
-  for model in Model.all.filter(it => can_add(design, it)) {
+  for model in built_in_models.filter(it => can_add(design, it)) {
     own = search(changed(design, :add(model)), Proposal.blank(), seed: 99).accepted_diameter()
       else continue
-    expect tab.texts(css("#price-{model.name}")) != ["no fit found"]
+    expect tab.texts(css("#price-{model.id()}")) != ["no fit found"]
     expect quoted_with(tab, model) <= own * 105 / 100
   }
 }
@@ -314,7 +314,7 @@ test "at rest, no price is far above what a search of our own finds" {
 // The diameter that's quoted for each change that has one, and the tip's own for no change.
 fn quotes_shown(tab: BrowserTab) -> Map<Change?, Int> {
   design = saved_concept(tab).design
-  listed = Model.all.filter(model => can_add(design, model)).map(model => Change.add(model))
+  listed = built_in_models.filter(model => can_add(design, model)).map(model => Change.add(model))
     + design.features().map(feature => Change.remove(feature.tags[0]))
   tip = diameter(tab)
   var shown = Map<Change?, Int>()
@@ -433,7 +433,7 @@ fn figures_shown(tab: BrowserTab) -> List<(Design, Int)> {
   }
 
   each_removal = design.features().map(feature => Change.remove(feature.tags[0]))
-  listed = Model.all.map(model => Change.add(model)) + each_removal
+  listed = built_in_models.map(model => Change.add(model)) + each_removal
   for index, price in tab.texts(css(".price")) {
     figures.push((changed(design, listed[index]), diameter(tab) + amount_of(price)))
   }

@@ -10,7 +10,7 @@ with test_tabs
 // What the planner has asked for. The pin is in whole millimeters.
 data Wish { tag: Text, model: Model, pin: (Int, Int)? }
 
-fn Wish.label(self) -> Text { "{@tag} {@model.title}" }
+fn Wish.label(self) -> Text { "{@tag} {@model.title()}" }
 
 // A round part, as the sheet gives it.
 data Disc { x: Int, y: Int, width: Int }
@@ -30,7 +30,7 @@ fn expect_on_sheet(tab: BrowserTab, wishes: [Wish], wall: Int) {
     }
 
     expect cells[1]
-      == if wish.pin is none { "{wish.model.title}" } else { "{wish.model.title} (pinned)" }
+      == if wish.pin is none { "{wish.model.title()}" } else { "{wish.model.title()} (pinned)" }
     if wish.pin is some((x, y)) { expect (disc.x, disc.y) == (1000 * x, 1000 * y) }
     expect 2.0 * F64(disc.x).hypot(F64(disc.y)) <= F64(diameter(tab) - disc.width - 800)
     for other in discs {

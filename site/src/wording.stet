@@ -1,5 +1,5 @@
 // The words for things that several views show.
-import ./catalog { Model }
+import ./catalog { Model, built_in_models }
 import ./changes { Objection }
 import ./design { Design, Feature, Rule }
 import ./layout { Fault }
@@ -7,8 +7,8 @@ import ./units { millimeters, mm }
 
 // A model's outside size in millimeters, such as "Ø 1.4" or "1.2 × 0.8".
 pub fn size_of(model: Model) -> Text {
-  width = millimeters(model.width).to_fixed(1)
-  if model.is_round() { "Ø {width}" } else { "{width} × {millimeters(model.height).to_fixed(1)}" }
+  width = millimeters(model.width()).to_fixed(1)
+  if model.is_round() { "Ø {width}" } else { "{width} × {millimeters(model.height()).to_fixed(1)}" }
 }
 
 expect size_of(:channel_28) == "Ø 3.0" and size_of(:led) == "1.2 × 0.8"
@@ -16,27 +16,27 @@ expect size_of(:channel_28) == "Ø 3.0" and size_of(:led) == "1.2 × 0.8"
 // The size, along with a channel's bore or the radius of a module's corners.
 pub fn dimensions_of(model: Model) -> Text {
   size = size_of(model)
-  if model.family is :channel | :service {
+  if model.family() is :channel | :service {
     return "{size}, bore {millimeters(model.bore()).to_fixed(1)}"
   }
 
-  if model.is_round() { size } else { "{size}, R {mm(model.corner)}" }
+  if model.is_round() { size } else { "{size}, R {mm(model.corner())}" }
 }
 
 expect dimensions_of(:camera_4k) == "3.4 × 2.6, R 0.35" and dimensions_of(:jet_slim) == "Ø 0.7"
 
 pub fn feature_text(feature: Feature) -> Text {
-  if feature.tags is [tag] { "{tag} {feature.model.title}" } else { feature.model.title }
+  if feature.tags is [tag] { "{tag} {feature.model.title()}" } else { feature.model.title() }
 }
 
 // What's in a design, in the catalog's order.
 pub fn contents_text(design: Design) -> Text {
   features = design.features()
   var names = List<Text>()
-  for model in Model.all {
+  for model in built_in_models {
     count = features.count(feature => feature.model == model)
     if count > 0 {
-      names.push(if count == 1 { model.title } else { "{count} × {model.title}" })
+      names.push(if count == 1 { model.title() } else { "{count} × {model.title()}" })
     }
   }
 

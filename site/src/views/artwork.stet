@@ -1,12 +1,12 @@
 // How each model looks from the front, drawn round the origin. The colors are attributes and not
 // styles, so that a drawing looks the same once it has been downloaded.
-import ../catalog { Model, liner }
+import ../catalog { Model }
 import ./frame { Frame }
 
 const ink = "#101a24"
 
 pub view Artwork(model: Model, frame: Frame) {
-  (width, height) = (frame.length(model.width), frame.length(model.height))
+  (width, height) = (frame.length(model.width()), frame.length(model.height()))
   radius = min(width, height) / 2.0
 
   <rect
@@ -15,16 +15,16 @@ pub view Artwork(model: Model, frame: Frame) {
     y={-height / 2.0}
     width={width}
     height={height}
-    rx={frame.length(model.corner)}
-    fill={model.family.color}
+    rx={frame.length(model.corner())}
+    fill={model.family().color}
   />
-  match model.family {
+  match model.family() {
     :camera => <Lens radius={radius * 0.86}/>
-    :channel | :service => <Bore radius={radius - frame.length(liner)}/>
+    :channel | :service => <Bore radius={radius - frame.length(model.liner())}/>
     :light => <Lamp
       width={width - radius * 0.4}
       height={height - radius * 0.4}
-      corner={frame.length(model.corner)}
+      corner={frame.length(model.corner())}
     />
     :jet => <Nozzle radius={radius}/>
     :steering => <Cable radius={radius}/>
@@ -85,8 +85,8 @@ pub view Tag(tag: Str, model: Model, frame: Frame) {
     text-anchor="middle"
     dy="0.35em"
     font-weight="700"
-    font-size={min(frame.length(model.height) * 0.36, 17.0)}
-    fill={if model.family is :camera | :channel | :service { "white" } else { ink }}
+    font-size={min(frame.length(model.height()) * 0.36, 17.0)}
+    fill={if model.family() is :camera | :channel | :service { "white" } else { ink }}
   >
     {tag}
   </text>
@@ -95,6 +95,6 @@ pub view Tag(tag: Str, model: Model, frame: Frame) {
 // A model by itself, for a list. Larger parts look larger, though not to scale.
 pub view Thumbnail(model: Model) {
   <svg class="thumbnail" viewBox="-50 -50 100 100" aria-hidden="true">
-    <Artwork model={model} frame={Frame { scale: 100.0 / (0.8 * F64(model.width) + 900.0) }}/>
+    <Artwork model={model} frame={Frame { scale: 100.0 / (0.8 * F64(model.width()) + 900.0) }}/>
   </svg>
 }

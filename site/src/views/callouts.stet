@@ -39,9 +39,9 @@ fn part_callout(placed: Placed, frame: Frame, side: F64) -> Callout {
   model = placed.part.model
   (x, y) = frame.place(placed.center)
   Callout {
-    title: "{placed.part.tag} {model.title}",
+    title: "{placed.part.tag} {model.title()}",
     detail: dimensions_of(model),
-    anchor: (x + side * frame.length(model.width / 2), y),
+    anchor: (x + side * frame.length(model.width() / 2), y),
   }
 }
 

@@ -37,7 +37,7 @@ pub view Waterfall(counted: Costs) {
         from={step.diameter - step.cost}
         to={step.diameter}
         total={total}
-        color={step.feature.model.family.color}
+        color={step.feature.model.family().color}
       />
     }
     <Row name="Whole tip" figure="Ø {mm(total)}" from={0} to={total} total={total} color="#5b6d7e"/>

@@ -28,17 +28,18 @@ pub view Inspector() {
 }
 
 view Controls(part: Part) {
-  <strong style.color={part.model.family.color}>{part.tag}</strong>
-  if part.model.family == :steering {
-    <span class="model">{part.model.title}</span>
+  live models = part.model.family().models()
+
+  fn swap_to(id: Str) {
+    studio.apply(:swap(part.tag, @models.first_where(model => model.id() == id) else return))
+  }
+
+  <strong style.color={part.model.family().color}>{part.tag}</strong>
+  if part.model.family() == :steering {
+    <span class="model">{part.model.title()}</span>
   } else {
-    <select
-      class="model"
-      aria-label="Model"
-      value={part.model}
-      on.change={studio.apply(:swap(part.tag, value))}
-    >
-      for model in part.model.family.models() { <option value={model.name}>{model.title}</option> }
+    <select class="model" aria-label="Model" value={part.model.id()} on.change={swap_to(value)}>
+      for model in @models key model { <option value={model.id()}>{model.title()}</option> }
     </select>
   }
   if studio.place_of(part.tag) is some(at) {

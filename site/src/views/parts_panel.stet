@@ -19,7 +19,7 @@ pub view PartsPanel() {
   }
   for family in Family.all {
     <h2 class="caption">{family.title}</h2>
-    for model in family.models() { <Offer model={model}/> }
+    for model in family.models() key model { <Offer model={model}/> }
   }
 }
 
@@ -28,15 +28,15 @@ view Offer(model: Model) {
 
   <button
     class="plain offer"
-    aria-label="Add {model.title}"
-    aria-describedby="price-{model.name}"
+    aria-label="Add {model.title()}"
+    aria-describedby="price-{model.id()}"
     disabled={not is_open}
     on.click={studio.apply(:add(model))}
   >
     <Thumbnail model={model}/>
-    <span class="words">{model.title}<small>"{size_of(model)} · {model.note}"</small></span>
+    <span class="words">{model.title()}<small>"{size_of(model)} · {model.note()}"</small></span>
     if is_open {
-      <Price id="price-{model.name}" change={:add(model)}/>
+      <Price id="price-{model.id()}" change={:add(model)}/>
       <Icon name={icons.plus}/>
     }
   </button>

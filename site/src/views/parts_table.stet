@@ -13,7 +13,7 @@ fn line_for(placed: Placed) -> Line {
   part = placed.part
   Line {
     tag: part.tag,
-    title: if part.pin is none { part.model.title } else { "{part.model.title} (pinned)" },
+    title: if part.pin is none { part.model.title() } else { "{part.model.title()} (pinned)" },
     size: size_of(part.model),
     x: Millimeters.units(placed.center.x),
     y: Millimeters.units(placed.center.y),

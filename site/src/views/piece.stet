@@ -20,7 +20,7 @@ pub view Piece(placed: Placed, frame: Frame, is_at_fault: Bool) {
     transform="translate({x} {y})"
     role="button"
     tabindex="0"
-    aria-label="{part.tag} {part.model.title}"
+    aria-label="{part.tag} {part.model.title()}"
     aria-pressed={studio.selected?.tag == part.tag}
     on.focus={studio.select(part.tag)}
     on.click={studio.select(part.tag)}
@@ -31,12 +31,12 @@ pub view Piece(placed: Placed, frame: Frame, is_at_fault: Bool) {
     <Halo model={part.model} frame={frame}/>
     <Artwork model={part.model} frame={frame}/>
     <Tag tag={part.tag} model={part.model} frame={frame}/>
-    if part.pin is not none { <Pin offset={frame.length(part.model.height) * 0.3}/> }
+    if part.pin is not none { <Pin offset={frame.length(part.model.height()) * 0.3}/> }
   </g>
 }
 
 view Halo(model: Model, frame: Frame) {
-  (width, height) = (frame.length(model.width) + 8.0, frame.length(model.height) + 8.0)
+  (width, height) = (frame.length(model.width()) + 8.0, frame.length(model.height()) + 8.0)
 
   <rect
     class="halo"
@@ -44,7 +44,7 @@ view Halo(model: Model, frame: Frame) {
     y={-height / 2.0}
     width={width}
     height={height}
-    rx={frame.length(model.corner) + 4.0}
+    rx={frame.length(model.corner()) + 4.0}
   />
 }
 

@@ -91,7 +91,7 @@ view PartPicker(label: Str, edit tag: Text) {
   <select aria-label={label} value={edit @tag}>
     <option value="">"{label}…"</option>
     for part in studio.chosen.parts {
-      <option value={part.tag}>"{part.tag} · {part.model.title}"</option>
+      <option value={part.tag}>"{part.tag} · {part.model.title()}"</option>
     }
   </select>
 }

@@ -41,7 +41,7 @@ fn conclusion(trials: [Trial], target: Int) -> Text {
   if trials.any(trial => trial.verdict is :searching) { return "Trying each width…" }
   widest = trials.last_where(trial => trial.diameter() is some(diameter) and diameter <= target)
     else return "No fit found within Ø {mm(target)} at any width."
-  "The widest found to fit Ø {mm(target)} is the {widest.model.title}."
+  "The widest found to fit Ø {mm(target)} is the {widest.model.title()}."
 }
 
 view Chart(part: Part, trials: [Trial]) {
@@ -74,8 +74,8 @@ view Column(part: Part, trial: Trial, scale: Scale) {
     transform="translate({x_of(trial.model)} 0)"
     role="button"
     tabindex="0"
-    aria-label="Swap to {trial.model.title}"
-    aria-describedby="trial-{trial.model.name}"
+    aria-label="Swap to {trial.model.title()}"
+    aria-describedby="trial-{trial.model.id()}"
     aria-pressed={trial.model == part.model}
     on.click={adopt()}
     on.keydown.enter={adopt()}
@@ -83,7 +83,7 @@ view Column(part: Part, trial: Trial, scale: Scale) {
   >
     <rect x="-17" y="0" width="34" height="141" rx="6"/>
     <text y="136">{millimeters(trial.model.bore()).to_fixed(1)}</text>
-    <g id="trial-{trial.model.name}" class="outcome">
+    <g id="trial-{trial.model.id()}" class="outcome">
       match trial.verdict {
         :searching => <text y="70">"…"</text>
         :no_fit_found => <text transform="translate(4 64) rotate(-90)">"no fit found"</text>

@@ -1,6 +1,7 @@
 import random { Rng }
 import sim { always }
 import test_tabs { BrowserTab, css }
+import ../catalog { built_in_models }
 import ../changes { changed, design_of }
 import ../geometry { Point }
 import ../helpers {
@@ -68,7 +69,7 @@ test "a crowded colonoscope is no wider with a 2.8 mm channel than with a 3.2" {
 // it.
 fn loose_tip(channel: Model, edit rng: Rng) -> Proposal {
   loop {
-    others = List.filled_by(6, _ => Model.all[rng.below(Model.all.size)])
+    others = List.filled_by(6, _ => built_in_models[rng.below(built_in_models.size)])
     found = search(design_of([channel] + others), Proposal.blank(), tries: 1)
     if found.accepted_diameter() is not none { return found }
   }
@@ -84,7 +85,7 @@ test "no chart ever falls as the channel widens, and a click gives its figure" {
   expect figures.size == 7 and figures.has(diameter(tab))
 
   choice = rng.below(7)
-  choose(tab, "Swap to {widths[choice].title}")
+  choose(tab, "Swap to {widths[choice].title()}")
   expect diameter(tab) == figures[choice]
 }
 
