@@ -3,7 +3,7 @@ import ./catalog { Model, built_in_models }
 import ./changes { Objection }
 import ./design { Design, Feature, Rule }
 import ./layout { Fault }
-import ./units { millimeters, mm }
+import ./units { BadLength, millimeters, mm }
 
 // A model's outside size in millimeters, such as "Ø 1.4" or "1.2 × 0.8".
 pub fn size_of(model: Model) -> Text {
@@ -55,6 +55,11 @@ pub table objection_text(objection: Objection) -> Str {
   :missing_part => "Choose the parts that the rule is about."
   :same_part    => "Choose two different parts."
   :repeated     => "That rule is already in the list."
+}
+
+pub fn bad_length_text(bad: BadLength) -> Text {
+  range = "Enter {mm(bad.low)} to {mm(bad.high)} mm"
+  if bad.is_number { "{range}." } else { "{range}, with a point and at most two decimals." }
 }
 
 pub fn fault_text(fault: Fault) -> Text {

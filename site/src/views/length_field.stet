@@ -1,20 +1,34 @@
-import ../units { mm }
+import browser
+import ../units { BadLength, mm, read_mm }
+import ../wording { bad_length_text }
 
-type Millimeters = Decimal(2)
+// That of the browser's language. locale.decimal_mark has the page's, which is always English.
+pub fn decimal_mark() -> Str {
+  if NumberFormat(navigator.language).format(0.5).has(',') { "," } else { "." }
+}
 
-// A field that's typed in millimeters, for a length that's kept in micrometers. It turns down one
-// that's outside `low` to `high`, and says why.
+// A field that's typed in millimeters, for a length that's kept in micrometers. It turns down
+// anything but a length from `low` to `high`, and says what's allowed.
 pub view LengthField(label: Str, length: Int, low: Int, high: Int, on.change: Int) {
-  var is_refused = false
+  var refusal: BadLength? = none
+
+  // Text that isn't a number stays until the field is left, so that it can be mended.
+  var mistyped: Text? = none
 
   // What the field showed when typing began, until the browser reports a change.
-  var typed_over: Millimeters? = none
+  var typed_over: Text? = none
 
-  live shown = Millimeters.units((length + 5).floor_div(10))
+  live shown = @mistyped else mm(length + 5)
 
-  fn enter(typed: Millimeters) {
-    @is_refused = not (low / 10 <= typed.units <= high / 10)
-    if not @is_refused { on.change(typed.units * 10) }
+  fn enter(typed: Str) {
+    (@refusal, @mistyped) = (none, none)
+    entered = read_mm(typed, decimal_mark(), low, high) catch bad {
+      if not bad.is_number { @mistyped = typed }
+      @refusal = bad
+      return
+    }
+
+    on.change(entered)
   }
 
   // The field rounds, so typing the same figure again means something, though it's no change to the
@@ -30,13 +44,16 @@ pub view LengthField(label: Str, length: Int, low: Int, high: Int, on.change: In
       on.input={@typed_over = @typed_over else @shown}
       on.change={@typed_over = none}
       on.keyup.enter={finish_typing()}
-      on.focusout={finish_typing()}
+      on.focusout={
+        finish_typing()
+        @mistyped = none
+      }
     >
       <input inputmode="decimal" aria-label={label} value={@shown} on.change={enter(value)}/>
       "mm"
     </span>
-    if @is_refused {
-      <small class="danger" role="alert">"Enter {mm(low)} to {mm(high)} mm."</small>
+    if @refusal is some(bad) {
+      <small class="danger" role="alert">{bad_length_text(bad)}</small>
     }
   </label>
 }

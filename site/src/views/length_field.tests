@@ -1,7 +1,7 @@
 import json
-import test_tabs { BrowserTab, css }
+import test_tabs { BrowserTab, css, open_blank_tab }
 import ../concept { Concept }
-import ../helpers { open_with }
+import ../helpers { enter, open_with }
 
 with test_tabs
 
@@ -37,4 +37,32 @@ test "a typed length is saved, whatever is pressed next" {
 
   design = json.decode<Concept>(tab.stored(:local, "concept") else "").design
   expect if is_place { design.parts[0].pin?.y == 1230 } else { design.limits.slack == 1230 }
+}
+
+test "a field says what's allowed of anything that isn't a length, which stays until it's left" {
+  tab = open_with(["Suction"])
+  tab.click("Target and walls")
+  tab.focus("S1 Suction")
+  saved = tab.stored(:local, "concept")
+  (field, range, shown) = each(("Slack", "0.05 to 1.50", "0.20"), ("X", "-50.00 to 50.00", "0.00"))
+  typed = each("0,3", "0.333", "")
+  enter(tab, field, typed)
+  expect tab.value(field) == typed
+  tab.press("tab")
+  expect tab.texts(css("small[role=alert], .toast"))
+    == ["Enter {range} mm, with a point and at most two decimals."]
+  expect tab.value(field) == shown and tab.stored(:local, "concept") == saved
+
+  enter(tab, field, "0.3")
+  expect tab.count(css("small[role=alert]")) == 0 and tab.value(field) == "0.30"
+}
+
+test "a length may have full-width figures, or the comma of the browser's language" {
+  (language, typed) = each(("ja", "０．３"), ("de", "0,3"), ("de", "0.3"))
+  tab = open_blank_tab()
+  tab.set_language(language)
+  tab.visit("/")
+  tab.click("Target and walls")
+  enter(tab, "Slack", typed)
+  expect json.decode<Concept>(tab.stored(:local, "concept") else "").design.limits.slack == 300
 }
