@@ -151,6 +151,8 @@ pub fn Model.shape(self) -> Shape {
 
 pub fn Model.is_round(self) -> Bool { @width() == 2 * @corner() and @height() == @width() }
 
+pub fn Model.shorter_side(self) -> Length { min(@width(), @height()) }
+
 // The thickness of a channel's liner.
 pub fn Model.liner(self) -> Int {
   if self is :own(own) and own.form is :tube(_, liner) { liner } else { built_in_liner }

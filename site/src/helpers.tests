@@ -1,8 +1,10 @@
 import json
 import test_tabs { BrowserTab, becomes_true, css, open_blank_tab, open_tab, wait }
 import ./catalog { Family, Form, Model, Own }
+import ./changes { design_of }
 import ./concept { Concept }
 import ./layout { Proposal }
+import ./search { search }
 
 pub fn own(family: Family, name: Str, form: Form) -> Model { :own(Own { family, name, form }) }
 
@@ -32,6 +34,11 @@ pub fn open_at(proposal: Proposal) -> BrowserTab {
   tab.store(:local, "concept", json.encode(saved))
   tab.visit("/")
   tab
+}
+
+// The page, with a saved tip of these models, whether or not they're in the catalog.
+pub fn open_holding(models: [Model]) -> BrowserTab {
+  open_at(search(design_of(models), Proposal.blank(), tries: 40))
 }
 
 pub fn start_from(tab: BrowserTab, preset: Str) {

@@ -1,21 +1,33 @@
 // The words for things that several views show.
-import ./catalog { Model, built_in_models }
+import ./catalog { Form, Model, built_in_models }
 import ./changes { Objection }
 import ./design { Design, Feature, Rule }
 import ./layout { Fault }
 import ./units { BadLength, millimeters, mm }
 
-// A model's outside size in millimeters, such as "Ø 1.4" or "1.2 × 0.8".
+// A model's outside size in millimeters, such as "Ø 1.4" or "1.2 × 0.8". An own model has all of its
+// sizes, since they're on record nowhere else.
 pub fn size_of(model: Model) -> Text {
+  if model is :own(own) { return form_text(own.form) }
   width = millimeters(model.width()).to_fixed(1)
   if model.is_round() { "Ø {width}" } else { "{width} × {millimeters(model.height()).to_fixed(1)}" }
 }
 
 expect size_of(:channel_28) == "Ø 3.0" and size_of(:led) == "1.2 × 0.8"
 
-// The size, along with a channel's bore or the radius of a module's corners.
+fn form_text(form: Form) -> Text {
+  match form {
+    :round(diameter) => "Ø {mm(diameter)}"
+    :rectangle(width, height, corner) => "{mm(width)} × {mm(height)}, R {mm(corner)}"
+    :tube(bore, liner) => "Ø {mm(bore + 2 * liner)}, bore {mm(bore)}, liner {mm(liner)}"
+  }
+}
+
+// The size, along with a channel's bore or the radius of a module's corners, and an own model's
+// mark.
 pub fn dimensions_of(model: Model) -> Text {
   size = size_of(model)
+  if model is :own(_) { return "Own, {size}" }
   if model.family() is :channel | :service {
     return "{size}, bore {millimeters(model.bore()).to_fixed(1)}"
   }
@@ -25,18 +37,23 @@ pub fn dimensions_of(model: Model) -> Text {
 
 expect dimensions_of(:camera_4k) == "3.4 × 2.6, R 0.35" and dimensions_of(:jet_slim) == "Ø 0.7"
 
+// A model's name, with the sizes of an own one, since another may have the same name.
+pub fn model_text(model: Model) -> Text {
+  if model is :own(_) { "{model.title()} ({dimensions_of(model)})" } else { model.title() }
+}
+
 pub fn feature_text(feature: Feature) -> Text {
   if feature.tags is [tag] { "{tag} {feature.model.title()}" } else { feature.model.title() }
 }
 
-// What's in a design, in the catalog's order.
+// What's in a design, with the built-in models in the catalog's order and then the own ones.
 pub fn contents_text(design: Design) -> Text {
   features = design.features()
   var names = List<Text>()
-  for model in built_in_models {
+  for model in Set.of(built_in_models + features.map(feature => feature.model)) {
     count = features.count(feature => feature.model == model)
     if count > 0 {
-      names.push(if count == 1 { model.title() } else { "{count} × {model.title()}" })
+      names.push(if count == 1 { model_text(model) } else { "{count} × {model_text(model)}" })
     }
   }
 

@@ -55,7 +55,7 @@ view Lamp(width: F64, height: F64, corner: F64) {
     rx={corner}
     fill="#ffeeb0"
   />
-  <circle r={height * 0.36} fill="#fffcee"/>
+  <circle r={min(width, height) * 0.36} fill="#fffcee"/>
 }
 
 view Nozzle(radius: F64) {
@@ -85,7 +85,7 @@ pub view Tag(tag: Str, model: Model, frame: Frame) {
     text-anchor="middle"
     dy="0.35em"
     font-weight="700"
-    font-size={min(frame.length(model.height()) * 0.36, 17.0)}
+    font-size={min(frame.length(model.shorter_side()) * 0.36, 17.0)}
     fill={if model.family() is :camera | :channel | :service { "white" } else { ink }}
   >
     {tag}
@@ -94,7 +94,9 @@ pub view Tag(tag: Str, model: Model, frame: Frame) {
 
 // A model by itself, for a list. Larger parts look larger, though not to scale.
 pub view Thumbnail(model: Model) {
+  longest = F64(max(model.width(), model.height()))
+
   <svg class="thumbnail" viewBox="-50 -50 100 100" aria-hidden="true">
-    <Artwork model={model} frame={Frame { scale: 100.0 / (0.8 * F64(model.width()) + 900.0) }}/>
+    <Artwork model={model} frame={Frame { scale: 100.0 / max(0.8 * longest + 900.0, longest) }}/>
   </svg>
 }

@@ -1,4 +1,5 @@
 // Lays out the labels of a dimensioned drawing, in a column on each side of the tube.
+import unicode
 import ../layout { Placed, Proposal }
 import ../units { mm }
 import ../wording { dimensions_of }
@@ -7,12 +8,17 @@ import ./frame { Frame }
 const column_x = 282.0
 const column_height = 480.0
 
+// The labels' font size, and how wide a built-in model's label may be.
+pub const font_size = 15.0
+const usual_width = 152.0
+
 // A leader runs from `anchor`, on the thing that's described, to `label`.
 pub data Callout {
   key title: Text,
   detail: Text,
   anchor: (F64, F64),
   label: (F64, F64) = (0.0, 0.0),
+  width: F64 = usual_width,
 }
 
 // Each column gets half of the parts, so that neither overflows.
@@ -38,11 +44,36 @@ fn in_column(take callouts: List<Callout>, x: F64) -> List<Callout> {
 fn part_callout(placed: Placed, frame: Frame, side: F64) -> Callout {
   model = placed.part.model
   (x, y) = frame.place(placed.center)
-  Callout {
-    title: "{placed.part.tag} {model.title()}",
-    detail: dimensions_of(model),
-    anchor: (x + side * frame.length(model.width() / 2), y),
+  (title, detail) = ("{placed.part.tag} {model.title()}", dimensions_of(model))
+  anchor = (x + side * frame.length(model.width() / 2), y)
+  if model is not :own(_) { return Callout { title, detail, anchor } }
+
+  // The detail isn't bold, and is mostly figures and spaces.
+  Callout { title, detail, anchor, width: max(room_for(title), 0.8 * room_for(detail)) }
+}
+
+// A downloaded drawing is shown in whatever font is at hand, so this is generous, even for bold.
+fn room_for(text: Str) -> F64 {
+  var ems = 0.0
+  for char in text.chars {
+    ems += match char {
+      'A'..='Z' | 'm' | 'w' | '@' | '%' | '&' => 1.0
+      ' '..='~' => 0.62
+      else => if unicode.is_letter(char) { 1.1 } else { 1.3 }
+    }
   }
+
+  (ems * font_size).ceil()
+}
+
+// How far from the axis a drawing has to reach, to the left for -1 or the right for 1.
+pub fn reach_of(callouts: [Callout], side: F64) -> F64 {
+  var widest = usual_width
+  for callout in callouts {
+    if callout.label.0.sign() == side { widest = max(widest, callout.width) }
+  }
+
+  column_x + 6.0 + widest
 }
 
 fn wall_callout(proposal: Proposal, frame: Frame) -> Callout {

@@ -4,4 +4,4 @@ article { --gap: 0.4rem; display: flex; flex-direction: column }
 svg { width: 100% }
 strong { font-size: 1.5rem }
 h3 { margin: 0; font-size: 1rem; overflow-wrap: anywhere }
-.hint { flex: 1 }
+.hint { flex: 1; overflow-wrap: anywhere }

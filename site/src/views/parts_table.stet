@@ -11,9 +11,16 @@ pub Line is fields.Fields
 
 fn line_for(placed: Placed) -> Line {
   part = placed.part
+  mark = match (part.model, part.pin) {
+    (:own(_), none) => " (Own)"
+    (:own(_), some(_)) => " (Own, pinned)"
+    (_, none) => ""
+    (_, some(_)) => " (pinned)"
+  }
+
   Line {
     tag: part.tag,
-    title: if part.pin is none { part.model.title() } else { "{part.model.title()} (pinned)" },
+    title: "{part.model.title()}{mark}",
     size: size_of(part.model),
     x: Millimeters.units(placed.center.x),
     y: Millimeters.units(placed.center.y),

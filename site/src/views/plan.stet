@@ -1,21 +1,23 @@
 // The dimensioned drawing on the concept sheet.
 import browser
 import ../layout { Layout }
-import ./callouts { Callout, callouts_for }
+import ./callouts { Callout, callouts_for, font_size, reach_of }
 import ./drawing { DiameterLine, Parts, Tube }
 import ./frame { Frame }
 
 pub view Plan(tip: Layout) {
   frame = Frame.around(tip.diameter())
   axis_end = frame.length(tip.diameter() / 2) + 18.0
+  callouts = callouts_for(tip.proposal, frame)
+  (left, right) = (reach_of(callouts, -1.0), reach_of(callouts, 1.0))
 
   <svg
     id="plan"
-    viewBox="-440 -280 880 580"
+    viewBox="{-left} -280 {left + right} 580"
     role="img"
     aria-label="Dimensioned cross section"
     font-family="Helvetica, Arial, sans-serif"
-    font-size="15"
+    font-size={font_size}
     fill="currentColor"
   >
     <Tube proposal={tip.proposal} frame={frame}/>
@@ -23,7 +25,7 @@ pub view Plan(tip: Layout) {
     <text x="-4" y={-axis_end} font-size="12">"Y"</text>
     <DiameterLine diameter={tip.diameter()} frame={frame} y={266.0}/>
     <Parts proposal={tip.proposal} frame={frame}/>
-    for callout in callouts_for(tip.proposal, frame) { <Leader callout={callout}/> }
+    for callout in callouts { <Leader callout={callout}/> }
     <text x="-432" y="287" font-size="13">"Face view, in mm"</text>
   </svg>
 }

@@ -1,6 +1,7 @@
 import test_tabs { BrowserTab, css }
 import ../helpers {
-  choose, enter, finish_search, come_to_rest, is_still_searching, headline, open_with, pin,
+  choose, enter, finish_search, come_to_rest, is_still_searching, headline, open_holding, open_with,
+  own, pin,
 }
 
 with test_tabs
@@ -104,4 +105,59 @@ test "a sheet that's printed early says still searching, and has its warnings" {
   expect tab.is_visible("J1 isn't tied to a lens") and not tab.is_visible("Download drawing")
   come_to_rest(tab)
   expect headline(tab) == "Ø 1.50 mm"
+}
+
+test "the sheet and its drawing mark an own part, and give its exact sizes" {
+  tab = open_holding([
+    own(:channel, "Thin", :tube(3050, 30)),
+    own(:light, "Bar", :rectangle(310, 1650, 0)),
+  ])
+  pin(tab, "T1 Thin", "0", "0")
+  pin(tab, "L1 Bar", "2.5", "0")
+  tab.press_in("L1 Bar", "enter")
+  finish_search()
+  tab.click("Concept sheet")
+  expect tab.texts(css(".parts td")).chunks(5).map(cells => cells[..3].join(" | ")) == [
+    "T1 | Thin (Own, pinned) | Ø 3.11, bore 3.05, liner 0.03",
+    "L1 | Bar (Own) | 0.31 × 1.65, R 0.00",
+  ]
+  expect tab.texts(css(".callout text")).sorted() == [
+    "0.40", "L1 Bar", "Outer wall", "Own, 0.31 × 1.65, R 0.00",
+    "Own, Ø 3.11, bore 3.05, liner 0.03", "T1 Thin",
+  ]
+
+  // The frame is 6 mm, so a millimeter is 80 units.
+  expect tab.count(css(`#plan .outline[width="24.8"][height="132"][rx="0"]`)) == 1
+  expect tab.attribute(css("#plan .part:has(circle[fill='#1b2b36']) circle:first-of-type"), "r")
+    == "122"
+}
+
+test "the longest names are whole on the sheet, in its drawing and on a card, even on a phone" {
+  set_time_limit(120s)
+  name = each("W", "瞳", "i").repeat(24)
+  tab = open_holding([own(:service, name, :tube(1000, 20)); 2])
+  tab.click("Keep")
+  for width in [1400, 360] {
+    tab.resize(width, 800)
+    tab.click("Concept sheet")
+    finish_search()
+    plan = tab.bounding_box(css("#plan"))
+    for side in ["end", "start"] {
+      label = tab.bounding_box(css(`.callout[text-anchor="` + side + `"]`, showing: name))
+      expect plan.x <= label.x and label.x + label.width <= plan.x + plan.width
+    }
+
+    for part in [
+      "html",
+      ".parts tbody tr:first-child td:nth-child(2)",
+      ".waterfall li:nth-child(2) .name",
+    ] {
+      expect not tab.overflows_horizontally(css(part))
+    }
+
+    tab.click("Shortlist (1)")
+    expect tab.texts(css(".card .hint"))
+      == ["2 × {name} (Own, Ø 1.04, bore 1.00, liner 0.02), 0.20 mm walls"]
+    expect not tab.overflows_horizontally(css(".card"))
+  }
 }
