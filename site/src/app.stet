@@ -4,6 +4,7 @@ import widgets/tabs
 import widgets/toasts { ToastList }
 import widgets/tooltips { Tooltips }
 import ./concept { Concept }
+import ./own_parts
 import ./replacing
 import ./shortlist
 import ./studio
@@ -13,7 +14,7 @@ import ./views/replace_dialog { ReplaceDialog }
 import ./views/sheet { SheetScreen }
 import ./views/top_bar { Screen, TopBar }
 import ./views/workbench { Workbench }
-import ./wording { unreadable_text }
+import ./wording { SavedWork, unreadable_text }
 
 const config = site.Config { wasm: ["site/src/springs"] }
 
@@ -36,18 +37,22 @@ fn run(shortcut: Shortcut) {
   }
 }
 
+live unreadable = SavedWork.all.filter(work => match work {
+  :concept => studio.is_unreadable
+  :shortlist => shortlist.is_unreadable
+  :own_parts => own_parts.is_unreadable
+})
+
 // The notice outlasts the trouble, since the first search saves over a concept that can't be read.
 task report_unreadable_work {
-  var had_concept = false, had_shortlist = false
+  var reported = List<SavedWork>()
   loop {
-    (is_concept, is_shortlist) = (studio.is_unreadable, shortlist.is_unreadable)
-    if unreadable_text(is_concept and not had_concept, is_shortlist and not had_shortlist)
-        is some(text) {
+    if unreadable_text(@unreadable.filter(work => not reported.has(work))) is some(text) {
       toasts.show(text, kind: :error, duration: 0s)
     }
 
-    (had_concept, had_shortlist) = (is_concept, is_shortlist)
-    await until (studio.is_unreadable, shortlist.is_unreadable) != (is_concept, is_shortlist)
+    reported = @unreadable
+    await until @unreadable != reported
   }
 }
 

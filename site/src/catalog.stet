@@ -1,4 +1,4 @@
-// The parts that a planner can choose from. All of them are invented.
+// The parts that a planner can choose from. The built-in ones are invented.
 import codec
 import json { Json }
 import unicode
@@ -161,12 +161,73 @@ pub fn Model.liner(self) -> Int {
 // The width of the hole through a channel.
 pub fn Model.bore(self) -> Int { @width() - 2 * @liner() }
 
-pub fn Family.models(self) -> List<Model> {
+pub fn Family.built_ins(self) -> List<Model> {
   built_in_models.filter(model => model.family() == self)
 }
 
+pub const max_own_parts = 12
+
+// The built-in models, and the planner's own in the order that they were made.
+pub type Catalog { pub readonly own: List<Own> = [] }
+  claim @own.size <= max_own_parts
+  // No two models share a name.
+  claim every entry in @own { not is_built_in_name(entry.name) }
+  // allow(slow-guard): The first claim keeps the list short.
+  claim every later in 0..@own.size {
+    every earlier in 0..later { not is_same_name(@own[earlier].name, @own[later].name) }
+  }
+
+pub Catalog is Json
+
+// Why the catalog won't take an entry.
+pub type Clash = full | name_taken
+
+fn is_same_name(a: Str, b: Str) -> Bool { unicode.name_key(a) == unicode.name_key(b) }
+
+fn is_built_in_name(name: Str) -> Bool {
+  built_in_models.any(model => is_same_name(model.title(), name))
+}
+
+pub fn Catalog.new() -> Catalog { Catalog {} }
+
+pub fn Catalog.models(self) -> List<Model> { built_in_models + @own.map(entry => Model.own(entry)) }
+
+pub fn Catalog.models_in(self, family: Family) -> List<Model> {
+  @models().filter(model => model.family() == family)
+}
+
+// An own model is listed only if an entry has exactly its family, name and sizes.
+pub fn Catalog.has(self, model: Model) -> Bool {
+  if model is :own(own) { @own.has(own) } else { true }
+}
+
+// What a part of this model may be swapped to, which includes staying as it is.
+pub fn Catalog.choices_for(self, model: Model) -> List<Model> {
+  claim every other: Model {
+    result.has(other) == (other == model or (@has(other) and other.family() == model.family()))
+  }
+
+  var choices = @models_in(model.family())
+  if not @has(model) { choices.push(model) }
+
+  choices
+}
+
+pub fn Catalog.add(edit self, entry: Own) {
+  claim succeeds == ((old @own).size < 12 and not (old self).has_name(entry.name))
+  claim @own == if succeeds { old @own + [entry] } else { old @own }
+
+  if @own.size >= max_own_parts { fail Clash.full }
+  if @has_name(entry.name) { fail Clash.name_taken }
+  @own.push(entry)
+}
+
+fn Catalog.has_name(self, name: Str) -> Bool {
+  is_built_in_name(name) or @own.any(entry => is_same_name(entry.name, name))
+}
+
 test "a tool channel is named for its bore" {
-  for model in Family.channel.models() {
+  for model in Family.channel.built_ins() {
     expect model.title() == "{(F64(model.bore()) / 1000.0).to_fixed(1)} mm channel"
     expect model.is_round()
   }

@@ -46,13 +46,13 @@ pub fn Finds.add_narrower(edit self, found: Proposal, tag: Str, wider: Model) {
     @get(found.design)?.diameter() == known.diameter()
   }
 
-  claim every model in wider.family().models() {
+  claim every model in wider.family().built_ins() {
     if model.width() <= wider.width() and found.with_model(tag, model).is_sound() {
       @knows_fit(found.with_model(tag, model).design, found.diameter)
     }
   }
 
-  for model in wider.family().models() {
+  for model in wider.family().built_ins() {
     if model.width() <= wider.width() and accept(found.with_model(tag, model)) is some(tip) {
       @add(tip)
     }

@@ -1,6 +1,6 @@
 import json
 import test_tabs { BrowserTab, becomes_true, css, open_blank_tab, open_tab, wait }
-import ./catalog { Family, Form, Model, Own }
+import ./catalog { Catalog, Family, Form, Model, Own }
 import ./changes { design_of }
 import ./concept { Concept }
 import ./layout { Proposal }
@@ -39,6 +39,23 @@ pub fn open_at(proposal: Proposal) -> BrowserTab {
 // The page, with a saved tip of these models, whether or not they're in the catalog.
 pub fn open_holding(models: [Model]) -> BrowserTab {
   open_at(search(design_of(models), Proposal.blank(), tries: 40))
+}
+
+// Saves these as the own parts, as another tab would.
+pub fn stock(tab: BrowserTab, models: [Model]) {
+  var listed = Catalog()
+  for model in models {
+    if model is :own(entry) { listed.add(entry) }
+  }
+
+  tab.store(:local, "own_parts", json.encode(listed))
+}
+
+// Each part that's called "Not in the catalog", with its size.
+pub fn unlisted(tab: BrowserTab) -> List<Text> {
+  rows = tab.texts(css(".unlisted li"))
+  expect rows.all(row => row.ends_with("Not in the catalog"))
+  rows.map(row => row.replace("Not in the catalog", "").trim())
 }
 
 pub fn start_from(tab: BrowserTab, preset: Str) {

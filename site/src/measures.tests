@@ -35,7 +35,7 @@ fn near_or_far(edit rng: Rng) -> Int {
 
 // Two parts that are close to one limit or another of this rule, on either side of it.
 fn borderline(rule: Rule, edit rng: Rng) -> Proposal {
-  var design = design_of([Family.camera.models()[rng.below(4)], :jet_slim])
+  var design = design_of([Family.camera.built_ins()[rng.below(4)], :jet_slim])
   design.limits = Limits { wall: 50 + rng.below(400), slack: 50 + rng.below(400) }
   width: Int = design.parts[0].model.width()
   tilt = 3.5 + 3.0 * rng.float()

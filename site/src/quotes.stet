@@ -60,7 +60,7 @@ pub fn Quotes.record(edit self, tip: Layout, change: Change, found: Proposal) {
 
   // One that holds a wider part is known to hold a narrower one in its place, if the rules allow.
   claim if change is :swap(tag, wider) and found.is_sound() {
-    every model in wider.family().models() {
+    every model in wider.family().built_ins() {
       if model.width() <= wider.width() and found.with_model(tag, model).is_sound() {
         @finds.knows_fit(found.with_model(tag, model).design, found.diameter)
       }

@@ -1,11 +1,12 @@
 // Further searches that run in the background once a tip fits, to put a price on things.
 import worker
-import ./catalog { Family, built_in_models }
+import ./catalog { Family }
 import ./changes { Change, can_add, changed }
 import ./concept { Verdict }
 import ./costs { Costs, costs_of }
 import ./design { Design }
 import ./layout { Layout }
+import ./own_parts
 import ./search { search, second_tries }
 import ./studio
 
@@ -33,7 +34,7 @@ pub live channel = if studio.selected is some(part) and part.model.family() == :
 
 // The widest goes first, since the others may do best in its place.
 live swaps: List<Change> = if @channel is some(part) {
-  Family.channel.models().reversed().map(model => Change.swap(part.tag, model))
+  Family.channel.built_ins().reversed().map(model => Change.swap(part.tag, model))
 } else {
   []
 }
@@ -41,7 +42,7 @@ live swaps: List<Change> = if @channel is some(part) {
 live removals = studio.chosen.features().map(feature => Change.remove(feature.tags[0]))
 
 live additions =
-  built_in_models.filter(model => can_add(studio.chosen, model)).map(model => Change.add(model))
+  own_parts.listed.models().filter(model => can_add(studio.chosen, model)).map(model => Change.add(model))
 
 live priced = @additions + @swaps + @removals
 
@@ -60,7 +61,7 @@ task quote_alterations {
 // take the thinnest such tip, and every study starts over. That comes to rest, since the diameter
 // falls each time.
 task quote_additions {
-  restart on studio.accepted
+  restart on studio.accepted, @additions
 
   tip = studio.accepted else return
   if studio.quotes.finds.thinner_than(tip) is none { await quote_each(@additions) }

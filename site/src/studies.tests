@@ -2,6 +2,7 @@ import json
 import random { Rng }
 import sim { always }
 import test_tabs { BrowserTab, css, open_blank_tab, open_tab, wait }
+import ./catalog { built_in_models }
 import ./changes { design_of }
 import ./concept { Concept }
 import ./design { Design, Limits }
@@ -284,7 +285,7 @@ test "any tip comes to rest no wider than it fits with one more feature, and its
 // Wires, a light and a channel, with rules that leave the search few ways to go.
 fn knotted_tip(edit rng: Rng) -> Proposal {
   loop {
-    var design = design_of([:left_right, :fiber_slim, Family.channel.models()[rng.below(7)]])
+    var design = design_of([:left_right, :fiber_slim, Family.channel.built_ins()[rng.below(7)]])
     tags = design.parts.map(part => part.tag)
     for _ in 0..2 {
       (a, b) = (tags[rng.below(4)], tags[rng.below(4)])
@@ -325,7 +326,7 @@ fn quotes_shown(tab: BrowserTab) -> Map<Change?, Int> {
 
   for index, outcome in tab.texts(css(".outcome")) {
     if outcome is "…" | "no fit found" { continue }
-    shown[Change.swap("T1", Family.channel.models()[index])] = micrometers_in(outcome)
+    shown[Change.swap("T1", Family.channel.built_ins()[index])] = micrometers_in(outcome)
   }
 
   shown
@@ -428,7 +429,7 @@ fn figures_shown(tab: BrowserTab) -> List<(Design, Int)> {
   design = saved_concept(tab).design
   var figures: List<(Design, Int)> = [(design, diameter(tab))]
   for index, outcome in tab.texts(css(".outcome")) {
-    swapped = changed(design, :swap("T1", Family.channel.models()[index]))
+    swapped = changed(design, :swap("T1", Family.channel.built_ins()[index]))
     figures.push((swapped, micrometers_in(outcome)))
   }
 

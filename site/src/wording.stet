@@ -1,12 +1,12 @@
 // The words for things that several views show.
-import ./catalog { Form, Model, built_in_models }
+import ./catalog { Catalog, Form, Model, built_in_models }
 import ./changes { Objection }
 import ./design { Design, Feature, Rule }
 import ./layout { Fault }
 import ./units { BadLength, millimeters, mm }
 
-// A model's outside size in millimeters, such as "Ø 1.4" or "1.2 × 0.8". An own model has all of its
-// sizes, since they're on record nowhere else.
+// A model's outside size in millimeters, such as "Ø 1.4" or "1.2 × 0.8". An own model has all of
+// its sizes, since they're on record nowhere else.
 pub fn size_of(model: Model) -> Text {
   if model is :own(own) { return form_text(own.form) }
   width = millimeters(model.width()).to_fixed(1)
@@ -40,6 +40,13 @@ expect dimensions_of(:camera_4k) == "3.4 × 2.6, R 0.35" and dimensions_of(:jet_
 // A model's name, with the sizes of an own one, since another may have the same name.
 pub fn model_text(model: Model) -> Text {
   if model is :own(_) { "{model.title()} ({dimensions_of(model)})" } else { model.title() }
+}
+
+pub const unlisted_text = "Not in the catalog"
+
+// A model that a part can be swapped to.
+pub fn choice_text(model: Model, listed: Catalog) -> Text {
+  if listed.has(model) { model_text(model) } else { "{model_text(model)} · {unlisted_text}" }
 }
 
 pub fn feature_text(feature: Feature) -> Text {
@@ -88,13 +95,28 @@ pub fn fault_text(fault: Fault) -> Text {
   }
 }
 
-// The notice for saved work that couldn't be read.
-pub table unreadable_text(is_concept: Bool, is_shortlist: Bool) -> Str? {
-  false | false => none
-  true  | false => "The open concept couldn't be read. Its saved text is still in this browser."
-  false | true  => "The shortlist couldn't be read. Its saved text is still in this browser."
-  true  | true  => "The open concept and the shortlist couldn't be read. Their saved text is still in this browser."
+pub table SavedWork | words: Str {
+  concept           | "the open concept"
+  shortlist         | "the shortlist"
+  own_parts         | "the own parts"
 }
+
+// The notice for saved work that couldn't be read.
+pub fn unreadable_text(unread: [SavedWork]) -> Text? {
+  last = try unread.last()
+  others = unread[..unread.size - 1].map(work => work.words).join(", ")
+  subject = if others.is_empty() { last.words } else { "{others} and {last.words}" }
+  whose = if unread is [:concept | :shortlist] { "Its" } else { "Their" }
+  "T{subject[1..]} couldn't be read. {whose} saved text is still in this browser."
+}
+
+expect unreadable_text([]) is none
+
+expect unreadable_text([:shortlist])
+  == "The shortlist couldn't be read. Its saved text is still in this browser."
+
+expect unreadable_text([:concept, :shortlist, :own_parts])
+  == "The open concept, the shortlist and the own parts couldn't be read. Their saved text is still in this browser."
 
 // What came of a longer search, given the diameters before and after it.
 pub fn progress_text(before: Int?, after: Int?) -> Text {

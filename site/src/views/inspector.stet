@@ -2,7 +2,9 @@
 import icons { Icon }
 import ../design { Part }
 import ../geometry { Point, max_coordinate }
+import ../own_parts
 import ../studio
+import ../wording { choice_text }
 import ./length_field { LengthField }
 
 pub view Inspector() {
@@ -28,7 +30,7 @@ pub view Inspector() {
 }
 
 view Controls(part: Part) {
-  live models = part.model.family().models()
+  live models = own_parts.listed.choices_for(part.model)
 
   fn swap_to(id: Str) {
     studio.apply(:swap(part.tag, @models.first_where(model => model.id() == id) else return))
@@ -39,7 +41,7 @@ view Controls(part: Part) {
     <span class="model">{part.model.title()}</span>
   } else {
     <select class="model" aria-label="Model" value={part.model.id()} on.change={swap_to(value)}>
-      for model in @models key model { <option value={model.id()}>{model.title()}</option> }
+      for model in @models key model { <option value={model.id()}>{choice_text(model, own_parts.listed)}</option> }
     </select>
   }
   if studio.place_of(part.tag) is some(at) {

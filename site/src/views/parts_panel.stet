@@ -3,6 +3,7 @@ import icons { Icon }
 import ../catalog { Family, Model }
 import ../changes { can_add }
 import ../design { max_parts }
+import ../own_parts
 import ../studio
 import ../wording { size_of }
 import ./artwork { Thumbnail }
@@ -19,7 +20,7 @@ pub view PartsPanel() {
   }
   for family in Family.all {
     <h2 class="caption">{family.title}</h2>
-    for model in family.models() key model { <Offer model={model}/> }
+    for model in own_parts.listed.models_in(family) key model { <Offer model={model}/> }
   }
 }
 

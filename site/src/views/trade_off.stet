@@ -6,7 +6,7 @@ import ../studies
 import ../studio
 import ../units { millimeters, mm }
 
-const widths = Family.channel.models()
+const widths = Family.channel.built_ins()
 
 data Trial { key model: Model, verdict: Verdict }
 

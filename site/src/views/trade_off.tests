@@ -78,7 +78,7 @@ fn loose_tip(channel: Model, edit rng: Rng) -> Proposal {
 test "no chart ever falls as the channel widens, and a click gives its figure" {
   set_time_limit(120s)
   var rng = random.new(each(0..8))
-  widths = Family.channel.models()
+  widths = Family.channel.built_ins()
   tab = open_at(loose_tip(widths[rng.below(3)], edit rng))
   always(() => charted(tab) == charted(tab).sorted(), () => come_to_rest(tab))
   figures = charted(tab)

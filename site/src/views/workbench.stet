@@ -13,6 +13,7 @@ import ./rules_panel { RulesPanel }
 import ./savings { Savings }
 import ./stage { Stage }
 import ./trade_off { TradeOff }
+import ./unlisted_parts { UnlistedParts }
 
 pub view Workbench() {
   <main class="workbench">
@@ -27,6 +28,7 @@ pub view Workbench() {
     </section>
     <aside class="findings" aria-label="Findings">
       <JetWarnings/>
+      <UnlistedParts/>
       if studio.verdict is :no_fit_found {
         <NoFit/>
       } else {

@@ -1,0 +1,19 @@
+// The parts whose entries have been edited or deleted. They go on working at the size they have.
+import ../own_parts
+import ../studio
+import ../wording { size_of, unlisted_text }
+
+pub view UnlistedParts() {
+  parts = studio.chosen.parts.filter(part => not own_parts.listed.has(part.model))
+
+  if parts.is_empty() { return }
+
+  <ul class="list unlisted">
+    for part in parts {
+      <li>
+        <div>"{part.tag} {part.model.title()}"<small>{size_of(part.model)}</small></div>
+        <span class="badge">{unlisted_text}</span>
+      </li>
+    }
+  </ul>
+}
