@@ -51,6 +51,30 @@ pub fn stock(tab: BrowserTab, models: [Model]) {
   tab.store(:local, "own_parts", json.encode(listed))
 }
 
+// Fills in the form for an own part and sends it. Three sizes are a rectangle's, and two a channel's.
+pub fn make(tab: BrowserTab, family: Str, name: Str, sizes: [Str]) {
+  tab.click("New part")
+  tab.type("Family", family)
+  tab.type("Name", name)
+  if sizes.size == 3 { tab.click("Rectangle") }
+  fields: List<Text> = match sizes.size {
+    1 => ["Diameter"]
+    2 => ["Bore", "Liner"]
+    else => ["Width", "Height", "Corner radius"]
+  }
+
+  for index, field in fields { tab.type(field, sizes[index]) }
+
+  choose(tab, "Save part")
+}
+
+pub fn refusals(tab: BrowserTab) -> List<Text> { tab.texts(css("dialog [role=alert]")) }
+
+// Each own part in the catalog, with its sizes.
+pub fn own_offers(tab: BrowserTab) -> List<Text> {
+  tab.texts(css(".offer .words")).filter(words => words.ends_with(" · Own"))
+}
+
 // Each part that's called "Not in the catalog", with its size.
 pub fn unlisted(tab: BrowserTab) -> List<Text> {
   rows = tab.texts(css(".unlisted li"))

@@ -1,5 +1,5 @@
 // The words for things that several views show.
-import ./catalog { Catalog, Form, Model, built_in_models }
+import ./catalog { Catalog, Clash, Form, Model, built_in_models, max_own_parts }
 import ./changes { Objection }
 import ./design { Design, Feature, Rule }
 import ./layout { Fault }
@@ -84,6 +84,11 @@ pub table objection_text(objection: Objection) -> Str {
 pub fn bad_length_text(bad: BadLength) -> Text {
   range = "Enter {mm(bad.low)} to {mm(bad.high)} mm"
   if bad.is_number { "{range}." } else { "{range}, with a point and at most two decimals." }
+}
+
+pub table clash_text(clash: Clash) -> Text {
+  :full       => "The catalog holds up to {max_own_parts} own parts. Delete one to make another."
+  :name_taken => "Enter a name that no other part in the catalog has, ignoring case."
 }
 
 pub fn fault_text(fault: Fault) -> Text {

@@ -7,12 +7,17 @@ import ../own_parts
 import ../studio
 import ../wording { size_of }
 import ./artwork { Thumbnail }
+import ./part_dialog { PartDialog }
 import ./price { Price }
 
 pub view PartsPanel() {
+  var is_making = false
+
   <p class="hint">
     "Click a part to add it. Its price is the diameter that it would add, in millimeters. Further searching may bring that down, even to nothing."
   </p>
+  <button class="small" on.click={@is_making = true}><Icon name={icons.pencil_ruler}/>"New part"</button>
+  if @is_making { <PartDialog on.close={@is_making = false}/> }
   if studio.chosen.parts.size >= max_parts - 1 {
     <p class="alert">
       "A tip holds up to {max_parts} parts, and this one has {studio.chosen.parts.size}."
@@ -28,6 +33,7 @@ view Offer(model: Model) {
   is_open = can_add(studio.chosen, model)
 
   <button
+    id="offer-{model.id()}"
     class="plain offer"
     aria-label="Add {model.title()}"
     aria-describedby="price-{model.id()}"
