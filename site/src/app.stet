@@ -1,4 +1,5 @@
 import site
+import widgets/dialog
 import widgets/shortcuts { Command }
 import widgets/tabs
 import widgets/toasts { ToastList }
@@ -82,6 +83,7 @@ view Page() {
     <Tooltips/>
   </div>
 
-  // This is outside the shortcuts, so that its Escape does nothing else.
+  // These are outside the shortcuts, so that their Escape does nothing else.
   <ReplaceDialog/>
+  <dialog.ConfirmDialog/>
 }

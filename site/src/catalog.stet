@@ -179,8 +179,8 @@ pub type Catalog { pub readonly own: List<Own> = [] }
 
 pub Catalog is Json
 
-// Why the catalog won't take an entry.
-pub type Clash = full | name_taken
+// Why the catalog won't take an entry. One that's being edited is gone if another tab has changed it.
+pub type Clash = full | name_taken | gone
 
 fn is_same_name(a: Str, b: Str) -> Bool { unicode.name_key(a) == unicode.name_key(b) }
 
@@ -220,6 +220,30 @@ pub fn Catalog.add(edit self, entry: Own) {
   if @own.size >= max_own_parts { fail Clash.full }
   if @has_name(entry.name) { fail Clash.name_taken }
   @own.push(entry)
+}
+
+// Puts `after` in the place of `before`, whose name it may keep.
+pub fn Catalog.revise(edit self, before: Own, after: Own) {
+  require after.family == before.family
+
+  spec is_taken = is_built_in_name(after.name)
+    or (old @own).any(entry => entry != before and is_same_name(entry.name, after.name))
+  claim succeeds == ((old @own).has(before) and not is_taken)
+  claim @own.size == (old @own).size and every index, entry in old @own {
+    @own[index] == if succeeds and entry == before { after } else { entry }
+  }
+
+  index = @own.find(before) else fail Clash.gone
+  var others = copy self
+  others.remove(before)
+  if others.has_name(after.name) { fail Clash.name_taken }
+  @own[index] = after
+}
+
+pub fn Catalog.remove(edit self, entry: Own) {
+  claim @own == (old @own).filter(other => other != entry)
+
+  @own.retain(other => other != entry)
 }
 
 fn Catalog.has_name(self, name: Str) -> Bool {

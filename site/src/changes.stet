@@ -1,6 +1,6 @@
 // Everything that a planner can do to a design. A change is a value, so the page can find out what
 // one would cost before it's made.
-import ./catalog { Family, Model }
+import ./catalog { Family, Model, Own }
 import ./design { Design, Limits, Part, Rule, Side, max_parts }
 import ./geometry { Point }
 
@@ -8,6 +8,7 @@ pub type Change =
   | add(Model)
   | remove(Text)
   | swap(Text, Model)
+  | revise(before: Own, after: Own)
   | pin(Text, Point)
   | unpin(Text)
   | unpin_all
@@ -60,6 +61,7 @@ pub fn changed(design: Design, change: Change) -> Design {
     :add(model) => if can_add(design, model) { add(edit next, model) }
     :remove(tag) => remove(edit next, tag)
     :swap(tag, model) => next.swap_model(tag, model)
+    :revise(before, after) => next.revise(before, after)
     :pin(tag, point) => next.set_pin(tag, point)
     :unpin(tag) => next.set_pin(tag, none)
     :unpin_all => next.unpin_all()
@@ -82,6 +84,10 @@ spec fn part_after(change: Change, part: Part) -> Part {
         ..part,
         model,
       }
+    :revise(before, after) if part.model == :own(before) and after.family == family => Part {
+      ..part,
+      model: :own(after),
+    }
     else => part
   }
 }

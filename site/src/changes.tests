@@ -61,3 +61,19 @@ test "removing a feature takes its rules, and leaves the other parts and their p
     == design.parts.filter(part => if is_pair { part.model != gone.model } else { part != gone })
   expect after.rules == design.rules.filter(rule => rule.tags().all(tag => tags(after).has(tag)))
 }
+
+test "an edit changes just the parts that had exactly that entry, and keeps their tags, pins and rules" {
+  before = Own { family: :light, name: "Hikari", form: :round(1000) }
+  after = Own { family: :light, name: "Kirari", form: :rectangle(1000, 500, 0) }
+  others = [
+    Model.own(Own { ..before, form: :round(1010) }),
+    :own(Own { ..before, name: "hikari" }),
+    :own(Own { ..before, family: :jet }),
+  ]
+
+  pinning = Change.pin("L2", Point { x: 700, y: 0 })
+  design = changed(design_of([Model.own(before), :own(before)] + others), pinning)
+  expect changed(design, :revise(before, after))
+    == changed(design_of([Model.own(after), :own(after)] + others), pinning)
+  expect changed(design, :revise(before, Own { ..before, family: :camera })) == design
+}

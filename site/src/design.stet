@@ -1,7 +1,7 @@
 // A design is what the planner asks for: some parts, the rules between them, and the walls. Apart
 // from its pins, it doesn't say where anything goes.
 import json { Json }
-import ./catalog { Family, Model }
+import ./catalog { Family, Model, Own }
 import ./geometry { Point }
 
 // The search slows down quickly past this, and no real tip has nearly so many.
@@ -84,6 +84,14 @@ pub fn Design.swap_model(edit self, tag: Str, model: Model) {
   }
 }
 
+// Gives every part of one own model another, in the same family.
+pub fn Design.revise(edit self, before: Own, after: Own) {
+  if after.family != before.family { return }
+  @parts = @parts.map(
+    part => Part { ..part, model: if part.model == :own(before) { :own(after) } else { part.model } }
+  )
+}
+
 pub fn Design.set_pin(edit self, tag: Str, pin: Point?) {
   index = @index_of(tag) else return
   @parts[index].pin = pin
@@ -102,6 +110,11 @@ pub fn Design.builds_on(self, smaller: Design) -> Bool {
 pub fn Design.has_all_of(self, other: Design) -> Bool {
   other.parts.all(part => @parts.has(part))
     and other.rules.all(rule => @rules.has(rule) or @rules.has(rule.mirrored()))
+}
+
+// Whether each of an earlier design's own parts is still here, with the same tag, name and sizes.
+pub fn Design.has_own_parts_of(self, earlier: Design) -> Bool {
+  earlier.parts.all(part => part.model is not :own(_) or @part(part.tag)?.model == part.model)
 }
 
 pub fn Design.index_of(self, tag: Str) -> Size? { @parts.find_where(part => part.tag == tag) }

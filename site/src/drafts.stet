@@ -1,7 +1,7 @@
 // An own part as it has been typed, which may not be one that's allowed.
 import unicode
 import ./catalog { Dimension, Family, Form, Name, Own }
-import ./units { BadLength, read_mm }
+import ./units { BadLength, mm, read_mm }
 
 // `lengths` has every dimension, so that a change of family or shape loses nothing that was typed.
 pub data Draft {
@@ -12,6 +12,24 @@ pub data Draft {
 }
 
 pub data Mistakes { has_bad_name: Bool = false, lengths: Map<Dimension, BadLength> = Map() }
+
+pub fn Draft.of(entry: Own) -> Draft {
+  var draft = Draft {
+    family: entry.family,
+    is_round: entry.form is not :rectangle(_, _, _),
+    name: entry.name,
+  }
+
+  sizes: List<Int> = match entry.form {
+    :round(diameter) => [diameter]
+    :rectangle(width, height, corner) => [width, height, corner]
+    :tube(bore, liner) => [bore, liner]
+  }
+
+  for index, dimension in draft.dimensions() { draft.lengths[dimension] = mm(sizes[index]) }
+
+  draft
+}
 
 pub fn Draft.may_be_rectangle(self) -> Bool { @family is :camera | :light }
 

@@ -42,3 +42,17 @@ test "a jet is round, even if the draft was a rectangle before it was a jet" {
   (draft.family, draft.lengths[:diameter]) = (:jet, "2")
   expect draft.entry(".").form == :round(2000)
 }
+
+test "an entry that's opened for editing and saved is as it was" {
+  (family, typed): (Family, List<Text>) = each(
+    (:jet, ["0.57"]),
+    (:light, ["8"]),
+    (:camera, ["1", "1", "0.5"]),
+    (:light, ["1.13", "4.35", "0.29"]),
+    (:channel, ["2.01", "0.07"]),
+    (:service, ["0.2", "0.5"]),
+  )
+
+  entry = draft_of(family, "瞳 A", typed.map(it => it[..])).entry(".")
+  expect Draft.of(entry).entry(".") == entry
+}

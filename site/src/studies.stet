@@ -12,8 +12,15 @@ import ./studio
 
 var costed: (Layout, Costs)? = none
 
-// These may be for an earlier layout. Showing them dimmed is calmer than emptying the list.
-pub live latest_costs = @costed.map(it => it.1)
+// These may be for an earlier layout. Showing them dimmed is calmer than emptying the list, but an
+// own part's cost would pass for that of its new size.
+pub live latest_costs: Costs? = if @costed is some((counted, figures))
+    and studio.chosen.has_own_parts_of(counted.proposal.design) {
+  figures
+} else {
+  none
+}
+
 pub live are_costs_current = @costed is some((counted, _)) and studio.accepted == counted
 
 task count_costs {

@@ -1,18 +1,23 @@
 // The form for an own part.
 import widgets/dialog
-import ../catalog { Clash, Dimension, Family, Model, max_name_length, max_own_parts }
+import ../catalog { Clash, Dimension, Family, Model, Own, max_name_length, max_own_parts }
 import ../drafts { Draft, Mistakes }
 import ../own_parts
 import ../units { BadLength }
 import ../wording { bad_length_text, clash_text }
 import ./length_field { decimal_mark }
 
-pub view PartDialog(on.close) {
-  var draft = Draft {}
+// `edited` is none for a new part.
+pub view PartDialog(edited: Own?, on.close) {
+  var draft = edited.map(entry => Draft.of(entry)) else Draft {}
   var mistakes = Mistakes {}
 
   // Nobody should have to fill in the form to learn that the catalog is full.
-  var clash: Clash? = if own_parts.listed.own.size >= max_own_parts { :full } else { none }
+  var clash: Clash? = if edited is none and own_parts.listed.own.size >= max_own_parts {
+    :full
+  } else {
+    none
+  }
 
   live name_problem: Text? = if @mistakes.has_bad_name {
     "Enter a name of 1 to {max_name_length} characters."
@@ -29,21 +34,28 @@ pub view PartDialog(on.close) {
       return
     }
 
-    own_parts.add(entry) catch found {
+    save(entry) catch found {
       @clash = found
       return
     }
 
     on.close()
-    Window.scroll_into_view("offer-{Model.own(entry).id()}")
+    id = Model.own(entry).id()
+    if edited is none { Window.scroll_into_view("edit-{id}") } else { Window.focus("edit-{id}") }
+  }
+
+  fn save(entry: Own) {
+    if edited is some(before) { own_parts.revise(before, entry) } else { own_parts.add(entry) }
   }
 
   <dialog.Dialog class="part-dialog" aria-labelledby="part-title" on.close={on.close()}>
     <form on.submit={submit()}>
-      <h2 id="part-title">"New part"</h2>
+      <h2 id="part-title">
+        if edited is some(before) { "Edit {before.name}" } else { "New part" }
+      </h2>
       <label>
         "Family"
-        <select aria-label="Family" value={edit @draft.family}>
+        <select aria-label="Family" disabled={edited is not none} value={edit @draft.family}>
           for family in Family.all {
             if family != :steering { <option value={family.name}>{family.title}</option> }
           }

@@ -10,7 +10,7 @@ test "a new channel is listed in its family with a price, and joins the tip only
   tab = open_with([])
   make(tab, "Tool channels", "Thin 3.0", ["3.00", "0.05"])
   come_to_rest(tab)
-  listed = tab.texts(css(".choices h2, .offer .words, .offer[id^=offer-own] .price"))
+  listed = tab.texts(css(".choices h2, .offer .words, [id^=price-own]"))
   at = listed.find("Lights") else panic("there are no lights")
   expect listed[at - 2..at] == ["Thin 3.0 Ø 3.10, bore 3.00, liner 0.05 · Own", "+3.10"]
   expect drawn_tags(tab) == [] and headline(tab) == "Ø 0.80 mm" and tab.count(css("dialog")) == 0

@@ -14,3 +14,4 @@ h2 { margin: 1rem 0 0.25rem }
 .offer:enabled:hover { background: var(--muted) }
 .words { flex: 1; font-weight: 500; line-height: 1.25; overflow-wrap: anywhere }
 .words small { display: block; color: var(--muted-foreground); font-size: 0.8rem; font-weight: 400 }
+.upkeep { --gap: 0; margin-inline-start: 2.15rem }
