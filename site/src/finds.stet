@@ -33,8 +33,9 @@ pub fn Finds.add(edit self, tip: Layout) {
   @thinnest[design] = tip
 }
 
-// Tries each model that's no wider in this part's place, and adds those that the judge accepts.
-pub fn Finds.add_narrower(edit self, found: Proposal, tag: Str, wider: Model) {
+// Tries each of the models that's no wider in this part's place, and adds those that the judge
+// accepts.
+pub fn Finds.add_narrower(edit self, found: Proposal, tag: Str, wider: Model, models: [Model]) {
   claim @knows_all_of(old self)
   claim every other: Design {
     other.parts.size == found.design.parts.size or @get(other) == (old self).get(other)
@@ -46,13 +47,13 @@ pub fn Finds.add_narrower(edit self, found: Proposal, tag: Str, wider: Model) {
     @get(found.design)?.diameter() == known.diameter()
   }
 
-  claim every model in wider.family().built_ins() {
+  claim every model in models {
     if model.width() <= wider.width() and found.with_model(tag, model).is_sound() {
       @knows_fit(found.with_model(tag, model).design, found.diameter)
     }
   }
 
-  for model in wider.family().built_ins() {
+  for model in models {
     if model.width() <= wider.width() and accept(found.with_model(tag, model)) is some(tip) {
       @add(tip)
     }

@@ -1,4 +1,5 @@
 // What would come of each change to a tip, according to the searches that have tried them.
+import ./catalog { Model }
 import ./changes { Change }
 import ./concept { Verdict }
 import ./design { Design }
@@ -42,8 +43,9 @@ spec fn is_no_worse(after: Verdict, before: Verdict) -> Bool {
   }
 }
 
-// Takes the answer of a search that tried this change, whether or not another has.
-pub fn Quotes.record(edit self, tip: Layout, change: Change, found: Proposal) {
+// Takes the answer of a search that tried this change, whether or not another has. `models` has those
+// that a swap is compared with.
+pub fn Quotes.record(edit self, tip: Layout, change: Change, found: Proposal, models: [Model]) {
   require if change is :add(_) {
     found.design.builds_on(tip.proposal.design)
       and found.design.parts.size > tip.proposal.design.parts.size
@@ -60,7 +62,7 @@ pub fn Quotes.record(edit self, tip: Layout, change: Change, found: Proposal) {
 
   // One that holds a wider part is known to hold a narrower one in its place, if the rules allow.
   claim if change is :swap(tag, wider) and found.is_sound() {
-    every model in wider.family().built_ins() {
+    every model in models {
       if model.width() <= wider.width() and found.with_model(tag, model).is_sound() {
         @finds.knows_fit(found.with_model(tag, model).design, found.diameter)
       }
@@ -104,10 +106,23 @@ pub fn Quotes.record(edit self, tip: Layout, change: Change, found: Proposal) {
 
     // Parts that fit with one more feature also fit without it.
     if change is :add(_) { @finds.add(fitted.with_parts_of(tip)) }
-    if change is :swap(tag, wider) { @finds.add_narrower(found, tag, wider) }
+    if change is :swap(tag, wider) { @finds.add_narrower(found, tag, wider, models) }
   }
 
   @tried[change] = found.design
+}
+
+// A model that's new to the catalog has missed what was found for the wider ones, so this tries each
+// model in every wider one's place. If nothing has been tried for this tip, `record` will do that.
+pub fn Quotes.pass_down(edit self, tip: Layout, tag: Str, models: [Model]) {
+  claim @finds.knows_all_of(old @finds)
+  claim @tip == old @tip and @tried == old @tried
+
+  if @tip != tip { return }
+  for wider in models {
+    known = copy (@finds.get(tip.proposal.with_model(tag, wider).design) else continue)
+    @finds.add_narrower(known.proposal, tag, wider, models)
+  }
 }
 
 // Takes a tip that the page has shown. It may be better than another tip's quote for it.

@@ -1,6 +1,6 @@
 // Further searches that run in the background once a tip fits, to put a price on things.
 import worker
-import ./catalog { Family }
+import ./catalog { Model }
 import ./changes { Change, can_add, changed }
 import ./concept { Verdict }
 import ./costs { Costs, costs_of }
@@ -39,9 +39,16 @@ pub live channel = if studio.selected is some(part) and part.model.family() == :
   studio.chosen.parts_in(:channel).first()
 }
 
-// The widest goes first, since the others may do best in its place.
+// What it may be swapped to, in order of bore.
+pub live widths: List<Model> = if @channel is some(part) {
+  own_parts.listed.choices_for(part.model).sorted_by(model => (model.bore(), model.width()))
+} else {
+  []
+}
+
+// The one that's widest outside goes first, since the others may do best in its place.
 live swaps: List<Change> = if @channel is some(part) {
-  Family.channel.built_ins().reversed().map(model => Change.swap(part.tag, model))
+  @widths.sorted_by(model => -model.width()).map(model => Change.swap(part.tag, model))
 } else {
   []
 }
@@ -59,8 +66,9 @@ pub fn quote(change: Change) -> Verdict {
 
 // The first round's changes are split between two tasks, so that two workers share them.
 task quote_alterations {
-  restart on studio.accepted, @channel
+  restart on studio.accepted, @channel, @widths
 
+  if @channel is some(part) { studio.pass_down(part.tag, @widths) }
   await quote_each(@swaps + @removals)
 }
 
@@ -93,7 +101,7 @@ fn quote_each(take wanted: List<Change>) {
       await studio.search_in_background(altered, copy tip.proposal)
     }
 
-    studio.record_quote(tip, change, found)
+    studio.record_quote(tip, change, found, @widths)
   }
 }
 
@@ -123,6 +131,6 @@ task quote_again {
   // The first round's seed would only retrace its steps. With no worker there's no second search,
   // since it would hold up the page.
   found = await worker.run(() => search(altered, tip.proposal, tries: second_tries, seed: 1))
-  if found is some(answer) { studio.record_quote(tip, change, answer) }
+  if found is some(answer) { studio.record_quote(tip, change, answer, @widths) }
   @searched_again.add(altered)
 }

@@ -2,7 +2,7 @@ import json
 import random { Rng }
 import sim { always }
 import test_tabs { BrowserTab, css, open_blank_tab, open_tab, wait }
-import ./catalog { built_in_models }
+import ./catalog { Family, Model, built_in_models }
 import ./changes { design_of }
 import ./concept { Concept }
 import ./design { Design, Limits }

@@ -5,6 +5,7 @@ import unicode
 import worker
 import extra/undo { History }
 import widgets/toasts
+import ./catalog { Model }
 import ./changes { Change, changed }
 import ./concept { Concept }
 import ./design { Design, Part }
@@ -116,9 +117,11 @@ fn follow_other_tab() {
 // Offers the concept a search's answer. That's no step for Undo, and stops no other search.
 pub fn receive(found: Proposal) { @store.change(it => it.receive(found)) }
 
-pub fn record_quote(tip: Layout, change: Change, found: Proposal) {
-  @quotes.record(tip, change, found)
+pub fn record_quote(tip: Layout, change: Change, found: Proposal, models: [Model]) {
+  @quotes.record(tip, change, found, models)
 }
+
+pub fn pass_down(tag: Str, models: [Model]) { @quotes.pass_down(@accepted else return, tag, models) }
 
 task find_layout {
   run while @verdict is :searching

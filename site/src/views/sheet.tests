@@ -76,6 +76,15 @@ test "the drawing downloads under the concept's name, which can't be blank" {
     and file.text().contains("Ø 2.60")
 }
 
+test "the downloaded drawing has an own part's name, mark and sizes" {
+  set_time_limit(120s)
+  tab = open_holding([own(:camera, "瞳ミニ 試作", :rectangle(1650, 1650, 150))])
+  tab.click("Concept sheet")
+  tab.click("Download drawing")
+  drawing = tab.downloads()[0].text()
+  expect drawing.contains(">C1 瞳ミニ 試作<") and drawing.contains(">Own, 1.65 × 1.65, R 0.15<")
+}
+
 test "there's no sheet without a fit" {
   tab = open_with(["Up/down wires"])
   pin(tab, "WU Up/down wires", "2", "-2")

@@ -1,88 +1,122 @@
 // The chart that planners are always asked for: the tool channel's bore against the tip's diameter.
-import ../catalog { Family, Model }
-import ../concept { Verdict }
+import ../catalog { Model }
+import ../chart { Place, Trial, column_width, places_for, widest_within }
 import ../design { Part }
+import ../own_parts
 import ../studies
 import ../studio
 import ../units { millimeters, mm }
+import ../wording { choice_text, unlisted_text }
 
-const widths = Family.channel.built_ins()
-
-data Trial { key model: Model, verdict: Verdict }
-
-fn Trial.diameter(self) -> Int? {
-  if @verdict is :fits(diameter) { diameter } else { none }
-}
-
-// The diameters at the bottom and the top of the plot.
-data Scale { low: Int, high: Int }
+// The diameters at the bottom and the top of the plot, and how far apart its rows are.
+data Scale { low: Int, high: Int, row_height: Int }
 
 fn Scale.y_of(self, diameter: Int) -> F64 {
   (108.0 - 86.0 * F64(diameter - @low) / F64(max(1, @high - @low))).round_to(1)
 }
 
-fn x_of(model: Model) -> F64 {
-  (least, most) = (widths[0].bore(), widths[widths.size - 1].bore())
-  20.0 + 270.0 * F64(model.bore() - least) / F64(most - least)
+// A column has no room for a name, so an own channel has a letter, which is explained below.
+live lettered = studies.widths.filter(model => model is :own(_))
+
+fn letter(index: Int) -> Text { "{Char(u8('A' + index))}" }
+
+// A part that's not in the catalog may have the name of one that is.
+fn name_of(model: Model) -> Text {
+  if own_parts.listed.has(model) { model.title() } else { "{model.title()} ({unlisted_text})" }
 }
 
 pub view TradeOff() {
   part = studies.channel else return
-  trials = widths.map(model => Trial { model, verdict: studies.quote(:swap(part.tag, model)) })
+  trials =
+    studies.widths.map(model => Trial { model, verdict: studies.quote(:swap(part.tag, model)) })
 
   <section class="trade-off">
     <h2>"Wider channel or thinner tube?"</h2>
     <p class="hint">{conclusion(trials, studio.target)} " Click a point to swap {part.tag}."</p>
     <Chart part={part} trials={trials}/>
+    if not @lettered.is_empty() {
+      <dl class="letters">
+        for index, model in @lettered key model {
+          <dt>{letter(index)}</dt>
+          <dd>{choice_text(model, own_parts.listed)}</dd>
+        }
+      </dl>
+    }
   </section>
 }
 
 fn conclusion(trials: [Trial], target: Int) -> Text {
   if trials.any(trial => trial.verdict is :searching) { return "Trying each width…" }
-  widest = trials.last_where(trial => trial.diameter() is some(diameter) and diameter <= target)
-    else return "No fit found within Ø {mm(target)} at any width."
-  "The widest found to fit Ø {mm(target)} is the {widest.model.title()}."
+  widest =
+    widest_within(trials, target) else return "No fit found within Ø {mm(target)} at any width."
+  article = if widest is :own(_) { "" } else { "the " }
+  "The widest found to fit Ø {mm(target)} is {article}{name_of(widest)}."
 }
 
 view Chart(part: Part, trials: [Trial]) {
   figures = (trials.filter_map(trial => trial.diameter()) + [Int(studio.target)]).sorted()
-  scale = Scale { low: figures[0], high: figures[figures.size - 1] }
-  target_y = scale.y_of(studio.target)
+  scale = Scale {
+    low: figures[0],
+    high: figures[figures.size - 1],
+    row_height: if @lettered.is_empty() { 143 } else { 157 },
+  }
 
-  <svg viewBox="0 0 310 156" role="group" aria-label="Tip diameter for each channel">
-    <path class="axis" d="M 0 122 H 310"/>
-    <text x="155" y="153">"Tip diameter by channel bore, in mm"</text>
-    <path class="target" d="M 0 {target_y} H 310"/>
-    <text class="target-label" x="55" y={target_y - 4.0}>"target"</text>
-    for index in 1..trials.size {
-      (left, right) = (trials[index - 1], trials[index])
-      (some(from), some(to)) = (left.diameter(), right.diameter()) else continue
-      <path
-        class="curve"
-        d="M {x_of(left.model)} {scale.y_of(from)} L {x_of(right.model)} {scale.y_of(to)}"
-      />
+  places = places_for(trials.map(trial => trial.model.bore()))
+  rows = places[places.size - 1].row + 1
+  foot = rows * scale.row_height + 10
+
+  <svg viewBox="0 0 310 {foot + 3}" role="group" aria-label="Tip diameter for each channel">
+    for row in 0..rows {
+      <g transform="translate(0 {row * scale.row_height})">
+        <path class="axis" d="M 0 122 H 310"/>
+        <path class="target" d="M 0 {scale.y_of(studio.target)} H 310"/>
+        for index in 1..trials.size {
+          (left, right) = (places[index - 1], places[index])
+          if left.row != row or right.row != row { continue }
+          (some(from), some(to)) =
+            (trials[index - 1].diameter(), trials[index].diameter()) else continue
+          <path class="curve" d="M {left.x} {scale.y_of(from)} L {right.x} {scale.y_of(to)}"/>
+        }
+      </g>
     }
-    for trial in trials { <Column part={part} trial={trial} scale={scale}/> }
+    for index, trial in trials {
+      <Column part={part} trial={trial} place={places[index]} scale={scale}/>
+    }
+    <text x="110" y={foot}>"Tip diameter by channel bore, in mm"</text>
+    // The line's name is down here, where no point can be.
+    <path class="target" d="M 245 {foot - 4} h 23"/>
+    <text class="target-label" x="290" y={foot}>"target"</text>
   </svg>
 }
 
-view Column(part: Part, trial: Trial, scale: Scale) {
+view Column(part: Part, trial: Trial, place: Place, scale: Scale) {
   fn adopt() { studio.apply(:swap(part.tag, trial.model)) }
 
   <g
     class="column"
-    transform="translate({x_of(trial.model)} 0)"
+    transform="translate({place.x} {place.row * scale.row_height})"
     role="button"
     tabindex="0"
-    aria-label="Swap to {trial.model.title()}"
+    aria-label="Swap to {name_of(trial.model)}"
     aria-describedby="trial-{trial.model.id()}"
     aria-pressed={trial.model == part.model}
     on.click={adopt()}
     on.keydown.enter={adopt()}
     on.keydown.space.prevent={adopt()}
   >
-    <rect x="-17" y="0" width="34" height="141" rx="6"/>
-    <text y="136">{millimeters(trial.model.bore()).to_fixed(1)}</text>
+    <rect
+      x={F64(-column_width) / 2.0}
+      y="0"
+      width={column_width}
+      height={scale.row_height - 2}
+      rx="6"
+    />
+    if @lettered.find(trial.model) is some(index) {
+      <text class="bore" y="136">{mm(trial.model.bore())}</text>
+      <text class="letter" y="150">{letter(index)}</text>
+    } else {
+      <text class="bore" y="136">{millimeters(trial.model.bore()).to_fixed(1)}</text>
+    }
     <g id="trial-{trial.model.id()}" class="outcome">
       match trial.verdict {
         :searching => <text y="70">"…"</text>
