@@ -16,6 +16,9 @@
 
 h2:not(.caption) { margin: 0; font-size: 1.07rem }
 
+/* A question may name a concept or a part that has no spaces in it. */
+dialog h2 { overflow-wrap: anywhere }
+
 .hint { margin: 0.15rem 0 0.6rem; color: var(--muted-foreground); font-size: 0.87rem; line-height: 1.35 }
 
 /* A screen that has papers or cards lying on it. */

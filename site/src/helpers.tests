@@ -72,7 +72,7 @@ pub fn refusals(tab: BrowserTab) -> List<Text> { tab.texts(css("dialog [role=ale
 
 // Each own part in the catalog, with its sizes.
 pub fn own_offers(tab: BrowserTab) -> List<Text> {
-  tab.texts(css(".offer .words")).filter(words => words.ends_with(" · Own"))
+  tab.texts(css(".offer .words:has(.badge)"))
 }
 
 // Each part that's called "Not in the catalog", with its size.

@@ -1,8 +1,8 @@
 import sim { always }
 import test_tabs { BrowserTab, css, open_tab }
 import ./helpers {
-  choose, come_to_rest, drawn_tags, finish_search, headline, make, open_with, own, own_offers, pin,
-  refusals, start_from, stock, unlisted,
+  choose, come_to_rest, drawn_tags, finish_search, headline, make, open_holding, open_with, own,
+  own_offers, pin, refusals, start_from, stock, unlisted,
 }
 
 with test_tabs
@@ -74,7 +74,7 @@ test "an edit changes the tip, unless it's refused" {
   choose(tab, "Save part")
   expect refusals(tab) == ["Enter a name that no other part in the catalog has, ignoring case."]
   choose(tab, "Cancel")
-  expect headline(tab) == "Ø 5.41 mm" and own_offers(tab) == ["Brick 4.00 × 3.00, R 0.50 · Own"]
+  expect headline(tab) == "Ø 5.41 mm" and own_offers(tab) == ["Brick Own 4.00 × 3.00, R 0.50"]
 
   choose(tab, "Add Shizuku Slim")
   revise_by_hand(tab, "Brick", "Name", "BRICK")
@@ -91,7 +91,7 @@ test "a full catalog's entries can be edited, but not to each other's names" {
   tab.type("Name", "Jet 3")
   tab.type("Diameter", "0.6")
   tab.click("Save part")
-  expect own_offers(tab)[3] == "Jet 3 Ø 0.60 · Own" and own_offers(tab).size == 12
+  expect own_offers(tab)[3] == "Jet 3 Own Ø 0.60" and own_offers(tab).size == 12
 }
 
 test "pins, Undo and kept concepts go by their own sizes, as an entry is edited, deleted and remade" {
@@ -115,7 +115,7 @@ test "pins, Undo and kept concepts go by their own sizes, as an entry is edited,
   }
 
   choose(tab, "Undo")
-  expect headline(tab) == "Ø 3.40 mm" and own_offers(tab) == ["Hikari Ø 1.21 · Own"]
+  expect headline(tab) == "Ø 3.40 mm" and own_offers(tab) == ["Hikari Own Ø 1.21"]
   expect unlisted(tab) == ["L1 Hikari Ø 1.20", "L2 Hikari Ø 1.20"]
   start_from(tab, "Empty tube")
   tab.click("Cancel")
@@ -178,7 +178,7 @@ test "a new name alone is one step for Undo, and is work that Start from asks ab
   start_from(tab, "Empty tube")
   tab.click("Cancel")
   choose(tab, "Undo")
-  expect unlisted(tab) == ["L1 Hikari Ø 1.00"] and own_offers(tab) == ["Kirari Ø 1.00 · Own"]
+  expect unlisted(tab) == ["L1 Hikari Ø 1.00"] and own_offers(tab) == ["Kirari Own Ø 1.00"]
   choose(tab, "Redo")
   expect unlisted(tab) == [] and tab.is_visible("L1 Kirari")
 }
@@ -215,6 +215,28 @@ test "of two tabs that edit one entry, the later is refused and changes nothing"
   second.click("Cancel")
   for tab in [first, second] {
     expect headline(tab) == if is_deleted { "Ø 1.80 mm" } else { "Ø 2.80 mm" }
-    expect own_offers(tab).join("") == if is_deleted { "" } else { "Hikari Ø 2.00 · Own" }
+    expect own_offers(tab).join("") == if is_deleted { "" } else { "Hikari Own Ø 2.00" }
+  }
+}
+
+test "the longest names fit the workbench and its dialogs, even on a phone" {
+  set_time_limit(120s)
+  name = "W".repeat(24)
+  tab = open_holding([own(:channel, name, :tube(1000, 20))])
+  stock(tab, [own(:channel, name, :tube(1000, 30))])
+  tab.resize(each(1300, 360), 800)
+  finish_search()
+  tab.focus("T1 {name}")
+  for button in ["Edit {name}", "Delete {name}"] {
+    tab.click(button)
+    expect not tab.overflows_horizontally(css("dialog"))
+    tab.click("Cancel")
+  }
+
+  for panel in ["Parts", "Rules"] {
+    tab.click(panel)
+    for area in ["html", ".choices", ".findings", "#inspector"] {
+      expect not tab.overflows_horizontally(css(area))
+    }
   }
 }

@@ -12,7 +12,7 @@ test "a new channel is listed in its family with a price, and joins the tip only
   come_to_rest(tab)
   listed = tab.texts(css(".choices h2, .offer .words, [id^=price-own]"))
   at = listed.find("Lights") else panic("there are no lights")
-  expect listed[at - 2..at] == ["Thin 3.0 Ø 3.10, bore 3.00, liner 0.05 · Own", "+3.10"]
+  expect listed[at - 2..at] == ["Thin 3.0 Own Ø 3.10, bore 3.00, liner 0.05", "+3.10"]
   expect drawn_tags(tab) == [] and headline(tab) == "Ø 0.80 mm" and tab.count(css("dialog")) == 0
 
   choose(tab, "Add Thin 3.0")
@@ -56,7 +56,7 @@ test "the smallest and the largest jets are accepted, but no steering wires" {
   tab = open_with([])
   make(tab, "Rinsing jets", "Least", ["0.30"])
   make(tab, "Rinsing jets", "Most", ["8.00"])
-  expect own_offers(tab) == ["Least Ø 0.30 · Own", "Most Ø 8.00 · Own"]
+  expect own_offers(tab) == ["Least Own Ø 0.30", "Most Own Ø 8.00"]
   tab.click("New part")
   expect tab.texts(css("dialog option"))
     == ["Cameras", "Tool channels", "Lights", "Rinsing jets", "Other channels"]
@@ -88,7 +88,7 @@ test "own parts outlast Undo, Start from, Open and a reload" {
   tab.click("Shortlist (1)")
   choose(tab, "Open")
   tab.reload()
-  expect own_offers(tab) == ["Hikari Ø 1.00 · Own"] and drawn_tags(tab) == ["S1"]
+  expect own_offers(tab) == ["Hikari Own Ø 1.00"] and drawn_tags(tab) == ["S1"]
 }
 
 test "own parts that the browser won't save get a notice, and are saved with the next that it will" {
@@ -99,7 +99,7 @@ test "own parts that the browser won't save get a notice, and are saved with the
   tab.set_storage_full(false)
   make(tab, "Lights", "Second", ["2"])
   tab.reload()
-  expect own_offers(tab) == ["First Ø 1.00 · Own", "Second Ø 2.00 · Own"]
+  expect own_offers(tab) == ["First Own Ø 1.00", "Second Own Ø 2.00"]
 }
 
 test "own parts that can't be read stay until one is made, and their text is then kept" {

@@ -15,3 +15,4 @@ h2 { margin: 1rem 0 0.25rem }
 .words { flex: 1; font-weight: 500; line-height: 1.25; overflow-wrap: anywhere }
 .words small { display: block; color: var(--muted-foreground); font-size: 0.8rem; font-weight: 400 }
 .upkeep { --gap: 0; margin-inline-start: 2.15rem }
+.words .badge { padding-block: 0 }

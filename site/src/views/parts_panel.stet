@@ -63,7 +63,15 @@ view Offer(model: Model) {
     on.click={studio.apply(:add(model))}
   >
     <Thumbnail model={model}/>
-    <span class="words">{model.title()}<small>"{size_of(model)} · {model.note()}"</small></span>
+    <span class="words">
+      {model.title()}
+      if model is :own(_) {
+        " " <span class="badge primary">{model.note()}</span>
+        <small>{size_of(model)}</small>
+      } else {
+        <small>"{size_of(model)} · {model.note()}"</small>
+      }
+    </span>
     if is_open {
       <Price id="price-{model.id()}" change={:add(model)}/>
       <Icon name={icons.plus}/>
