@@ -149,6 +149,25 @@ pub fn Model.shape(self) -> Shape {
   Shape { half_width: width / 2 - corner, half_height: height / 2 - corner, radius: corner }
 }
 
+// An own model has the sizes that were typed for it, and those are within the limits.
+pub proof fn own_sizes(own: Own) {
+  spec model = Model.own(own)
+  spec size = (model.width(), model.height(), model.corner())
+  claim model.family() == own.family and own.family != :steering and model.title() == own.name
+  claim match own.form {
+    :round(diameter) => size == (diameter, diameter, diameter / 2) and 300 <= diameter <= 8000
+    :rectangle(width, height, corner) => size == (width, height, corner)
+      and 300 <= min(width, height)
+      and max(width, height) <= 8000
+      and 2 * corner <= min(width, height)
+    :tube(bore, liner) => model.is_round()
+      and model.width() == bore + 2 * liner
+      and model.bore() == bore
+      and 200 <= bore <= 7000
+      and 20 <= liner <= 500
+  }
+}
+
 pub fn Model.is_round(self) -> Bool { @width() == 2 * @corner() and @height() == @width() }
 
 pub fn Model.shorter_side(self) -> Length { min(@width(), @height()) }
@@ -172,17 +191,31 @@ pub type Catalog { pub readonly own: List<Own> = [] }
   claim @own.size <= max_own_parts
   // No two models share a name.
   claim every entry in @own { not is_built_in_name(entry.name) }
-  // allow(slow-guard): The first claim keeps the list short.
   claim every later in 0..@own.size {
     every earlier in 0..later { not is_same_name(@own[earlier].name, @own[later].name) }
   }
 
 pub Catalog is Json
 
-// Why the catalog won't take an entry. One that's being edited is gone if another tab has changed it.
+// Saved entries are taken on the same terms as new ones.
+pub Catalog is StandIn {
+  fn stand_in(self) -> List<Own> { copy @own }
+
+  fn from_stand_in(take entries: List<Own>) -> Catalog? {
+    var listed = Catalog()
+    for entry in entries {
+      listed.add(entry) catch _ { return none }
+    }
+
+    listed
+  }
+}
+
+// Why the catalog won't take an entry. One that's being edited is gone if another tab has changed
+// it.
 pub type Clash = full | name_taken | gone
 
-fn is_same_name(a: Str, b: Str) -> Bool { unicode.name_key(a) == unicode.name_key(b) }
+fn is_same_name(a: Str, b: Str) -> Bool { a == b or unicode.name_key(a) == unicode.name_key(b) }
 
 fn is_built_in_name(name: Str) -> Bool {
   built_in_models.any(model => is_same_name(model.title(), name))
@@ -190,7 +223,11 @@ fn is_built_in_name(name: Str) -> Bool {
 
 pub fn Catalog.new() -> Catalog { Catalog {} }
 
-pub fn Catalog.models(self) -> List<Model> { built_in_models + @own.map(entry => Model.own(entry)) }
+pub fn Catalog.models(self) -> List<Model> {
+  claim every model: Model { result.has(model) == @has(model) }
+
+  built_in_models + @own.map(entry => Model.own(entry))
+}
 
 pub fn Catalog.models_in(self, family: Family) -> List<Model> {
   @models().filter(model => model.family() == family)
@@ -237,6 +274,10 @@ pub fn Catalog.revise(edit self, before: Own, after: Own) {
   var others = copy self
   others.remove(before)
   if others.has_name(after.name) { fail Clash.name_taken }
+  prove every other in 0..@own.size {
+    other == index or not is_same_name(@own[other].name, before.name)
+  }
+
   @own[index] = after
 }
 

@@ -19,18 +19,26 @@ pub fn widest_within(trials: [Trial], target: Int) -> Model? {
     }
   }
 
-  var best: (Model, Int)? = none
-  for trial in trials {
-    diameter = trial.diameter() else continue
-    if diameter > target { continue }
-    if best is some((model, least)) and (trial.model.bore(), -diameter) <= (model.bore(), -least) {
-      continue
+  var best: Trial? = none
+  for index, trial in trials {
+    invariant if best is some(so_far) {
+      trials.has(so_far) and fits_within(so_far, target) and every other in trials[..index] {
+        not fits_within(other, target) or is_no_better(other, so_far)
+      }
     }
 
-    best = (trial.model, diameter)
+    if trial.verdict is :fits(diameter) and diameter <= target {
+      if best is some(other) and not trial.beats(other) { continue }
+      best = trial
+    }
   }
 
-  best.map(it => it.0)
+  best?.model
+}
+
+fn Trial.beats(self, other: Trial) -> Bool {
+  (some(own), some(others)) = (@diameter(), other.diameter()) else return false
+  @model.bore() > other.model.bore() or (@model.bore() == other.model.bore() and own < others)
 }
 
 spec fn fits_within(trial: Trial, target: Int) -> Bool {

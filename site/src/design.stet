@@ -87,9 +87,10 @@ pub fn Design.swap_model(edit self, tag: Str, model: Model) {
 // Gives every part of one own model another, in the same family.
 pub fn Design.revise(edit self, before: Own, after: Own) {
   if after.family != before.family { return }
-  @parts = @parts.map(
-    part => Part { ..part, model: if part.model == :own(before) { :own(after) } else { part.model } }
-  )
+  @parts = @parts.map(part => Part {
+    ..part,
+    model: if part.model == :own(before) { :own(after) } else { part.model },
+  })
 }
 
 pub fn Design.set_pin(edit self, tag: Str, pin: Point?) {

@@ -51,7 +51,8 @@ pub fn stock(tab: BrowserTab, models: [Model]) {
   tab.store(:local, "own_parts", json.encode(listed))
 }
 
-// Fills in the form for an own part and sends it. Three sizes are a rectangle's, and two a channel's.
+// Fills in the form for an own part and sends it. Three sizes are a rectangle's, and two a
+// channel's.
 pub fn make(tab: BrowserTab, family: Str, name: Str, sizes: [Str]) {
   tab.click("New part")
   tab.type("Family", family)
@@ -71,9 +72,7 @@ pub fn make(tab: BrowserTab, family: Str, name: Str, sizes: [Str]) {
 pub fn refusals(tab: BrowserTab) -> List<Text> { tab.texts(css("dialog [role=alert]")) }
 
 // Each own part in the catalog, with its sizes.
-pub fn own_offers(tab: BrowserTab) -> List<Text> {
-  tab.texts(css(".offer .words:has(.badge)"))
-}
+pub fn own_offers(tab: BrowserTab) -> List<Text> { tab.texts(css(".offer .words:has(.badge)")) }
 
 // Each part that's called "Not in the catalog", with its size.
 pub fn unlisted(tab: BrowserTab) -> List<Text> {

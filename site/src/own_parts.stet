@@ -28,8 +28,6 @@ pub action ask_to_delete(entry: Own) {
     accept: "Delete",
     is_destructive: true,
   ) {
-    delete(entry)
+    @store.change(it => it.remove(entry))
   }
 }
-
-fn delete(entry: Own) { @store.change(it => it.remove(entry)) }

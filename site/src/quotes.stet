@@ -43,8 +43,8 @@ spec fn is_no_worse(after: Verdict, before: Verdict) -> Bool {
   }
 }
 
-// Takes the answer of a search that tried this change, whether or not another has. `models` has those
-// that a swap is compared with.
+// Takes the answer of a search that tried this change, whether or not another has. `models` has
+// those that a swap is compared with.
 pub fn Quotes.record(edit self, tip: Layout, change: Change, found: Proposal, models: [Model]) {
   require if change is :add(_) {
     found.design.builds_on(tip.proposal.design)
@@ -112,16 +112,44 @@ pub fn Quotes.record(edit self, tip: Layout, change: Change, found: Proposal, mo
   @tried[change] = found.design
 }
 
-// A model that's new to the catalog has missed what was found for the wider ones, so this tries each
-// model in every wider one's place. If nothing has been tried for this tip, `record` will do that.
+// A model that's new to the catalog has missed what was found for the wider ones, so this tries
+// each model in every wider one's place. If nothing has been tried for this tip, `record` will do
+// that.
 pub fn Quotes.pass_down(edit self, tip: Layout, tag: Str, models: [Model]) {
   claim @finds.knows_all_of(old @finds)
   claim @tip == old @tip and @tried == old @tried
+  claim if @tip == tip {
+    every wider in models { has_passed_down(old @finds, @finds, tip, tag, wider, models) }
+  }
 
   if @tip != tip { return }
-  for wider in models {
-    known = copy (@finds.get(tip.proposal.with_model(tag, wider).design) else continue)
-    @finds.add_narrower(known.proposal, tag, wider, models)
+  layouts = models.map(model => copy @finds.get(tip.proposal.with_model(tag, model).design))
+  for index, wider in models {
+    invariant @finds.knows_all_of(old @finds)
+    invariant every done in models[..index] {
+      has_passed_down(old @finds, @finds, tip, tag, done, models)
+    }
+
+    if layouts[index] is some(known) { @finds.add_narrower(known.proposal, tag, wider, models) }
+  }
+}
+
+spec fn has_passed_down(
+  before: Finds,
+  after: Finds,
+  tip: Layout,
+  tag: Str,
+  wider: Model,
+  models: [Model],
+) -> Bool {
+  if before.get(tip.proposal.with_model(tag, wider).design) is some(known) {
+    every model in models {
+      if model.width() <= wider.width() and known.proposal.with_model(tag, model).is_sound() {
+        after.knows_fit(known.proposal.with_model(tag, model).design, known.diameter())
+      }
+    }
+  } else {
+    true
   }
 }
 

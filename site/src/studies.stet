@@ -55,8 +55,9 @@ live swaps: List<Change> = if @channel is some(part) {
 
 live removals = studio.chosen.features().map(feature => Change.remove(feature.tags[0]))
 
-live additions =
-  own_parts.listed.models().filter(model => can_add(studio.chosen, model)).map(model => Change.add(model))
+live additions = own_parts.listed.models()
+  .filter(model => can_add(studio.chosen, model))
+  .map(model => Change.add(model))
 
 live priced = @additions + @swaps + @removals
 

@@ -121,7 +121,9 @@ pub fn record_quote(tip: Layout, change: Change, found: Proposal, models: [Model
   @quotes.record(tip, change, found, models)
 }
 
-pub fn pass_down(tag: Str, models: [Model]) { @quotes.pass_down(@accepted else return, tag, models) }
+pub fn pass_down(tag: Str, models: [Model]) {
+  @quotes.pass_down(@accepted else return, tag, models)
+}
 
 task find_layout {
   run while @verdict is :searching

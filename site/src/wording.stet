@@ -89,7 +89,7 @@ pub fn bad_length_text(bad: BadLength) -> Text {
 pub table clash_text(clash: Clash) -> Text {
   :full       => "The catalog holds up to {max_own_parts} own parts. Delete one to make another."
   :name_taken => "Enter a name that no other part in the catalog has, ignoring case."
-  :gone => "Another tab has changed or deleted this part. Cancel, and look at the catalog again."
+  :gone       => "Another tab has changed or deleted this part. Cancel, and look at the catalog again."
 }
 
 pub fn fault_text(fault: Fault) -> Text {

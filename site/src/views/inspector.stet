@@ -41,7 +41,9 @@ view Controls(part: Part) {
     <span class="model">{part.model.title()}</span>
   } else {
     <select class="model" aria-label="Model" value={part.model.id()} on.change={swap_to(value)}>
-      for model in @models key model { <option value={model.id()}>{choice_text(model, own_parts.listed)}</option> }
+      for model in @models key model {
+        <option value={model.id()}>{choice_text(model, own_parts.listed)}</option>
+      }
     </select>
   }
   if studio.place_of(part.tag) is some(at) {

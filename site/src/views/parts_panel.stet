@@ -17,8 +17,12 @@ pub view PartsPanel() {
   <p class="hint">
     "Click a part to add it. Its price is the diameter that it would add, in millimeters. Further searching may bring that down, even to nothing."
   </p>
-  <button class="small" on.click={@is_making = true}><Icon name={icons.pencil_ruler}/>"New part"</button>
-  if @is_making { <PartDialog edited={none} on.close={@is_making = false}/> }
+  <button class="small" on.click={@is_making = true}>
+    <Icon name={icons.pencil_ruler}/>"New part"
+  </button>
+  if @is_making {
+    <PartDialog edited={none} on.close={@is_making = false}/>
+  }
   if @edited is not none { <PartDialog edited={@edited} on.close={@edited = none}/> }
   if studio.chosen.parts.size >= max_parts - 1 {
     <p class="alert">

@@ -31,7 +31,9 @@ pub view Piece(placed: Placed, frame: Frame, is_at_fault: Bool) {
     <Halo model={part.model} frame={frame}/>
     <Artwork model={part.model} frame={frame}/>
     <Tag tag={part.tag} model={part.model} frame={frame}/>
-    if part.pin is not none { <Pin offset={frame.length(part.model.shorter_side()) * 0.3}/> }
+    if part.pin is not none {
+      <Pin offset={frame.length(part.model.shorter_side()) * 0.3}/>
+    }
   </g>
 }
 

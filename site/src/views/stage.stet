@@ -43,7 +43,8 @@ pub view Stage() {
         <Tube proposal={@shown} frame={frame}/>
       </g>
       if @is_target_near { <TargetRing frame={frame}/> }
-      // The last tip stays drawn during a search, but loses its diameter if an own part has changed.
+      // The last tip stays drawn during a search, but loses its diameter if an own part has
+      // changed.
       if @shown.accepted_diameter() is some(diameter)
           and diameter > 0
           and studio.chosen.has_own_parts_of(@shown.design) {
