@@ -3,7 +3,10 @@
 import random
 import test_tabs { BrowserTab, css }
 import ./catalog { Model }
-import ./helpers { diameter, enter, finish_search, micrometers_in, open_with, pin }
+import ./helpers {
+  diameter, enter, finish_search, make, micrometers_in, open_with, own, pin, unlisted,
+}
+import ./units { mm }
 
 with test_tabs
 
@@ -26,11 +29,17 @@ fn expect_on_sheet(tab: BrowserTab, wishes: [Wish], wall: Int) {
     disc = Disc {
       x: micrometers_in(cells[3]),
       y: micrometers_in(cells[4]),
-      width: micrometers_in(cells[2].replace("Ø ", "")),
+      width: micrometers_in(cells[2].replace("Ø ", "").cut(',').0),
     }
 
-    expect cells[1]
-      == if wish.pin is none { "{wish.model.title()}" } else { "{wish.model.title()} (pinned)" }
+    expect disc.width == wish.model.width()
+      and cells[1] == match (wish.model, wish.pin) {
+        (:own(entry), none) => "{entry.name} (Own)"
+        (:own(entry), some(_)) => "{entry.name} (Own, pinned)"
+        (_, none) => "{wish.model.title()}"
+        (_, some(_)) => "{wish.model.title()} (pinned)"
+      }
+
     if wish.pin is some((x, y)) { expect (disc.x, disc.y) == (1000 * x, 1000 * y) }
     expect 2.0 * F64(disc.x).hypot(F64(disc.y)) <= F64(diameter(tab) - disc.width - 800)
     for other in discs {
@@ -102,5 +111,78 @@ test "through any session, the sheet has each part once, at its pin and a wall f
 
     finish_search()
     expect_on_sheet(tab, wishes, wall)
+  }
+}
+
+test "as one name is edited, deleted and remade, each part keeps or changes its size as it should" {
+  set_time_limit(120s)
+  var rng = random.new(each(0..4))
+  tab = open_with([])
+  var entry: Model? = none, wishes = List<Wish>(), earlier = List<List<Wish>>()
+  var kept: Text? = none
+  for step in 0..24 {
+    before = copy wishes
+
+    // With so few sizes, an entry often comes to match parts that it wasn't made for.
+    bore = 500 + 450 * rng.below(3)
+    drawn = own(:service, "Drain", :tube(bore, 30))
+    match (entry, rng.below(8)) {
+      (none, _) => {
+        make(tab, "Other channels", "Drain", [mm(bore), "0.03"])
+        entry = drawn
+      }
+      (some(listed), 0..=1) => {
+        tab.click("Add Drain")
+        wishes.push(Wish { tag: "S{wishes.size + 1}", model: listed, pin: none })
+      }
+      (some(listed), 2..=3) => {
+        tab.click("Edit Drain")
+        tab.type("Bore", mm(bore))
+        tab.click("Save part")
+        for edit wish in wishes {
+          if wish.model == listed { wish.model = drawn }
+        }
+
+        entry = drawn
+      }
+      (some(_), 4) => {
+        tab.click("Delete Drain")
+        tab.click("Delete")
+        entry = none
+      }
+      (some(listed), 5) => if wishes.size > 0 {
+        index = rng.below(wishes.size)
+        tab.focus(wishes[index].label())
+        tab.type("Model", listed.id())
+        wishes[index].model = listed
+      }
+      (some(_), 6) => if wishes.size > 0 and wishes[0].pin is none {
+        // Undo would retrace the two fields one at a time, so it goes no further back than this.
+        pin(tab, wishes[0].label(), "1", "-1")
+        wishes[0].pin = (1, -1)
+        earlier.clear()
+        continue
+      }
+      else => if earlier.pop() is some(undone) {
+        tab.click("Undo")
+        wishes = undone
+        finish_search()
+        expect_on_sheet(tab, wishes, 200)
+        continue
+      }
+    }
+
+    if wishes != before { earlier.push(before) }
+    finish_search()
+    expect_on_sheet(tab, wishes, 200)
+    expect unlisted(tab).map(row => copy row.cut(' ').0)
+      == wishes.filter(wish => wish.model != entry).map(wish => wish.tag)
+
+    if kept is none and step >= 8 {
+      tab.click("Keep")
+      kept = tab.stored(:local, "shortlist")
+    }
+
+    expect tab.stored(:local, "shortlist") == kept
   }
 }
