@@ -16,3 +16,4 @@ h2 { margin: 1rem 0 0.25rem }
 .words small { display: block; color: var(--muted-foreground); font-size: 0.8rem; font-weight: 400 }
 .upkeep { --gap: 0; margin-inline-start: 2.15rem }
 .words .badge { padding-block: 0 }
+.upkeep button { scroll-margin-block: 3rem }

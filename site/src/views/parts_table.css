@@ -4,4 +4,5 @@
 
 /* An own part's name and sizes are given whole, however long they are. */
 .parts :global(td:is(:nth-child(2), :nth-child(3))) { white-space: normal }
-.parts :global(td:nth-child(2)) { overflow-wrap: anywhere }
+.parts :global(td:nth-child(2)) { min-width: 9em; overflow-wrap: anywhere }
+.parts :global(td:nth-child(3)) { min-width: 6.2em }
