@@ -1,6 +1,6 @@
 # Endoscope Tip Cross Section
 
-A concept configurator that packs a camera, lights, jets, steering wires and channels into an endoscope's round tip, and shows what each feature costs in diameter. All the parts are invented. It's a web page with no server, and saves its work in the browser. It's written in Stet, whose pages are experimental, and has been tried only in Chromium.
+A concept configurator that packs a camera, lights, jets, steering wires and channels into an endoscope's round tip, and shows what each feature costs in diameter. The built-in parts are invented, and planners can add their own. It's a web page with no server, and saves its work in the browser. It's written in Stet, whose pages are experimental, and has been tried only in Chromium.
 
     stet run --watch    # serves the page, and needs Node 22.15 or later
     stet prove
@@ -26,6 +26,14 @@ A concept configurator that packs a camera, lights, jets, steering wires and cha
 - **Every diameter, price and cost is for the sizes that are shown,** never for an earlier size under the same name.
 - **They're saved in the browser,** and shared between tabs. They get the shortlist's notices when they can't be read or saved, and concepts open without them.
 
+Where the ticket was silent:
+
+- A letter with its accents is one character. Sizes may be typed in full-width figures, and with a comma if the browser's language writes one, as in the other length fields.
+- If another tab changes or deletes an entry while it's being edited, the edit is refused.
+- The chart's points are to scale unless they have to make room, and more than nine go in two or three rows. Own ones are lettered, with a key below, and the word "target" is at the foot.
+- The drawing widens to hold long names, so it's smaller on the sheet.
+- An earlier version of the page can't read a concept or a shortlist that has an own part.
+
 ## Using it
 
 - **Add parts** from the catalog, which shows what each would cost before you click. *Start from* has five sample scopes and an empty tube.
@@ -42,7 +50,7 @@ A search in floating point proposes layouts, and a small judge in whole micromet
 
 **Proved of a layout**
 
-- In an accepted layout, no point of one part is closer than the minimum wall to any point of another, and none is in the outer wall. Points are on a grid of micrometers, and each part has the size that the catalog gives.
+- In an accepted layout, no point of one part is closer than the minimum wall to any point of another, and none is in the outer wall. Points are on a grid of micrometers, and each part has its model's size. For an own part, that's the size that the concept carries.
 - In an accepted layout, every pinned part is exactly at its pin.
 - A layout lists every part of its design exactly once, and no two parts share a tag.
 - The judge accepts a proposal exactly when it passes the checks of its walls, its pins and every rule.
@@ -56,7 +64,16 @@ A search in floating point proposes layouts, and a small judge in whole micromet
 - An addition brings one loose part of its model, or two wires, unless there's no room among the 24 or that pair is already there. The other parts and rules stay, and each new rule names a new part.
 - A removal takes just that part or pair, and the rules that name it. What's left of an accepted layout is accepted, in the same tube.
 - A swap changes only that part's model, and a change to the rules or the walls changes only those.
+- An edit gives its new name and sizes to exactly the parts that had the old entry's family, name and sizes. Tags, pins and rules stay.
 - The jets that are listed for a warning are exactly those that have no next-to rule with any camera.
+
+**Proved of own parts and the chart**
+
+- The catalog has at most 12 own parts, and no two of its names are the same, by Stet's comparison of names. An entry that's new or edited is refused only for those reasons, or because the edited one has gone. A refusal leaves the catalog as it was, and an edit or a deletion touches no other entry.
+- An own part is never a steering wire, its diameter, sides, bore and liner are within their limits, and its corner is at most half its shorter side. A channel is as wide as its bore and two liners.
+- The models that are listed for a swap or for the chart are exactly the catalog's in that family, and the part's own.
+- Of the chart's points that fit the target, the one that's picked has the widest bore, and then the thinnest tip.
+- The places that are worked out for one row of the chart are a column's width apart, and inside the chart.
 
 **Proved of Start from and Open**
 
@@ -73,7 +90,7 @@ A search in floating point proposes layouts, and a small judge in whole micromet
 - Each quoted diameter is that of an accepted layout, which is held for the click.
 - An addition is never quoted a diameter below the tip's own, so its price isn't negative.
 - Each tip that's priced with one more feature yields an accepted layout of the chosen design that's no wider. Those are remembered until a reload, and no price is given for a tip that's wider than one of them.
-- A tip that's found for one width of channel is remembered for each narrower one that the judge accepts in its place.
+- A tip that's found for one channel is remembered for each of the given channels that's no wider outside, and that the judge accepts in its place. The same is done with this tip's earlier finds when it's given a new list.
 - A remembered tip gives way only to one that's no wider. Once an answer has been compared with what's remembered, it's no wider than that design's remembered tip, and isn't a miss if there is one.
 - Each part is in one feature, and each feature has one cost, which isn't negative. The empty tube and the costs add up to the whole diameter.
 
@@ -82,6 +99,7 @@ The proofs stop at those values. None says that a click makes the right change, 
 **Checked as it runs**
 
 - A new part's tag isn't taken. That's checked at every addition, and the proof that tags differ relies on it.
+- Saved own parts, in the catalog or in a concept, have sizes and names that are allowed.
 - A saved design has at most 24 parts and no tag twice, and its layout has a place for each part.
 - An answer that's recorded as an addition's price has the tip's own parts, rules and walls, and more parts. Any other has no more parts than the tip, and a second answer is for the same design as the first.
 
@@ -97,7 +115,10 @@ The proofs stop at those values. None says that a click makes the right change, 
 - The warnings and the notice are shown, and the old text of unreadable work is kept.
 - The page moves to a thinner tip that pricing finds, comes to rest, and then gives every price.
 - The page remembers each tip that it leaves, and compares every diameter, price, saving and cost with those.
-- The chart never falls as the channel widens, if the channel has no rule.
+- The chart never falls as the channel's outside widens, if the channel has no rule, even for one that's made later. Twenty points can each be read and clicked.
+- The form reads what's typed into the right sizes, takes all that's allowed, and says what's allowed of the rest.
+- Deleting asks first, Undo leaves the catalog alone, and the catalog leaves kept concepts alone.
+- No figure for an own part's earlier size stays on the screen. Prices and tips are remembered by design, and a design holds its sizes.
 - Through random sessions with round parts, the sheet's own figures have each part once, at its pin and a wall from the rest.
 - Everything else that the page draws and does, including dragging, Undo, saving and two tabs at once.
 
@@ -117,7 +138,7 @@ The diameter is the smallest *found*, and these figures are measurements, not bo
 
 **Rules that put two parts on one side of the axis can still leave a price far too high.** An Akari LED was priced for 300 small tips with two extra rules each, mostly "opposite". Its first price was over 1 mm too high for 36 of them, at worst by 9.72 mm. After the second search that was so for 2, at worst by 2.64 mm. So wait for "Still searching" to go, and if a price still looks odd, add the part and press *Search longer*.
 
-On a machine with four cores, the second round took 5 to 8 seconds for the larger samples, and 27 for a tip of 23 parts.
+On a machine with four cores, the second round took 5 to 8 seconds for the larger samples, and 27 for a tip of 23 parts. With 12 own channels in the catalog, a tip of 23 own parts had its first prices after 27 seconds, and came to rest after 66. The table is for built-in parts only.
 
 The savings and the chart get the same two searches, and the costs get one. If a channel has to be next to a part or at the rim, a wider one may show a thinner tip, since a narrower one in its place could break that rule.
 
@@ -136,11 +157,11 @@ All of it is in site/src.
 
 | | |
 |-|-|
-| The rules | `geometry`, `catalog`, `design`, `changes`, `layout` (the judge), `concept`, `finds`, `quotes` |
+| The rules | `geometry`, `catalog`, `design`, `changes`, `layout` (the judge), `concept`, `finds`, `quotes`, `drafts`, `chart` |
 | Proofs of what the judge's formulas mean | `meanings`, `points`, `spots`, `angles` |
 | The search | `search`, `springs` and `descent` (those two run as Wasm), `costs` |
 | Samples, figures and words | `presets`, `measures`, `units`, `wording` |
-| The page's state | `studio`, `studies`, `shortlist`, `replacing` |
+| The page's state | `studio`, `studies`, `shortlist`, `own_parts`, `replacing` |
 | What it shows | `app`, and views/ |
 
 Of Stet's own parts, it uses the look, icons, tabs, menus, dialog, tooltips, toasts, shortcuts, extra/undo and extra/data_table. It leaves extra/zoomable, since a drag on the drawing moves a part and the drawing scales itself, and extra/panes, since the three columns have to restack on a narrow screen.
