@@ -48,6 +48,9 @@ view Toolbar() {
 view Sheet(tip: Layout) {
   var today = locale.local_date(Clock.now())
 
+  has_own = tip.proposal.design.parts.any(part => part.model is :own(_))
+  invented = if has_own { "built-in parts" } else { "parts" }
+
   <article class="paper light">
     <header>
       <div>
@@ -77,7 +80,7 @@ view Sheet(tip: Layout) {
       <JetWarnings/>
       <RulesKept tip={tip}/>
       <p class="muted">
-        "Dimensions are in millimeters, from the tube's axis. This is the smallest tip that the search found, and a smaller one may exist. The parts are invented. Not for manufacture."
+        "Dimensions are in millimeters, from the tube's axis. This is the smallest tip that the search found, and a smaller one may exist. The {invented} are invented. Not for manufacture."
       </p>
     </footer>
   </article>

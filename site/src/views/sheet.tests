@@ -135,6 +135,8 @@ test "the sheet and its drawing mark an own part, and give its exact sizes" {
     "Own, Ø 3.11, bore 3.05, liner 0.03", "T1 Thin",
   ]
 
+  expect tab.has_text(css(".paper footer"), "The built-in parts are invented.")
+
   // The frame is 6 mm, so a millimeter is 80 units.
   expect tab.count(css(`#plan .outline[width="24.8"][height="132"][rx="0"]`)) == 1
   expect tab.attribute(css("#plan .part:has(circle[fill='#1b2b36']) circle:first-of-type"), "r")
