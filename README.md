@@ -26,13 +26,28 @@ A concept configurator that packs a camera, lights, jets, steering wires and cha
 - **Every diameter, price and cost is for the sizes that are shown,** never for an earlier size under the same name.
 - **They're saved in the browser,** and shared between tabs. They get the shortlist's notices when they can't be read or saved, and concepts open without them.
 
-Where the ticket was silent:
+Where the ticket was silent, and the owner has since agreed:
 
 - A letter with its accents is one character. Sizes may be typed in full-width figures, and with a comma if the browser's language writes one, as in the other length fields.
 - If another tab changes or deletes an entry while it's being edited, the edit is refused.
 - The chart's points are to scale unless they have to make room, and more than nine go in two or three rows. Own ones are lettered, with a key below, and the word "target" is at the foot.
 - The drawing widens to hold long names, so it's smaller on the sheet.
 - An earlier version of the page can't read a concept or a shortlist that has an own part.
+
+## Flipping the tip
+
+- ***Flip left-right* moves each part to its mirror image,** so X changes sign and Y stays, and WL and WR trade places. *Flip top-bottom* does the same with Y, and WU and WD. Every part keeps its tag, model and size, rectangles stay upright, and text reads normally.
+- **A flip never changes the diameter,** and the same flip twice puts every part back exactly where it was.
+- **It shows at once,** with no "Packing…", and is one step for Undo unless nothing moved. The sheet, its drawing and *Keep* take it, and it outlasts a reload. It's only an arrangement, so *Start from* and *Open* don't ask about it. A later change, or a thinner tip that turns up, may rearrange the parts.
+- **The buttons are disabled** for an empty tube, during "Packing…" and when there's no fit found. They work during "Still searching".
+
+**A question for the owner: should a flip take pins and rules with it?** The ticket moves every part, but the brief says that pinned parts stay put, and an accepted layout keeps every rule. For now those win. A flip that would move a pinned part or break a rule changes nothing, and a notice names the pins and rules that are in its way. So "T1 at the left rim" stops *Flip left-right* but not *Flip top-bottom*, and a pin on the mirror's own line stops nothing. Mirroring the pins and rules too would make a flip a change of design, which *Start from* and *Open* would ask about.
+
+Where this ticket was silent:
+
+- WL and WR, or WU and WD, trade places even if their rules have been dropped. Their pins and rules stay with their tags, so "L1 next to WL" can stop a flip.
+- The prices and costs are worked out again from the flipped tip, as they are after a reload, so the costs may be shared out differently. *Search longer* goes on, and a drag is abandoned.
+- A flip in another tab clears this tab's Undo, as other work there does.
 
 ## Using it
 
