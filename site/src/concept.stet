@@ -1,6 +1,7 @@
 // A concept is the document that a planner works on.
 import json { Json }
 import ./design { Design }
+import ./flips { Flip, flipped }
 import ./geometry { Length }
 import ./layout { Proposal }
 import ./presets { Preset }
@@ -87,6 +88,24 @@ pub fn Concept.receive(edit self, found: Proposal) {
   }
 
   (@proposal, @is_draft) = (found, false)
+}
+
+// Takes an accepted tip's mirror image, unless the judge refuses that.
+pub fn Concept.flip(edit self, way: Flip) {
+  // The diameter stays, there's nothing to search for, and there's no new work to lose.
+  claim @verdict() == old @verdict()
+  claim @title == old @title and @target == old @target and @design == old @design
+
+  spec image = flipped(old @proposal, way)
+  claim if old @verdict() is :fits(_) and image.is_sound() {
+    @proposal == image
+  } else {
+    self == old self
+  }
+
+  if @verdict() is :fits(_) and layout.accept(flipped(@proposal, way)) is some(tip) {
+    @proposal = tip.proposal
+  }
 }
 
 // There's no case for "impossible", since a search can't show that.

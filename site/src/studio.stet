@@ -9,6 +9,7 @@ import ./catalog { Model }
 import ./changes { Change, changed }
 import ./concept { Concept }
 import ./design { Design, Part }
+import ./flips { Flip }
 import ./geometry { Length, Point }
 import ./layout { Layout, Proposal, accept }
 import ./quotes { Quotes }
@@ -36,6 +37,7 @@ pub live verdict = @current.verdict()
 pub live accepted = if @verdict is :fits(_) { accept(@proposal) } else { none }
 pub live can_undo = @history.can_undo()
 pub live can_redo = @history.can_redo()
+pub live can_flip = @accepted is not none and not @chosen.parts.is_empty()
 pub live selected = if @selected_tag is some(tag) { @chosen.part(tag) } else { none }
 
 pub fn select(tag: Text?) { @selected_tag = tag }
@@ -76,6 +78,16 @@ pub fn continue_from(draft: Proposal) {
   take_step(Concept { ..@current, design: draft.design, proposal: draft, is_draft: true })
 }
 
+// This is a step for Undo too, but doesn't go through `save`. That would take any thinner tip that
+// pricing has just found, in place of the mirror image.
+pub fn flip(way: Flip) {
+  var next = copy @current
+  next.flip(way)
+  if next == @current { return }
+  @history.record(@current)
+  write(next)
+}
+
 // Puts another concept in this one's place. A claim in app.stet says when that may be done.
 pub fn open(other: Concept) { take_step(other) }
 
@@ -103,6 +115,10 @@ fn save(take next: Concept) {
   // A freed tag is used again, and the next part to have it shouldn't arrive selected.
   if @selected_tag is some(tag) and next.design.part(tag) is none { @selected_tag = none }
   if next.design != @chosen or next.proposal != @proposal { search_longer.stop() }
+  write(next)
+}
+
+fn write(next: Concept) {
   @last_saved = next
   @store.set(next)
 }

@@ -3,6 +3,7 @@ import widgets/tabs
 import ../studio
 import ./comparison { KeepButton }
 import ./costs_panel { CostsPanel }
+import ./flip_buttons { FlipButtons }
 import ./inspector { Inspector }
 import ./jet_warnings { JetWarnings }
 import ./limits_panel { LimitsPanel }
@@ -24,6 +25,7 @@ pub view Workbench() {
         <div class="actions"><SearchLonger/><KeepButton/></div>
       </header>
       <Stage/>
+      <FlipButtons/>
       <Inspector/>
     </section>
     <aside class="findings" aria-label="Findings">

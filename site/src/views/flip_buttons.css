@@ -1,0 +1,1 @@
+.flips { --gap: 0.4rem; justify-content: center }

@@ -1,0 +1,17 @@
+// The buttons under the drawing that mirror the tip.
+import icons { Icon }
+import ../flips { Flip }
+import ../studio
+
+pub view FlipButtons() {
+  <div class="row flips">
+    for way in Flip.all {
+      <button disabled={not studio.can_flip} on.click={studio.flip(way)}>
+        <Icon
+          name={if way == :left_right { icons.flip_horizontal_2 } else { icons.flip_vertical_2 }}
+        />
+        {way.title}
+      </button>
+    }
+  </div>
+}
