@@ -9,12 +9,12 @@ import ./catalog { Model }
 import ./changes { Change, changed }
 import ./concept { Concept }
 import ./design { Design, Part }
-import ./flips { Flip }
+import ./flips { Flip, flipped }
 import ./geometry { Length, Point }
 import ./layout { Layout, Proposal, accept }
 import ./quotes { Quotes }
 import ./search { long_tries, search, usual_tries }
-import ./wording { progress_text }
+import ./wording { progress_text, unflipped_text }
 
 live store = storage.slot("concept", Concept(:gastroscope), on.outside_change: follow_other_tab())
 
@@ -81,6 +81,11 @@ pub fn continue_from(draft: Proposal) {
 // This is a step for Undo too, but doesn't go through `save`. That would take any thinner tip that
 // pricing has just found, in place of the mirror image.
 pub fn flip(way: Flip) {
+  if unflipped_text(flipped(@proposal, way).faults()) is some(text) {
+    toasts.show(text, kind: :warning, duration: 10s)
+    return
+  }
+
   var next = copy @current
   next.flip(way)
   if next == @current { return }

@@ -101,6 +101,13 @@ pub fn fault_text(fault: Fault) -> Text {
   }
 }
 
+// The notice for a flip whose mirror image has these faults, if it has any.
+pub fn unflipped_text(faults: [Fault]) -> Text? {
+  if faults.is_empty() { return none }
+  missed = faults.map(fault => fault_text(fault)).join(", ")
+  "Not flipped, since a flip leaves pins and rules as they are. Release or drop these first: {missed}."
+}
+
 pub table SavedWork | words: Str {
   concept           | "the open concept"
   shortlist         | "the shortlist"

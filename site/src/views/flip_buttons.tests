@@ -1,7 +1,7 @@
 import test_tabs { BrowserTab, css, open_tab }
 import ../helpers {
   choose, come_to_rest, drawn_at, drawn_tags, finish_search, headline, is_still_searching, make,
-  open_page, open_with, start_from,
+  open_page, open_with, pin, start_from,
 }
 
 with test_tabs
@@ -190,4 +190,47 @@ test "a flip works by keyboard, which keeps its focus, and by touch on a phone" 
     expect 0.0 <= box.x and box.x + box.width <= 360.0
     expect stage.y + stage.height <= box.y and box.y + box.height <= 740.0
   }
+}
+
+// The flip leaves the saved work as it was, and the one notice names what's in its way.
+fn expect_refusal(tab: BrowserTab, button: Str, names: Str) {
+  saved = tab.stored(:local, "concept")
+  expect tab.count(css(".toast")) == 0
+  tab.click(button)
+  expect tab.stored(:local, "concept") == saved
+  expect tab.is_visible(
+    "Not flipped, since a flip leaves pins and rules as they are. Release or drop these first: {names}."
+  )
+}
+
+test "a flip never moves a pinned part, and names the pins that are in its way" {
+  tab = open_with(["Suction", "Forward water"])
+  pin(tab, "S1 Suction", "0", "1")
+  pin(tab, "S2 Forward water", "1", "-1")
+  expect_refusal(tab, "Flip top-bottom", "S1 at its pin, S2 at its pin")
+
+  // The refusal was no step, so this takes back the last field.
+  tab.click("Undo")
+  expect tab.value("Y") != "-1.00"
+  tab.click("Redo")
+
+  // The pin that's left is on the mirror's line.
+  tab.press_in("S2 Forward water", "enter")
+  finish_search()
+  expect_tip(tab, "4.60", ["S1 0.000, 1.000", "S2 0.670, -0.670"])
+  tab.click("Flip left-right")
+  expect_tip(tab, "4.60", ["S1 0.000, 1.000", "S2 -0.670, -0.670"])
+  expect tab.count(css(".pin")) == 1
+}
+
+test "a rule for one rim stops only the flip that would break it" {
+  tab = open_with(["2.8 mm channel", "Suction", "Forward water"])
+  tab.click("Rules")
+  tab.type("Part", "T1")
+  tab.type("Where it goes", "left")
+  choose(tab, "Add rule")
+  (diameter, before) = (headline(tab), centers(tab))
+  tab.click("Flip top-bottom")
+  expect headline(tab) == diameter and centers(tab) != before
+  expect_refusal(tab, "Flip left-right", "T1 at the left rim")
 }
