@@ -20,7 +20,7 @@ live store = storage.slot("concept", Concept(:gastroscope), on.outside_change: f
 
 var history = History<Concept>.new(max_steps: 200)
 
-// The concept as this tab last saved it.
+// The concept as this tab last saved it, with any answers that have come since.
 var last_saved: Concept? = none
 
 var selected_tag: Text? = none
@@ -131,12 +131,25 @@ fn write(next: Concept) {
 // Undo mustn't erase another tab's work. But that tab also searches whatever this one saves, and
 // its answer is no reason to forget anything.
 fn follow_other_tab() {
+  note_answer(@proposal)
   own = @last_saved else return
-  if (own.title, own.target, own.design) != (@title, @target, @chosen) { @history.clear() }
+
+  // No answer replaces a tip that's as thin, so only a planner can have rearranged this one.
+  is_rearranged = own.verdict() == @verdict and @verdict is :fits(_) and own.proposal != @proposal
+  if is_rearranged or (own.title, own.target, own.design) != (@title, @target, @chosen) {
+    @history.clear()
+  }
 }
 
 // Offers the concept a search's answer. That's no step for Undo, and stops no other search.
-pub fn receive(found: Proposal) { @store.change(it => it.receive(found)) }
+pub fn receive(found: Proposal) {
+  @store.change(it => it.receive(found))
+  note_answer(found)
+}
+
+fn note_answer(found: Proposal) {
+  if edit @last_saved is some(own) { own.receive(found) }
+}
 
 pub fn record_quote(tip: Layout, change: Change, found: Proposal, models: [Model]) {
   @quotes.record(tip, change, found, models)

@@ -1,7 +1,7 @@
 import test_tabs { BrowserTab, css }
 import ../helpers {
   choose, diameter, drawn_at, drawn_tags, finish_search, finish_prices, headline, open_loose_tip,
-  open_with,
+  open_page, open_with,
 }
 
 // These tests need Chromium, which can be slow to start.
@@ -122,4 +122,17 @@ test "an Undo during a press is drawn at once" {
   hold(tab, "C1 Hitomi 4K")
   tab.press("ctrl+z")
   expect drawn_tags(tab).size == 11
+}
+
+test "a flip during a drag is drawn at once, and abandons the drag" {
+  set_time_limit(120s)
+  tab = open_page()
+  tab.set_reduced_motion(true)
+  hold(tab, "C1 Hitomi HD")
+  tab.point_at(css("#stage"), 150.0, 0.0)
+  expect tab.count(css(".pin")) == 1
+  tab.press_in("Flip left-right", "enter")
+  expect drawn_at(tab, "T1 2.8 mm channel") == "translate(-68.3 -69.81)"
+  tab.pointer_up()
+  expect headline(tab) == "Ø 6.65 mm" and tab.count(css(".pin")) == 0
 }

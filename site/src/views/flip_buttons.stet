@@ -2,11 +2,12 @@
 import icons { Icon }
 import ../flips { Flip }
 import ../studio
+import ./dragging
 
 pub view FlipButtons() {
   <div class="row flips">
     for way in Flip.all {
-      <button disabled={not studio.can_flip} on.click={studio.flip(way)}>
+      <button disabled={not studio.can_flip} on.click={flip(way)}>
         <Icon
           name={if way == :left_right { icons.flip_horizontal_2 } else { icons.flip_vertical_2 }}
         />
@@ -14,4 +15,10 @@ pub view FlipButtons() {
       </button>
     }
   </div>
+}
+
+// A drag would go on showing the arrangement that it began with.
+fn flip(way: Flip) {
+  dragging.cancel()
+  studio.flip(way)
 }

@@ -1,7 +1,7 @@
-import test_tabs { BrowserTab, css, open_tab }
+import test_tabs { BrowserTab, css, open_tab, wait }
 import ../helpers {
   choose, come_to_rest, drawn_at, drawn_tags, finish_search, headline, is_still_searching, make,
-  open_page, open_with, pin, start_from,
+  diameter, finish_prices, open_loose_tip, open_page, open_with, pin, start_from,
 }
 
 with test_tabs
@@ -21,8 +21,8 @@ fn centers(tab: BrowserTab) -> List<Text> {
   rows
 }
 
-fn expect_tip(tab: BrowserTab, diameter: Str, places: [Str]) {
-  expect headline(tab) == "Ø {diameter} mm"
+fn expect_tip(tab: BrowserTab, figure: Str, places: [Str]) {
+  expect headline(tab) == "Ø {figure} mm"
   shown = centers(tab)
   for place in places { expect shown.has(place) }
 }
@@ -229,8 +229,57 @@ test "a rule for one rim stops only the flip that would break it" {
   tab.type("Part", "T1")
   tab.type("Where it goes", "left")
   choose(tab, "Add rule")
-  (diameter, before) = (headline(tab), centers(tab))
+  (width, before) = (diameter(tab), centers(tab))
   tab.click("Flip top-bottom")
-  expect headline(tab) == diameter and centers(tab) != before
+  expect diameter(tab) == width and centers(tab) != before
   expect_refusal(tab, "Flip left-right", "T1 at the left rim")
+}
+
+test "a flip keeps the diameter even if pricing has found a thinner tip, which still arrives" {
+  set_time_limit(240s)
+  tab = open_loose_tip()
+
+  // Pricing has the thinner tip by now, and hands it over at 190 ms.
+  wait(185ms)
+  first = centers(tab)
+  tab.click("Flip left-right")
+  expect diameter(tab) == 9190 and centers(tab) != first
+  tab.click("Flip left-right")
+  expect diameter(tab) == 9190 and centers(tab) == first
+  tab.click("Flip top-bottom")
+  finish_search()
+  expect diameter(tab) <= 8880
+}
+
+test "Search longer goes on through a flip, and doesn't take it back for a tie" {
+  tab = open_with(["2.8 mm channel", "Suction"])
+  first = centers(tab)
+  tab.click("Search longer")
+  tab.click("Flip left-right")
+  image = centers(tab)
+  finish_search()
+  expect tab.is_visible("No thinner tip found this time.")
+  expect image != first and centers(tab) == image
+}
+
+test "two tabs share a flip, and neither can undo the other's" {
+  first = open_with(["2.8 mm channel"])
+
+  // The tip that's flipped comes from either tab's search, or from this one's alone.
+  is_second_late = each(false, true)
+  first.click("Add Suction")
+  if is_second_late { finish_search() }
+  second = open_tab("/")
+  finish_search()
+  before = centers(first)
+  expect not first.is_disabled("Undo")
+  second.click("Flip left-right")
+  finish_prices(first)
+  expect centers(first) == centers(second) and centers(first) != before
+  expect first.is_disabled("Undo") and not second.is_disabled("Undo")
+
+  first.click("Flip left-right")
+  come_to_rest(second)
+  expect centers(second) == before
+  expect second.is_disabled("Undo") and not first.is_disabled("Undo")
 }
