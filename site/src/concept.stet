@@ -90,22 +90,32 @@ pub fn Concept.receive(edit self, found: Proposal) {
   (@proposal, @is_draft) = (found, false)
 }
 
-// Takes an accepted tip's mirror image, unless the judge refuses that.
-pub fn Concept.flip(edit self, way: Flip) {
+// The concept with its tip's mirror image, if the judge accepts both.
+pub fn Concept.after_flip(self, way: Flip) -> Concept {
   // The diameter stays, there's nothing to search for, and there's no new work to lose.
-  claim @verdict() == old @verdict()
-  claim @title == old @title and @target == old @target and @design == old @design
+  claim result.verdict() == @verdict()
+  claim result.title == @title and result.target == @target and result.design == @design
 
-  spec image = flipped(old @proposal, way)
-  claim if old @verdict() is :fits(_) and image.is_sound() {
-    @proposal == image
+  // A pinned part stays put.
+  claim every index, part in @proposal.design.parts {
+    part.pin is none or result.proposal.centers[index] == @proposal.centers[index]
+  }
+
+  claim if @verdict() is :fits(_) and flipped(@proposal, way).is_sound() {
+    result.proposal == flipped(@proposal, way)
   } else {
-    self == old self
+    result == self
   }
 
-  if @verdict() is :fits(_) and layout.accept(flipped(@proposal, way)) is some(tip) {
-    @proposal = tip.proposal
-  }
+  if @verdict() is not :fits(_) { return self }
+  Concept { ..self, proposal: layout.accept(flipped(@proposal, way))?.proposal else @proposal }
+}
+
+// Whether or not the first is refused, the same flip twice leaves the concept exactly as it was.
+pub proof fn flipping_twice(concept: Concept, way: Flip) {
+  claim concept.after_flip(way).after_flip(way) == concept
+
+  flips.flips_back(concept.proposal, way)
 }
 
 // There's no case for "impossible", since a search can't show that.

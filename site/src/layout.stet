@@ -33,7 +33,7 @@ pub spec fn Proposal.is_sound(self) -> Bool {
   @has_sound_walls() and @has_sound_places() and every rule in @design.rules { @keeps(rule) }
 }
 
-spec fn Proposal.has_sound_walls(self) -> Bool {
+pub spec fn Proposal.has_sound_walls(self) -> Bool {
   every later in 0..@centers.size {
     every earlier in 0..later { @has_wall(earlier, later) }
   }
@@ -193,7 +193,7 @@ fn Proposal.has_wall(self, a: Size, b: Size) -> Bool {
   are_apart(@outline(a), @outline(b), @design.limits.wall)
 }
 
-fn Proposal.has_outer_wall(self, index: Size) -> Bool {
+pub fn Proposal.has_outer_wall(self, index: Size) -> Bool {
   require index < @centers.size
 
   @outline(index).is_inside(@inner_radius())

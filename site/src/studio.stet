@@ -86,8 +86,7 @@ pub fn flip(way: Flip) {
     return
   }
 
-  var next = copy @current
-  next.flip(way)
+  next = @current.after_flip(way)
   if next == @current { return }
   @history.record(@current)
   write(next)
