@@ -8,8 +8,9 @@ pub view FlipButtons() {
   <div class="row flips">
     for way in Flip.all {
       <button disabled={not studio.can_flip} on.click={flip(way)}>
+        // These icons are named for the mirror's line.
         <Icon
-          name={if way == :left_right { icons.flip_horizontal_2 } else { icons.flip_vertical_2 }}
+          name={if way == :left_right { icons.flip_vertical_2 } else { icons.flip_horizontal_2 }}
         />
         {way.title}
       </button>

@@ -283,3 +283,11 @@ test "two tabs share a flip, and neither can undo the other's" {
   expect centers(second) == before
   expect second.is_disabled("Undo") and not first.is_disabled("Undo")
 }
+
+test "the buttons leave room for the inspector in a low window" {
+  set_time_limit(120s)
+  tab = open_with([])
+  tab.resize(1280, 620)
+  inspector = tab.bounding_box(css("#inspector"))
+  expect inspector.y + inspector.height <= 620.0
+}

@@ -21,6 +21,11 @@ aside { position: relative; min-width: 0; padding: 0.75rem 1rem 1.5rem; overflow
 .bench :global(.readout) { display: grid; justify-items: start; min-width: 0 }
 .actions { display: flex; flex-wrap: wrap; justify-content: end; gap: 0.4rem }
 
+/* In a low window, the drawing makes room for the flips and the inspector. */
+@media (width >= 78rem) {
+  .bench :global(.stage) { min-height: 19.5rem }
+}
+
 @media (width < 87rem) {
   .workbench { grid-template-columns: 18.5rem minmax(0, 1fr) 20rem }
 }
