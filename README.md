@@ -46,7 +46,7 @@ Where the ticket was silent, and the owner has since agreed:
 Where this ticket was silent:
 
 - WL and WR, or WU and WD, trade places even if their rules have been dropped. Their pins and rules stay with their tags, so "L1 next to WL" can stop a flip.
-- The prices and costs are worked out again from the flipped tip, as they are after a reload, so the costs may be shared out differently. *Search longer* goes on, and a drag is abandoned.
+- The prices and costs are worked out again from the flipped tip, as they are after a reload, so the costs may be shared out differently. That took 1 to 2 seconds for the samples, and 5 for a tip of 24 parts. *Search longer* goes on, and a drag is abandoned.
 - A flip in another tab clears this tab's Undo, as other work there does.
 
 ## Using it
@@ -81,6 +81,13 @@ A search in floating point proposes layouts, and a small judge in whole micromet
 - A swap changes only that part's model, and a change to the rules or the walls changes only those.
 - An edit gives its new name and sizes to exactly the parts that had the old entry's family, name and sizes. Tags, pins and rules stay.
 - The jets that are listed for a warning are exactly those that have no next-to rule with any camera.
+
+**Proved of a flip**
+
+- In a mirror image, each part's X or Y has changed sign and the other hasn't, except that the flip's two wires have each other's places.
+- A concept takes its mirror image exactly when the judge accepts both, and otherwise stays as it was. Its diameter, name, target, parts, pins, rules and walls never change, and a pinned part never moves.
+- The same flip twice leaves a concept exactly as it was.
+- A mirror image keeps every wall, if the two wires that trade places are of one model. So only a pin or a rule can be in its way.
 
 **Proved of own parts and the chart**
 
@@ -134,6 +141,7 @@ The proofs stop at those values. None says that a click makes the right change, 
 - The form reads what's typed into the right sizes, takes all that's allowed, and says what's allowed of the rest.
 - Deleting asks first, Undo leaves the catalog alone, and the catalog leaves kept concepts alone.
 - No figure for an own part's earlier size stays on the screen. Prices and tips are remembered by design, and a design holds its sizes.
+- A tip with no pins and only the rules that its parts bring flips either way, and its thinnest wall stays as thick. The buttons make the right flip, even if pricing has just found a thinner tip, and a refusal names what's in the way.
 - Through random sessions with round parts, the sheet's own figures have each part once, at its pin and a wall from the rest.
 - Everything else that the page draws and does, including dragging, Undo, saving and two tabs at once.
 
@@ -172,7 +180,7 @@ All of it is in site/src.
 
 | | |
 |-|-|
-| The rules | `geometry`, `catalog`, `design`, `changes`, `layout` (the judge), `concept`, `finds`, `quotes`, `drafts`, `chart` |
+| The rules | `geometry`, `catalog`, `design`, `changes`, `layout` (the judge), `flips`, `concept`, `finds`, `quotes`, `drafts`, `chart` |
 | Proofs of what the judge's formulas mean | `meanings`, `points`, `spots`, `angles` |
 | The search | `search`, `springs` and `descent` (those two run as Wasm), `costs` |
 | Samples, figures and words | `presets`, `measures`, `units`, `wording` |
