@@ -85,7 +85,7 @@ A search in floating point proposes layouts, and a small judge in whole micromet
 **Proved of a flip**
 
 - In a mirror image, each part's X or Y has changed sign and the other hasn't, except that the flip's two wires have each other's places.
-- A concept takes its mirror image exactly when the judge accepts both, and otherwise stays as it was. Its diameter, name, target, parts, pins, rules and walls never change, and a pinned part never moves.
+- A concept takes its mirror image exactly when it has a diameter and the judge accepts that image, and otherwise stays as it was. Its diameter, name, target, parts, pins, rules and walls never change, and a pinned part never moves.
 - The same flip twice leaves a concept exactly as it was.
 - A mirror image keeps every wall, if the two wires that trade places are of one model. So only a pin or a rule can be in its way.
 

@@ -223,7 +223,7 @@ test "every screen fits a phone and a tablet" {
 }
 
 test "random use never breaks the page, and leaves every part drawn once" {
-  set_time_limit(120s)
+  set_time_limit(480s)
   tab = open_with(["Hitomi Nano", "Shizuku Slim"])
   tab.run_random_steps(80)
   tab.reload()

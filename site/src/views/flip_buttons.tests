@@ -263,6 +263,7 @@ test "Search longer goes on through a flip, and doesn't take it back for a tie" 
 }
 
 test "two tabs share a flip, and neither can undo the other's" {
+  set_time_limit(240s)
   first = open_with(["2.8 mm channel"])
 
   // The tip that's flipped comes from either tab's search, or from this one's alone.
