@@ -61,69 +61,69 @@ Where this ticket was silent:
 
 ## The rules that it keeps
 
-A search in floating point proposes layouts, and a small judge in whole micrometers accepts or refuses each one. Saved layouts are judged again when they're loaded.
+A search proposes layouts, and a small judge accepts or refuses each one, measuring in whole micrometers. Saved layouts are judged again when they're loaded.
+
+**The proofs cover the calculations, and not the page round them.** None says that a click or a key makes the right change, that the screen shows the right figure, that work is saved, or that the search ends, never panics or finds anything. Those are only tested, and REVIEWS.md lists the known bugs.
 
 **Proved of a layout**
 
-- In an accepted layout, no point of one part is closer than the minimum wall to any point of another, and none is in the outer wall. Points are on a grid of micrometers, and each part has its model's size. For an own part, that's the size that the concept carries.
-- In an accepted layout, every pinned part is exactly at its pin.
-- A layout lists every part of its design exactly once, and no two parts share a tag.
-- The judge accepts a proposal exactly when it passes the checks of its walls, its pins and every rule.
-- A rule that passes means what's said under "Where the brief was silent". One that's met in that sense passes, even at its limit, unless that's by an angle over 4.999°, or a distance that no point of the grid is within. The proofs give 5° and 4.999° by their cosines, and those two numbers are only tested.
-- The figures that are worked out for a missed rule are never all within its limits, even when they're rounded as the page rounds them.
-- The thinnest wall that's worked out for the sheet is the thinnest, and in an accepted layout it's no less than the minimum.
+- In an accepted layout, no two parts are closer than the minimum wall, and none is in the outer wall. Each part has its model's size. For an own part, that's the size that the concept carries.
+- In an accepted layout, every pinned part is exactly at its pin, and every rule is met.
+- A layout has every chosen part exactly once. That no two share a tag is checked at every addition.
+- The judge accepts every layout that passes its checks of the walls, the pins and the rules.
+- Next to, opposite and at the rim mean what's said under "Where the brief was silent". A rule that's just met passes, unless it's within 0.001° of its limit, or so near a distance's limit that whole micrometers can't show it. That the angle in the proofs is 5° is only tested.
+- A missed rule's figures show the miss, even once they're rounded.
+- The sheet's thinnest wall is the thinnest, and is no less than the minimum.
 
 **Proved of a change**
 
-- A pin lands where it's put, and a release frees it. No change, including a removal, alters a pin that it isn't about.
-- An addition brings one loose part of its model, or two wires, unless there's no room among the 24 or that pair is already there. The other parts and rules stay, and each new rule names a new part.
-- A removal takes just that part or pair, and the rules that name it. What's left of an accepted layout is accepted, in the same tube.
+- A pin lands where it's put, and a release frees it. No change alters any other pin.
+- An addition brings one loose part, or a pair of wires, unless that would make more than 24 parts or the pair is already there. The other parts and rules stay, and each new rule names a new part.
+- A removal takes just that part or pair, and the rules that name it. The rest still fit in the same tube.
 - A swap changes only that part's model, and a change to the rules or the walls changes only those.
-- An edit gives its new name and sizes to exactly the parts that had the old entry's family, name and sizes. Tags, pins and rules stay.
-- The jets that are listed for a warning are exactly those that have no next-to rule with any camera.
+- Editing an own part changes exactly the parts that had its old family, name and sizes. Tags, pins and rules stay.
+- A jet gets a warning exactly when it has no next-to rule with any camera.
 
 **Proved of a flip**
 
-- In a mirror image, each part's X or Y has changed sign and the other hasn't, except that the flip's two wires have each other's places.
-- A concept takes its mirror image exactly when it has a diameter and the judge accepts that image, and otherwise stays as it was. Its diameter, name, target, parts, pins, rules and walls never change, and a pinned part never moves.
-- The same flip twice leaves a concept exactly as it was.
-- A mirror image keeps every wall, if the two wires that trade places are of one model. So only a pin or a rule can be in its way.
+- A flip changes the sign of each part's X, or of its Y, and the two wires that change sides trade places.
+- It's made exactly when the tip fits and the judge accepts its mirror image. Otherwise nothing changes.
+- It never changes the diameter, name, target, parts, pins, rules or walls, and never moves a pinned part.
+- The same flip twice leaves a concept exactly as it was, if no thinner tip arrives in between.
+- Only a pin or a rule can stop a flip, given that the two wires of a pair are alike.
 
 **Proved of own parts and the chart**
 
-- The catalog has at most 12 own parts, and no two of its names are the same, by Stet's comparison of names. An entry that's new or edited is refused only for those reasons, or because the edited one has gone. A refusal leaves the catalog as it was, and an edit or a deletion touches no other entry.
-- An own part is never a steering wire, its diameter, sides, bore and liner are within their limits, and its corner is at most half its shorter side. A channel is as wide as its bore and two liners.
-- The models that are listed for a swap or for the chart are exactly the catalog's in that family, and the part's own.
-- Of the chart's points that fit the target, the one that's picked has the widest bore, and then the thinnest tip.
-- The places that are worked out for one row of the chart are a column's width apart, and inside the chart.
+- The catalog has at most 12 own parts, and no two of its names are the same, ignoring case. A part whose name and sizes are allowed is refused only for those reasons, or because the entry that's being edited has gone.
+- A refusal leaves the catalog as it was, and an edit or a deletion touches no other entry.
+- An own part is never a steering wire, and its sizes are within their limits. A channel is as wide as its bore and two liners.
+- A swap and the chart offer exactly the catalog's models in that family, and the part's present one.
+- Of the chart's points that fit the target, "the widest" has the widest bore, with a tie to the thinner tip.
+- The columns in one row of the chart don't overlap, or leave the chart.
 
 **Proved of Start from and Open**
 
-- A concept counts as kept only if its name, target, walls, parts, pins and rules are all in one kept concept or sample. One that differs from a kept concept only in its arrangement does count.
-- No handler opens a concept except through the one function that asks. That it asks at the right times and obeys the answer is only tested, and so is that having fewer parts or rules is work too.
+- A concept counts as kept only if its name, target, walls, parts, pins and rules are all in one kept concept or sample. Its arrangement doesn't matter. That a removed part or rule counts as unkept work is only tested.
+- The code that opens a concept is called only by the code that asks about unkept work. That it asks at the right times and obeys the answer is only tested. Undo, Redo and another tab replace the concept without asking.
 
-**Proved of verdicts, prices and costs**
+**Proved of diameters, prices and costs**
 
-- Once the search for exactly the chosen design has answered, the verdict is its diameter if the judge accepts it, and no fit found if not. Until then it's neither. Working out a verdict never panics.
+- A diameter is given only for an accepted layout of exactly the chosen design, and no fit found only once its search has answered with a layout that's refused. Working out which to say never panics.
 - A search's diameter is a whole hundredth of a millimeter.
-- A search's answer replaces an accepted tip exactly when it's a thinner accepted layout of the same design, and it never changes the design.
-- A price, whether a diameter or no fit found, is given only once an answer has been recorded for that change to that tip. It's then the better of that answer and what was remembered of the same design, from any tip.
-- Recording an answer never makes a quote for that tip wider, or takes away its fit. It withdraws the quotes only if the tip itself has been beaten.
-- Each quoted diameter is that of an accepted layout, which is held for the click.
-- An addition is never quoted a diameter below the tip's own, so its price isn't negative.
-- Each tip that's priced with one more feature yields an accepted layout of the chosen design that's no wider. Those are remembered until a reload, and no price is given for a tip that's wider than one of them.
-- A tip that's found for one channel is remembered for each of the given channels that's no wider outside, and that the judge accepts in its place. The same is done with this tip's earlier finds when it's given a new list.
-- A remembered tip gives way only to one that's no wider. Once an answer has been compared with what's remembered, it's no wider than that design's remembered tip, and isn't a miss if there is one.
-- Each part is in one feature, and each feature has one cost, which isn't negative. The empty tube and the costs add up to the whole diameter.
-
-The proofs stop at those values. None says that a click makes the right change, that a view shows what it's given, or that the search ends, never panics or finds anything.
+- A search's answer replaces a tip that fits exactly when it's a thinner accepted layout of the same design. It never changes the design.
+- A price, or its "no fit found", is given only once a search has answered. It's the better of that answer and what's remembered of the same design.
+- Each quoted diameter is that of an accepted layout, which is held for the click. That this layout has just the change that's offered is only tested.
+- A further search never makes a quoted diameter wider, or takes away its fit. It withdraws the prices only if it has found a thinner tip for the chosen parts.
+- An addition's price is never negative. If the parts fit in a thinner tip with one more feature, that tip is remembered for the chosen parts too, and no price is given for the wider one.
+- A tip that's found for one channel is remembered for each channel that's no wider outside, if the judge accepts it in that place. That this is done for every channel on the chart is only tested.
+- A design's remembered tip never gets wider or is forgotten as more are found. An answer that's compared with it comes out no wider, and never as no fit found.
+- Each part is in one feature, and each feature has one cost, which isn't negative. The costs and the "Outer wall" row add up to the whole diameter. That this row is the empty tube's diameter, and that each feature gets its right share, are only tested.
 
 **Checked as it runs**
 
-- A new part's tag isn't taken. That's checked at every addition, and the proof that tags differ relies on it.
 - Saved own parts, in the catalog or in a concept, have sizes and names that are allowed.
 - A saved design has at most 24 parts and no tag twice, and its layout has a place for each part.
-- An answer that's recorded as an addition's price has the tip's own parts, rules and walls, and more parts. Any other has no more parts than the tip, and a second answer is for the same design as the first.
+- The layout behind an addition's price has the tip's parts, rules and walls, and more parts. That behind a swap or a saving has no more parts than the tip. A price's second search is for the same design as its first.
 
 **Only tested**
 
@@ -132,7 +132,7 @@ The proofs stop at those values. None says that a click makes the right change, 
 - The judge refuses a wall only if it's really too thin.
 - A reading's words have the right figures, and a rule that's met reads as met.
 - A jet, a second light and a pair of wires bring the right rules.
-- Each cost is the right one, and a click takes the layout that was quoted.
+- A click takes the layout that was quoted.
 - The second round starts after the first, covers every price and holds up no change, and "Still searching" shows until it's over.
 - The warnings and the notice are shown, and the old text of unreadable work is kept.
 - The page moves to a thinner tip that pricing finds, comes to rest, and then gives every price.
@@ -141,7 +141,7 @@ The proofs stop at those values. None says that a click makes the right change, 
 - The form reads what's typed into the right sizes, takes all that's allowed, and says what's allowed of the rest.
 - Deleting asks first, Undo leaves the catalog alone, and the catalog leaves kept concepts alone.
 - No figure for an own part's earlier size stays on the screen. Prices and tips are remembered by design, and a design holds its sizes.
-- A tip with no pins and only the rules that its parts bring flips either way, and its thinnest wall stays as thick. The buttons make the right flip, even if pricing has just found a thinner tip, and a refusal names what's in the way.
+- A tip with no pins, and no rule added or dropped, flips either way, and its thinnest wall stays as thick. Dropping one wire's rule can stop a flip. The buttons make the right flip, even if pricing has just found a thinner tip, and a refusal names what's in the way.
 - Through random sessions with round parts, the sheet's own figures have each part once, at its pin and a wall from the rest.
 - Everything else that the page draws and does, including dragging, Undo, saving and two tabs at once.
 
