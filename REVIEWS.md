@@ -42,3 +42,38 @@ README.md allows each of these, but each could hurt a planner.
 - **Should a thinner tip, or *Open*, keep the side?** Add a Hotaru Bright to Two-channel therapeutic, and at once flip left-right and press *Keep*. That's 9.19, with T1 at the lower right. It comes to rest at 8.82 with T1 at the upper right, and the next Undo seems to do nothing. *Open* on the card gives the 8.82 too, so a kept arrangement isn't always the one that reaches the sheet.
 - **Should the button say "Kept" when the browser has refused to save?** It does, though a notice says that the changes couldn't be saved, and *Start from* still asks.
 - **Is a price that's far too high acceptable?** README.md measured up to 2.64 mm with awkward "opposite" rules, and the page gives no sign of which price it is. It's rare: on about 150 small tips with extra rules, no Akari LED's price came down by more than 0.2 mm on further searching.
+
+## 2027-01-08, of 25ad835
+
+A second look at the same code, in places that the review above left. Two more bugs were found, both to do with taking something back. No accepted layout was seen to be wrong. The four bugs above weren't tried again.
+
+### What was tried
+
+The built page was driven in Chromium, with real workers, keys and mouse, and simulated touch.
+
+- Leaving a half-typed field by Tab, Escape, Ctrl+Z, another part or a button, and typing while a thinner tip arrives. Ctrl+Z after nine kinds of change, and behind a dialog.
+- The five samples with their walls and slack at the limits. 57 runs of a sample with up to three drawn rules: *Search longer* gained at most 0.01 mm on a tip at rest, and no running total of the costs was 0.1 mm above a longer search of the same parts.
+- 30 chart points and savings against their clicks, on two tips with a pin.
+- Real PDFs of the five samples and of 24 parts, dark mode, and sorting the sheet's table. This machine has no Japanese font, so Japanese names weren't seen as they'd print.
+- Drags in six window sizes from 320 px wide, off the drawing, and with 24 parts. A session of over 250 changes didn't slow down.
+- Going offline, no workers, blocked storage, Back after another tab's work, a reload straight after a change, and putting back eight discards.
+- Work saved by the version before own parts, and that version left open in another tab. Nothing was lost.
+
+### Bugs, worst first
+
+1. **A replaced concept is lost after 200 steps, though *Replace* says that Undo can bring it back.**
+   - *Input:* Add Suction to the Routine gastroscope. Start from the Slim bronchoscope, and answer *Replace*. Click T1, and move it to and fro with 200 arrow steps, which took about ten seconds with the keys held. Press Undo until it's disabled.
+   - *Right:* the gastroscope with its Suction comes back. The question says "Undo can bring them back, but only until the page is reloaded", and neither it nor README.md gives another limit.
+   - *Seen:* Undo stops after 200 steps, at the bronchoscope, with one tab and no reload. The unkept gastroscope is gone, with no notice.
+2. **Taking back typing in X or Y with Ctrl+Z pins the part, or moves its pin.**
+   - *Input:* On the Routine gastroscope, click T1 and type 0.5 over the 1.00 in X. Press Ctrl+Z, so that it reads 1.00 again, and click the headline.
+   - *Right:* nothing changes, since the typing was undone. T1 is loose at 0.996, 1.018, in a tip of 6.65.
+   - *Seen:* T1 is pinned at 1.000, 1.018, the tip is 6.66, and *Flip left-right* is refused. If T1 was already pinned at 0.996, its pin moves to 1.000, though pinned parts are to stay put. Typing 0.50, Enter, Ctrl+Z and the click also ends with a pin at 1.000.
+
+### For the owner to decide
+
+- **Should a card give the outer wall?** Keep the gastroscope, set *Outer wall* to 0.05, and keep that too. The cards are 6.65 and 5.95, "thinnest", with the same name and the same description, which ends "0.20 mm walls". Only the drawing hints at where the 0.70 mm went.
+- **Should the page say when a rule makes the tip huge?** Add "T1 at the left rim" to the gastroscope, as a planner who's told the channel's side might. The tip goes from 6.65 to 20.24, since T1 and WL must both be at the rim within 5° of the left. That's by the rules, but nothing names the two that clash.
+- **Should a tap that slips pin a part?** On a phone, a tap on the gastroscope's C1 that moved 5 px pinned it at −1.350, −1.100, and the tip became 6.90. A tap is also how a part is selected.
+- **Should Undo bring back a discarded card?** Add Suction, press *Keep*, discard the card, and press Ctrl+Z. The card stays gone, and Suction leaves the open concept, which that screen doesn't show. *Put back* lasts about ten seconds.
+- **Should *Keep* wait for a wall that has just been typed?** Type 0.30 in *Minimum wall*, and press *Keep* without Enter. The wall is taken, but in 4 of 6 tries nothing was kept, including all three on a phone. The only sign is that the button still says "Keep".
