@@ -159,3 +159,12 @@ pub fn open_loose_tip(may_glide: Bool = true) -> BrowserTab {
   expect headline(tab) == "Ø 9.19 mm"
   tab
 }
+
+// A part's center as the sheet gives it, such as "0.996, 1.018, loose".
+pub fn on_sheet(tab: BrowserTab, tag: Str) -> Text {
+  tab.click("Concept sheet")
+  rows = tab.texts(css(".parts td")).chunks(5).map(cells => cells.list())
+  tab.click("Workbench")
+  cells = rows.first_where(row => row[0] == tag) else panic("the sheet has no {tag}")
+  "{cells[3]}, {cells[4]}, {if cells[1].contains("pinned") { "pinned" } else { "loose" }}"
+}
