@@ -1,6 +1,10 @@
+import json
+import random
 import test_tabs { BrowserTab, open_blank_tab, open_tab, wait }
+import ./concept { Concept }
+import ./design { Design }
 import ./helpers {
-  choose, come_to_rest, drawn_tags, enter, finish_search, headline, on_sheet, open_page, start_from,
+  choose, come_to_rest, finish_search, headline, on_sheet, open_page, open_with, start_from,
 }
 
 with test_tabs
@@ -80,4 +84,63 @@ test "a tab that's left open finishes the search of one that's closed" {
   come_to_rest(second)
   second.click("Target and walls")
   expect headline(second) == "Ø 6.90 mm" and second.value("Minimum wall") == "0.30"
+}
+
+// What the planner has set, as this tab would find it after a reload.
+fn saved_work(tab: BrowserTab) -> (Int, Design) {
+  saved = json.decode<Concept>(tab.stored(:local, "concept") else "")
+  (saved.target, saved.design)
+}
+
+test "however saves cross, a tab that's left open follows, and takes no change or step of Undo" {
+  set_time_limit(240s)
+  var rng = random.new(each(0..8))
+  var pair = Pair.beside(open_with(["Suction", "Akari LED"]))
+  tabs = [pair.first, pair.second]
+  for tab in tabs { tab.click("Target and walls") }
+
+  // The tab that's left open may have been the last to work, and still be searching.
+  for turn in 0..3 {
+    (working, idle) = (tabs[turn % 2], tabs[1 - turn % 2])
+    var made: List<(Int, Design)> = [saved_work(working)]
+    for step in 0..8 {
+      match if step == 0 { 0 } else { rng.below(5) } {
+        0..=1 => working.press_in("S1 Suction", "right")
+        2 => working.press_in("L1 Akari LED", "enter")
+        3 => {
+          working.type("Target diameter", "{10 + turn}.{step}")
+          working.press("enter")
+        }
+        else => if working.is_enabled("Flip left-right") { working.click("Flip left-right") }
+      }
+
+      if saved_work(working) != made.last() { made.push(saved_work(working)) }
+      for _ in 0..rng.below(3) {
+        wait(5ms * rng.below(4))
+        if rng.chance(0.7) { pair.exchange(last: tabs[rng.below(2)]) }
+        expect saved_work(working) == made.last()
+      }
+    }
+
+    pair.exchange(last: idle)
+    expect saved_work(idle) == made.last() and idle.is_disabled("Undo")
+
+    // A flip is a step that sets nothing, so Undo may take more presses than there are changes.
+    var reached: List<(Int, Design)> = [saved_work(working)]
+    while working.is_enabled("Undo") and reached.size < made.size {
+      working.click("Undo")
+      if saved_work(working) != reached.last() { reached.push(saved_work(working)) }
+    }
+
+    expect reached.reversed() == made
+    working.press_in("S1 Suction", "up")
+    pair.exchange(last: idle)
+    wait(5ms * rng.below(3))
+  }
+
+  for tab in tabs { come_to_rest(tab) }
+
+  pair.exchange(last: tabs[rng.below(2)])
+  expect headline(pair.first) == headline(pair.second)
+  expect on_sheet(pair.first, "S1") == on_sheet(pair.second, "S1")
 }
