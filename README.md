@@ -49,6 +49,11 @@ Where this ticket was silent:
 - The prices and costs are worked out again from the flipped tip, as they are after a reload, so the costs may be shared out differently. That took 1 to 2 seconds for the samples, and 5 for a tip of 24 parts. *Search longer* goes on, and a drag is abandoned.
 - A flip in another tab clears this tab's Undo, as other work there does.
 
+## Two tabs, and Undo
+
+- **A tab that's only left open follows the other,** and never takes back its change or clears its Undo. Only a planner's change is saved under "concept". What a search has found since then is saved under "answer", where the thinner of two tabs' layouts stays.
+- **Work in another tab clears Undo,** so that Undo can't erase it. If two tabs are both worked in within a few milliseconds, the later change stands.
+
 ## Using it
 
 - **Add parts** from the catalog, which shows what each would cost before you click. *Start from* has five sample scopes and an empty tube.

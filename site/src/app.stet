@@ -44,7 +44,7 @@ live unreadable = SavedWork.all.filter(work => match work {
   :own_parts => own_parts.is_unreadable
 })
 
-// The notice outlasts the trouble, since the first search saves over a concept that can't be read.
+// The notice outlasts the trouble, since the first change saves over a concept that can't be read.
 task report_unreadable_work {
   var reported = List<SavedWork>()
   loop {

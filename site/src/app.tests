@@ -1,7 +1,9 @@
 import json
 import test_tabs { BrowserTab, css, open_blank_tab, open_tab, wait }
 import ./concept { Concept }
-import ./helpers { choose, drawn_tags, finish_search, headline, open_page, open_with, start_from }
+import ./helpers {
+  enter, choose, drawn_tags, finish_search, headline, open_page, open_with, start_from,
+}
 
 with test_tabs
 
@@ -79,8 +81,18 @@ test "a reload keeps the work, even in the middle of a search" {
 
 test "a saved layout that was tampered with isn't accepted" {
   tab = open_with(["Suction"])
-  saved = tab.stored(:local, "concept") else panic("nothing was saved")
-  tab.store(:local, "concept", saved.replace(`"diameter":2600`, `"diameter":2590`))
+
+  // A search's answer is saved by itself, and then with the concept at the next change.
+  key = each("answer", "concept")
+  if key == "concept" {
+    tab.click("Concept sheet")
+    enter(tab, "Concept name", "Drain")
+    tab.click("Workbench")
+  }
+
+  // An open page that heard of it would save its own answer again.
+  saved = tab.stored(:local, key) else panic("nothing was saved")
+  tab.store(:local, key, saved.replace(`"diameter":2600`, `"diameter":2590`), is_heard: false)
   tab.reload()
   expect headline(tab) == "No fit found"
 }

@@ -90,6 +90,27 @@ pub fn Concept.receive(edit self, found: Proposal) {
   (@proposal, @is_draft) = (found, false)
 }
 
+pub fn Concept.answered(self, found: Proposal?) -> Concept {
+  var next = copy self
+  if found is some(proposal) { next.receive(proposal) }
+  next
+}
+
+// Which of two answers to keep for all the tabs. The saved one wins a tie, or two tabs would go on
+// saving over each other.
+pub fn better_answer(saved: Proposal?, found: Proposal) -> Proposal {
+  claim result.design == found.design and (result == found or result == saved)
+  claim if found.is_sound() { result.is_sound() and result.diameter <= found.diameter }
+  claim if saved is some(other) and other.design == found.design and other.is_sound() {
+    result == other or (result.is_sound() and result.diameter < other.diameter)
+  }
+
+  earlier = saved else return found
+  present = earlier.accepted_diameter() else return found
+  is_beaten = found.accepted_diameter() is some(offered) and offered < present
+  if is_beaten or earlier.design != found.design { found } else { earlier }
+}
+
 // The concept with its tip's mirror image, if the judge accepts both.
 pub fn Concept.after_flip(self, way: Flip) -> Concept {
   // The diameter stays, there's nothing to search for, and there's no new work to lose.

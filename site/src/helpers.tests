@@ -41,6 +41,14 @@ pub fn open_holding(models: [Model]) -> BrowserTab {
   open_at(search(design_of(models), Proposal.blank(), tries: 40))
 }
 
+// The concept that a reload would open.
+pub fn saved_concept(tab: BrowserTab) -> Concept {
+  saved = tab.stored(:local, "concept").map(text => json.decode<Concept>(text))
+  (saved else Concept(:gastroscope)).answered(
+    json.decode<Proposal?>(tab.stored(:local, "answer") else "null")
+  )
+}
+
 // Saves these as the own parts, as another tab would.
 pub fn stock(tab: BrowserTab, models: [Model]) {
   var listed = Catalog()

@@ -2,7 +2,7 @@ import sim { always }
 import test_tabs { BrowserTab, css, open_tab }
 import ./helpers {
   choose, come_to_rest, drawn_tags, finish_search, headline, make, open_holding, open_with, own,
-  own_offers, pin, refusals, start_from, stock, unlisted,
+  own_offers, pin, refusals, saved_concept, start_from, stock, unlisted,
 }
 
 with test_tabs
@@ -120,12 +120,12 @@ test "pins, Undo and kept concepts go by their own sizes, as an entry is edited,
   start_from(tab, "Empty tube")
   tab.click("Cancel")
 
-  open = tab.stored(:local, "concept")
+  open = saved_concept(tab)
   tab.click("Delete Hikari")
   tab.click("Delete")
   tab.reload()
   expect own_offers(tab) == [] and headline(tab) == "Ø 3.40 mm"
-  expect tab.stored(:local, "concept") == open
+  expect saved_concept(tab) == open
   tab.click("Shortlist (1)")
   expect tab.texts(css(".card strong, .card .hint"))
     == ["Ø 3.20 mm", "2 × Hikari (Own, Ø 1.00), 0.20 mm walls"]

@@ -1,7 +1,7 @@
 import test_tabs { BrowserTab, css, open_tab }
 import ./helpers {
   add_rule, choose, drawn_tags, enter, finish_search, headline, open_page, open_with, pin,
-  start_from,
+  saved_concept, start_from,
 }
 
 with test_tabs
@@ -62,12 +62,12 @@ test "a replacement is one step for Undo" {
 test "Escape cancels, and no shortcut acts behind the question" {
   tab = open_with(["Suction", "Forward water"])
   tab.focus("S1 Suction")
-  saved = tab.stored(:local, "concept")
+  saved = saved_concept(tab)
   start_from(tab, "Empty tube")
   expect tab.is_focused("Cancel")
   tab.press("ctrl+z")
   tab.press("escape")
-  expect answers(tab) == [] and tab.stored(:local, "concept") == saved
+  expect answers(tab) == [] and saved_concept(tab) == saved
   expect tab.value("Model") == "suction" and tab.stored(:local, "shortlist") is none
 }
 

@@ -10,9 +10,9 @@ import ./geometry { Point }
 import ./layout { Proposal }
 import ./search { search }
 import ./helpers {
-  add_rule, come_to_rest, is_still_searching, choose, diameter, drawn_tags, enter, finish_prices,
-  finish_search, finish_studies, headline, micrometers_in, open_at, open_loose_tip, open_with, pin,
-  prices, start_from,
+  add_rule, choose, come_to_rest, diameter, drawn_tags, enter, finish_prices, finish_search,
+  finish_studies, headline, is_still_searching, micrometers_in, open_at, open_loose_tip, open_with,
+  pin, prices, saved_concept, start_from,
 }
 import ./units { mm }
 import ./wording { progress_text }
@@ -174,9 +174,9 @@ test "where nothing thinner turns up, nothing moves" {
   tab = open_with(["2.8 mm channel"])
   expect settled_diameter(tab) == 3800 and tab.texts(css("#price-suction")) == ["+2.01"]
   choose(tab, "Add Suction")
-  saved = tab.stored(:local, "concept")
+  saved = saved_concept(tab)
   expect settled_diameter(tab) == 5810 and tab.texts(css("#price-fiber_slim")) == ["free"]
-  expect tab.stored(:local, "concept") == saved
+  expect saved_concept(tab) == saved
 }
 
 test "Search longer runs on as a thinner tip arrives, and the thinner of the two stays" {
@@ -241,10 +241,6 @@ fn loose_concept(edit rng: Rng) -> Concept {
       return Concept { ..Concept(:empty), design, proposal, is_draft: false }
     }
   }
-}
-
-fn saved_concept(tab: BrowserTab) -> Concept {
-  json.decode<Concept>(tab.stored(:local, "concept") else "")
 }
 
 fn is_fair(price: Str) -> Bool {

@@ -7,7 +7,7 @@ import extra/undo { History }
 import widgets/toasts
 import ./catalog { Model }
 import ./changes { Change, changed }
-import ./concept { Concept }
+import ./concept { Concept, better_answer }
 import ./design { Design, Part }
 import ./flips { Flip, flipped }
 import ./geometry { Length, Point }
@@ -16,18 +16,22 @@ import ./quotes { Quotes }
 import ./search { long_tries, search, usual_tries }
 import ./wording { progress_text, unflipped_text }
 
+// Only a planner's change is saved here. A tab may not yet have heard of another's latest, so if it
+// saved anything by itself, it could take that back.
 live store = storage.slot("concept", Concept(:gastroscope), on.outside_change: follow_other_tab())
 
-var history = History<Concept>.new(max_steps: 200)
+// The best layout that any tab has found since that change. If it's lost, that only costs a search.
+live answer =
+  storage.slot<Proposal?>("answer", none, shows_notice: false, on.outside_change: follow_answer())
 
-// The concept as this tab last saved it, with any answers that have come since.
-var last_saved: Concept? = none
+var history = History<Concept>.new(max_steps: 200)
 
 var selected_tag: Text? = none
 
 pub var quotes = Quotes()
 
-pub live current = @store.value
+pub var current = @store.value.answered(@answer.value)
+
 pub live is_unreadable = @store.is_unreadable
 pub live title = @current.title
 pub live target = @current.target
@@ -123,31 +127,35 @@ fn save(take next: Concept) {
 }
 
 fn write(next: Concept) {
-  @last_saved = next
+  @current = next
+  @answer.set(none)
   @store.set(next)
 }
 
-// Undo mustn't erase another tab's work. But that tab also searches whatever this one saves, and
-// its answer is no reason to forget anything.
+// Undo mustn't erase another tab's work. But a tab with an earlier version of the page saves its
+// answers with the concept, and those are no reason to forget anything.
 fn follow_other_tab() {
-  note_answer(@proposal)
-  own = @last_saved else return
+  own = @current.answered(@store.value.proposal)
+  @current = @store.value
 
   // No answer replaces a tip that's as thin, so only a planner can have rearranged this one.
   is_rearranged = own.verdict() == @verdict and @verdict is :fits(_) and own.proposal != @proposal
   if is_rearranged or (own.title, own.target, own.design) != (@title, @target, @chosen) {
     @history.clear()
   }
+
+  follow_answer()
 }
+
+// If two tabs' answers crossed and the wider one stands, this saves the thinner one again.
+fn follow_answer() { receive(@answer.value else return) }
 
 // Offers the concept a search's answer. That's no step for Undo, and stops no other search.
 pub fn receive(found: Proposal) {
-  @store.change(it => it.receive(found))
-  note_answer(found)
-}
-
-fn note_answer(found: Proposal) {
-  if edit @last_saved is some(own) { own.receive(found) }
+  if found.design != @chosen { return }
+  @current.receive(found)
+  best = copy @proposal
+  @answer.change(it => it = better_answer(it, best))
 }
 
 pub fn record_quote(tip: Layout, change: Change, found: Proposal, models: [Model]) {

@@ -1,10 +1,14 @@
 import json
 import random
 import test_tabs { BrowserTab, open_blank_tab, open_tab, wait }
+import ./changes { design_of }
 import ./concept { Concept }
 import ./design { Design }
+import ./geometry { Point }
+import ./layout { Proposal }
 import ./helpers {
-  choose, come_to_rest, finish_search, headline, on_sheet, open_page, open_with, start_from,
+  drawn_tags, choose, come_to_rest, finish_search, headline, on_sheet, open_page, open_with,
+  saved_concept, start_from,
 }
 
 with test_tabs
@@ -88,7 +92,7 @@ test "a tab that's left open finishes the search of one that's closed" {
 
 // What the planner has set, as this tab would find it after a reload.
 fn saved_work(tab: BrowserTab) -> (Int, Design) {
-  saved = json.decode<Concept>(tab.stored(:local, "concept") else "")
+  saved = saved_concept(tab)
   (saved.target, saved.design)
 }
 
@@ -111,7 +115,9 @@ test "however saves cross, a tab that's left open follows, and takes no change o
           working.type("Target diameter", "{10 + turn}.{step}")
           working.press("enter")
         }
-        else => if working.is_enabled("Flip left-right") { working.click("Flip left-right") }
+        else => if working.is_enabled("Flip left-right") {
+          working.press_in("Flip left-right", "enter")
+        }
       }
 
       if saved_work(working) != made.last() { made.push(saved_work(working)) }
@@ -128,7 +134,7 @@ test "however saves cross, a tab that's left open follows, and takes no change o
     // A flip is a step that sets nothing, so Undo may take more presses than there are changes.
     var reached: List<(Int, Design)> = [saved_work(working)]
     while working.is_enabled("Undo") and reached.size < made.size {
-      working.click("Undo")
+      working.press_in("Undo", "enter")
       if saved_work(working) != reached.last() { reached.push(saved_work(working)) }
     }
 
@@ -143,4 +149,46 @@ test "however saves cross, a tab that's left open follows, and takes no change o
   pair.exchange(last: tabs[rng.below(2)])
   expect headline(pair.first) == headline(pair.second)
   expect on_sheet(pair.first, "S1") == on_sheet(pair.second, "S1")
+}
+
+// A suction line `x` from the axis, which needs a tube of 2.6 mm and twice that.
+fn suction_at(x: Int) -> Proposal {
+  Proposal { design: design_of([:suction]), centers: [Point { x, y: 0 }], diameter: 2600 + 2 * x }
+}
+
+test "an answer that's saved late, wider or for another design, changes nothing" {
+  tab = open_with(["Suction"])
+  late = each(suction_at(100), Proposal { ..suction_at(0), design: design_of([:water]) })
+  tab.store(:local, "answer", json.encode(late))
+  expect headline(tab) == "Ø 2.60 mm" and tab.is_enabled("Undo")
+  tab.reload()
+  if late.design == design_of([:water]) { finish_search() }
+  expect headline(tab) == "Ø 2.60 mm"
+}
+
+test "an earlier version of the page, which saves its answer with the concept, leaves Undo alone" {
+  tab = open_with(["Suction"])
+  found = suction_at(each(0, 100))
+  tab.store(:local, "concept", json.encode(Concept { ..saved_concept(tab), proposal: found }))
+  expect headline(tab) == "Ø 2.60 mm" and tab.is_enabled("Undo")
+}
+
+test "work in the second tab shows in both, and clears the first one's Undo" {
+  first = open_page()
+  second = open_tab("/")
+  choose(first, "Add Suction")
+  expect first.is_enabled("Undo")
+  choose(second, "Add Forward water")
+  for tab in [first, second] { expect drawn_tags(tab)[9..] == ["S1", "S2"] }
+
+  expect first.is_disabled("Undo") and second.is_enabled("Undo")
+}
+
+test "a change that the browser refuses to save outlasts another tab's answer" {
+  first = open_with(["Suction"])
+  first.set_storage_full(true)
+  choose(first, "Add Forward water")
+  first.set_storage_full(false)
+  first.store(:local, "answer", json.encode(suction_at(0)))
+  expect drawn_tags(first) == ["S1", "S2"] and first.is_enabled("Undo")
 }

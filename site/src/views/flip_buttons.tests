@@ -1,7 +1,7 @@
 import test_tabs { BrowserTab, css, open_tab, wait }
 import ../helpers {
-  choose, come_to_rest, drawn_at, drawn_tags, finish_search, headline, is_still_searching, make,
-  diameter, finish_prices, open_loose_tip, open_page, open_with, pin, start_from,
+  choose, come_to_rest, diameter, drawn_at, drawn_tags, finish_prices, finish_search, headline,
+  is_still_searching, make, open_loose_tip, open_page, open_with, pin, saved_concept, start_from,
 }
 
 with test_tabs
@@ -194,10 +194,10 @@ test "a flip works by keyboard, which keeps its focus, and by touch on a phone" 
 
 // The flip leaves the saved work as it was, and the one notice names what's in its way.
 fn expect_refusal(tab: BrowserTab, button: Str, names: Str) {
-  saved = tab.stored(:local, "concept")
+  saved = saved_concept(tab)
   expect tab.count(css(".toast")) == 0
   tab.click(button)
-  expect tab.stored(:local, "concept") == saved
+  expect saved_concept(tab) == saved
   expect tab.is_visible(
     "Not flipped, since a flip leaves pins and rules as they are. Release or drop these first: {names}."
   )

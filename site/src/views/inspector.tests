@@ -6,7 +6,7 @@ import ../layout { Proposal }
 import ../units { mm }
 import ../helpers {
   choose, drawn_at, drawn_tags, enter, finish_prices, finish_search, finish_studies, headline,
-  open_loose_tip, open_page, open_with,
+  open_loose_tip, open_page, open_with, saved_concept,
 }
 
 // These tests need Chromium, which can be slow to start.
@@ -46,7 +46,7 @@ test "whatever place is typed is the pin, even if it's the rounded one that was 
   tab.focus("S1 Suction")
   tab.type("X", mm(typed))
   tab.press(each("enter", "tab"))
-  saved = json.decode<Concept>(tab.stored(:local, "concept") else "")
+  saved = saved_concept(tab)
   expect saved.design.parts[0].pin == Point { x: typed, y: 0 }
 }
 
@@ -166,7 +166,7 @@ test "the keyboard reaches all that a click on a part offers, and changes nothin
   part = each("T1 1.2 mm channel", "T2 2.0 mm channel", "L1 Akari LED")
   tab.click(part)
   finish_studies()
-  clicked = (tab.screen(), tab.stored(:local, "concept"))
+  clicked = (tab.screen(), saved_concept(tab))
 
   tab.press("escape")
   tab.focus("Keep")
@@ -176,5 +176,5 @@ test "the keyboard reaches all that a click on a part offers, and changes nothin
     tab_to(tab, control)
   }
 
-  expect (tab.screen(), tab.stored(:local, "concept")) == clicked
+  expect (tab.screen(), saved_concept(tab)) == clicked
 }

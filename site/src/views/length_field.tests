@@ -1,7 +1,5 @@
-import json
 import test_tabs { BrowserTab, css, open_blank_tab }
-import ../concept { Concept }
-import ../helpers { enter, open_with }
+import ../helpers { enter, open_with, saved_concept }
 
 with test_tabs
 
@@ -35,7 +33,7 @@ test "a typed length is saved, whatever is pressed next" {
   tab.type(if is_place { "Y" } else { "Slack" }, "1.23")
   leave_by(tab, Exit.all[each(0..Exit.all.size)])
 
-  design = json.decode<Concept>(tab.stored(:local, "concept") else "").design
+  design = saved_concept(tab).design
   expect if is_place { design.parts[0].pin?.y == 1230 } else { design.limits.slack == 1230 }
 }
 
@@ -43,7 +41,7 @@ test "a field says what's allowed of anything that isn't a length, which stays u
   tab = open_with(["Suction"])
   tab.click("Target and walls")
   tab.focus("S1 Suction")
-  saved = tab.stored(:local, "concept")
+  saved = saved_concept(tab)
   (field, range, shown) = each(("Slack", "0.05 to 1.50", "0.20"), ("X", "-50.00 to 50.00", "0.00"))
   typed = each("0,3", "0.333", "")
   enter(tab, field, typed)
@@ -51,7 +49,7 @@ test "a field says what's allowed of anything that isn't a length, which stays u
   tab.press("tab")
   expect tab.texts(css("small[role=alert], .toast"))
     == ["Enter {range} mm, with a point and at most two decimals."]
-  expect tab.value(field) == shown and tab.stored(:local, "concept") == saved
+  expect tab.value(field) == shown and saved_concept(tab) == saved
 
   enter(tab, field, "0.3")
   expect tab.count(css("small[role=alert]")) == 0 and tab.value(field) == "0.30"
@@ -64,5 +62,5 @@ test "a length may have full-width figures, or the comma of the browser's langua
   tab.visit("/")
   tab.click("Target and walls")
   enter(tab, "Slack", typed)
-  expect json.decode<Concept>(tab.stored(:local, "concept") else "").design.limits.slack == 300
+  expect saved_concept(tab).design.limits.slack == 300
 }

@@ -1,7 +1,7 @@
 import test_tabs { css, open_tab }
 import ../helpers {
   choose, come_to_rest, drawn_tags, finish_search, headline, make, open_with, own, own_offers,
-  refusals, start_from, stock,
+  refusals, saved_concept, start_from, stock,
 }
 
 with test_tabs
@@ -40,7 +40,7 @@ test "a refusal says what's allowed, keeps what was typed and changes nothing el
 
   tab = open_with(["Suction"])
   stock(tab, [own(:light, "éclair", :round(1000))])
-  saved = (tab.stored(:local, "own_parts"), tab.stored(:local, "concept"))
+  saved = (tab.stored(:local, "own_parts"), saved_concept(tab))
   make(
     tab,
     if sizes.size == 1 { "Rinsing jets" } else { "Tool channels" },
@@ -49,7 +49,7 @@ test "a refusal says what's allowed, keeps what was typed and changes nothing el
   )
   expect refusals(tab) == said and tab.value("Name") == name
   expect tab.value(if sizes.size == 1 { "Diameter" } else { "Liner" }) == sizes.last()
-  expect (tab.stored(:local, "own_parts"), tab.stored(:local, "concept")) == saved
+  expect (tab.stored(:local, "own_parts"), saved_concept(tab)) == saved
 }
 
 test "the smallest and the largest jets are accepted, but no steering wires" {
