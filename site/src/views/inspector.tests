@@ -5,8 +5,8 @@ import ../concept { Concept }
 import ../layout { Proposal }
 import ../units { mm }
 import ../helpers {
-  choose, drawn_at, drawn_tags, enter, finish_prices, finish_search, finish_studies, headline,
-  open_loose_tip, open_page, open_with, saved_concept,
+  on_sheet, choose, drawn_at, drawn_tags, enter, finish_prices, finish_search, finish_studies,
+  headline, open_loose_tip, open_page, open_with, saved_concept,
 }
 
 // These tests need Chromium, which can be slow to start.
@@ -177,4 +177,45 @@ test "the keyboard reaches all that a click on a part offers, and changes nothin
   }
 
   expect (tab.screen(), saved_concept(tab)) == clicked
+}
+
+// The gastroscope with T1 selected, for a mouse or on a phone.
+fn open_channel(is_phone: Bool) -> BrowserTab {
+  tab = open_blank_tab()
+  if is_phone {
+    tab.add_touch_screen()
+    tab.resize(390, 800)
+  }
+
+  tab.set_reduced_motion(true)
+  tab.visit("/")
+  finish_search()
+  hit(tab, "T1 2.8 mm channel", is_phone)
+  tab
+}
+
+fn hit(tab: BrowserTab, target: Str, is_phone: Bool) {
+  if is_phone { tab.tap(target) } else { tab.click(target) }
+  finish_search()
+}
+
+fn channel(tab: BrowserTab) -> Text { "{on_sheet(tab, "T1")}, {headline(tab)}" }
+
+const untouched = "0.996, 1.018, loose, Ø 6.65 mm"
+
+test "the pin button pins at a place that's typed and not yet entered, or releases the pin" {
+  set_time_limit(240s)
+  is_phone = each(false, true)
+  tab = open_channel(is_phone)
+  tab.type("X", "0.00")
+  hit(tab, "Pin", is_phone)
+  expect channel(tab) == "0.000, 1.018, pinned, Ø 7.43 mm"
+  hit(tab, "Undo", is_phone)
+  expect channel(tab) == untouched and tab.is_disabled("Undo")
+
+  hit(tab, "Pin", is_phone)
+  tab.type("X", "0.00")
+  expect tab.attribute("Pin", "data-tip") == "Release the pin"
+  hit(tab, "Pin", is_phone)
+  expect channel(tab).ends_with("loose, Ø 6.65 mm")
 }
