@@ -219,3 +219,89 @@ test "the pin button pins at a place that's typed and not yet entered, or releas
   hit(tab, "Pin", is_phone)
   expect channel(tab).ends_with("loose, Ø 6.65 mm")
 }
+
+// What's in the field when the press begins.
+type Entry = nothing | figure | out_of_range | word | mended_word
+
+type Press = quick | slow | finger
+
+fn press_pin(tab: BrowserTab, press: Press) {
+  match press {
+    :quick => tab.click("Pin")
+    :finger => tab.tap("Pin")
+    :slow => {
+      tab.hover("Pin")
+      tab.pointer_down()
+      finish_search()
+      tab.pointer_up()
+    }
+  }
+
+  finish_search()
+}
+
+fn pin_of(tab: BrowserTab) -> Point? { saved_concept(tab).design.parts[0].pin }
+
+test "whatever is typed and however it's pressed, the pin button does what it offered" {
+  set_time_limit(240s)
+  tab = open_with(["Suction"])
+  tab.set_reduced_motion(true)
+  tab.resize(each(1280, 390), 800)
+  press = Press.all[each(0..Press.all.size)]
+  tab.focus("S1 Suction")
+  for entry in Entry.all {
+    for was_pinned in [false, true] {
+      if (pin_of(tab) is not none) != was_pinned { tab.press_in("S1 Suction", "enter") }
+      finish_search()
+      place = saved_concept(tab).proposal.centers[0]
+      tab.focus("Y")
+      if entry == :mended_word { enter(tab, "Y", "high") }
+      match entry {
+        :nothing => {}
+        :figure | :mended_word => tab.type("Y", "1.5")
+        :out_of_range => tab.type("Y", "60")
+        :word => tab.type("Y", "high")
+      }
+
+      press_pin(tab, press)
+      tab.focus("S1 Suction")
+      asked: Point? = match (was_pinned, entry) {
+        (true, _) | (_, :out_of_range | :word) => none
+        (_, :nothing) => place
+        (_, :figure | :mended_word) => Point { ..place, y: 1500 }
+      }
+
+      expect (entry, was_pinned, pin_of(tab)) == (entry, was_pinned, asked)
+      if asked is none { continue }
+      tab.click("Undo")
+      expect pin_of(tab) is none
+    }
+  }
+}
+
+test "the pin button keeps to its offer, even if the place is entered while it's held" {
+  set_time_limit(120s)
+  tab = open_with(["Suction"])
+  tab.focus("S1 Suction")
+  tab.type("X", "1")
+  tab.hover("Pin")
+  tab.pointer_down()
+  tab.press_in("X", "enter")
+  tab.pointer_up()
+  finish_search()
+  expect pin_of(tab)?.x == 1000
+}
+
+test "a press that slides off the pin button does nothing, and the keyboard then works it" {
+  set_time_limit(120s)
+  tab = open_with(["Suction"])
+  tab.focus("S1 Suction")
+  tab.hover("Pin")
+  tab.pointer_down()
+  tab.point_at(css("#diameter"), 5.0, 5.0)
+  tab.pointer_up()
+  expect pin_of(tab) is none
+  enter(tab, "X", "1")
+  tab.press_in("Pin", each("enter", "space"))
+  expect pin_of(tab) is none
+}
