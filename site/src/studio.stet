@@ -8,7 +8,7 @@ import widgets/toasts
 import ./catalog { Model }
 import ./changes { Change, changed }
 import ./concept { Concept, better_answer }
-import ./design { Design, Part }
+import ./design { Design }
 import ./flips { Flip, flipped }
 import ./geometry { Length, Point }
 import ./layout { Layout, Proposal, accept }
@@ -52,11 +52,7 @@ pub fn place_of(tag: Str) -> Point? {
   if part.pin is none { @proposal.outline_of(tag)?.center } else { part.pin }
 }
 
-pub fn toggle_pin(part: Part) {
-  apply(
-    if part.pin is none { :pin(part.tag, place_of(part.tag) else return) } else { :unpin(part.tag) }
-  )
-}
+pub fn pin_in_place(tag: Str) { apply(:pin(tag, place_of(tag) else return)) }
 
 // A change that has been quoted takes the quote's own layout, which a new search might not find.
 pub fn apply(change: Change) {

@@ -1,4 +1,5 @@
 // The bar under the stage, for the part that's selected.
+import browser
 import icons { Icon }
 import ../design { Part }
 import ../geometry { Point, max_coordinate }
@@ -32,6 +33,22 @@ pub view Inspector() {
 view Controls(part: Part) {
   live models = own_parts.listed.choices_for(part.model)
 
+  // Whether the pin button offered to pin when the pointer last went down on it.
+  var offered_pin = false
+  var is_place_refused = false
+
+  // Taking the focus enters a place that's still being typed.
+  fn press_pin(should_pin: Bool) {
+    @is_place_refused = false
+    document.element("button#pin").focus()
+    await next_draw()
+    if not should_pin {
+      studio.apply(:unpin(part.tag))
+    } else if not @is_place_refused {
+      studio.pin_in_place(part.tag)
+    }
+  }
+
   fn swap_to(id: Str) {
     studio.apply(:swap(part.tag, @models.first_where(model => model.id() == id) else return))
   }
@@ -53,6 +70,7 @@ view Controls(part: Part) {
       low={-max_coordinate}
       high={max_coordinate}
       on.change={studio.apply(:pin(part.tag, Point { ..at, x: value }))}
+      on.refuse={@is_place_refused = true}
     />
     <LengthField
       label="Y"
@@ -60,14 +78,21 @@ view Controls(part: Part) {
       low={-max_coordinate}
       high={max_coordinate}
       on.change={studio.apply(:pin(part.tag, Point { ..at, y: value }))}
+      on.refuse={@is_place_refused = true}
     />
   }
+
+  // The focus stays until the click, or a field's refusal could move the button from under the
+  // press.
   <button
+    id="pin"
     class="icon"
     aria-label="Pin"
     data-tip={if part.pin is none { "Pin it here" } else { "Release the pin" }}
     aria-pressed={part.pin is not none}
-    on.click={studio.toggle_pin(part)}
+    on.pointerdown={@offered_pin = part.pin is none}
+    on.mousedown.prevent={}
+    on.click={await press_pin(if event.click_count > 0 { @offered_pin } else { part.pin is none })}
   >
     <Icon name={icons.pin}/>
   </button>

@@ -273,7 +273,7 @@ test "whatever is typed and however it's pressed, the pin button does what it of
 
       expect (entry, was_pinned, pin_of(tab)) == (entry, was_pinned, asked)
       if asked is none { continue }
-      tab.click("Undo")
+      tab.click(role(:button, "Undo"))
       expect pin_of(tab) is none
     }
   }

@@ -9,7 +9,7 @@ pub fn decimal_mark() -> Str {
 
 // A field that's typed in millimeters, for a length that's kept in micrometers. It turns down
 // anything but a length from `low` to `high`, and says what's allowed.
-pub view LengthField(label: Str, length: Int, low: Int, high: Int, on.change: Int) {
+pub view LengthField(label: Str, length: Int, low: Int, high: Int, on.change: Int, on.refuse) {
   var refusal: BadLength? = none
 
   // Text that isn't a number stays until the field is left, so that it can be mended.
@@ -25,6 +25,7 @@ pub view LengthField(label: Str, length: Int, low: Int, high: Int, on.change: In
     entered = read_mm(typed, decimal_mark(), low, high) catch bad {
       if not bad.is_number { @mistyped = typed }
       @refusal = bad
+      on.refuse()
       return
     }
 

@@ -65,7 +65,7 @@ fn press(tag: Str, event: KeyEvent) {
     "ArrowRight" => nudge(tag, key_step, 0)
     "ArrowUp" => nudge(tag, 0, key_step)
     "ArrowDown" => nudge(tag, 0, -key_step)
-    "Enter" => studio.toggle_pin(part)
+    "Enter" => if part.pin is none { studio.pin_in_place(tag) } else { studio.apply(:unpin(tag)) }
     // Tab can't get there, since it selects each later part on the way.
     " " => Window.focus("inspector")
     "Delete" | "Backspace" => studio.apply(:remove(tag))
