@@ -305,3 +305,33 @@ test "a press that slides off the pin button does nothing, and the keyboard then
   tab.press_in("Pin", each("enter", "space"))
   expect pin_of(tab) is none
 }
+
+test "typing that's taken back with Ctrl+Z pins nothing, and moves no pin" {
+  set_time_limit(240s)
+  tab = open_channel(false)
+  for state in ["loose", "pinned"] {
+    if state == "pinned" { choose(tab, "Pin") }
+    tab.focus("X")
+    for key in ["ctrl+a", "0", ".", "5", "ctrl+z"] { tab.press(key) }
+
+    expect tab.value("X") == "1.00"
+    choose(tab, css("#diameter"))
+    expect channel(tab) == "0.996, 1.018, {state}, Ø 6.65 mm"
+    expect tab.is_disabled("Undo") == (state == "loose")
+  }
+
+  enter(tab, "X", "1.00")
+  expect channel(tab) == "1.000, 1.018, pinned, Ø 6.66 mm"
+}
+
+test "once a place has been entered, Ctrl+Z in its field is Undo" {
+  set_time_limit(240s)
+  tab = open_channel(false)
+  enter(tab, "X", "0.50")
+  expect headline(tab) == "Ø 7.19 mm" and tab.is_focused("X")
+  tab.press("ctrl+z")
+  choose(tab, css("#diameter"))
+  expect channel(tab) == untouched
+  choose(tab, "Redo")
+  expect channel(tab) == "0.500, 1.018, pinned, Ø 7.19 mm"
+}
