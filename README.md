@@ -60,6 +60,7 @@ Where this ticket was silent:
 - **The tip may get thinner by itself.** If either round of pricing finds that the chosen parts fit in a thinner tip, perhaps with one more feature or with a wider channel whose place theirs can take, the chosen parts take it, and the prices read "…" until they've been worked out again. That's no step for Undo, and changes no part, pin, rule, wall or kept concept. A drag goes on from the arrangement that it began with, and *Search longer* goes on too.
 - **A design keeps its thinnest tip.** Come back to the same parts, pins, rules and walls, in the same order, and the tip is no wider than it was. Prices, costs and the chart use that tip too. That goes for a design that has only been priced, too. Each tab remembers them until it's reloaded.
 - **Drag a part** to pin it, and the rest pack around it. Click one to swap it, remove it or type its place. With the focus on a part, the arrows move it, Enter pins or releases it, Space goes to its model and place, and Delete removes it. Escape abandons a drag, and Ctrl+Z undoes.
+- **A length field takes only a figure that was typed and is still in it,** at Enter or when it's left. Typing that's taken back, by Ctrl+Z or by erasing what was added, changes nothing, but typing the shown figure on purpose in X or Y pins there. Once a field has taken a figure, Ctrl+Z in it is Undo and Ctrl+Shift+Z is Redo, unless there's newer typing for them to work on. While prices are coming in, Chromium may take typing back a key at a time.
 - **The pin button does what it offered when the press began.** "Pin it here" takes a place that's still being typed, as one step for Undo, and pins nothing if that place is refused.
 - **Set rules:** next to, opposite, or at the rim. A jet comes with a rule that keeps it beside a lens, a second light goes opposite the first, and wires go opposite each other at the rim. Any rule can be dropped.
 - **Read the costs:** how the diameter builds up, the tip for each width of tool channel, and what leaving out each feature would save.
