@@ -37,16 +37,18 @@ view Controls(part: Part) {
   var offered_pin = false
   var is_place_refused = false
 
-  // Taking the focus enters a place that's still being typed.
+  // Leaving its field enters a place that's still being typed.
   fn press_pin(should_pin: Bool) {
     @is_place_refused = false
-    document.element("button#pin").focus()
+    if document.active_element?.as<HTMLInputElement>() is some(field) { field.blur() }
     await next_draw()
     if not should_pin {
       studio.apply(:unpin(part.tag))
     } else if not @is_place_refused {
       studio.pin_in_place(part.tag)
     }
+
+    Window.focus("pin")
   }
 
   fn swap_to(id: Str) {

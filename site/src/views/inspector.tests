@@ -1,5 +1,5 @@
 import json
-import test_tabs { BrowserTab, css, open_blank_tab, role }
+import test_tabs { BrowserTab, css, open_blank_tab, role, wait }
 import ../changes { design_of }
 import ../concept { Concept }
 import ../layout { Proposal }
@@ -334,4 +334,16 @@ test "once a place has been entered, Ctrl+Z in its field is Undo" {
   expect channel(tab) == untouched
   choose(tab, "Redo")
   expect channel(tab) == "0.500, 1.018, pinned, Ø 7.19 mm"
+}
+
+test "after a press, the pin button has the focus, and no tooltip with its old offer" {
+  set_time_limit(120s)
+  tab = open_channel(false)
+  tab.type("X", "0.00")
+  tab.hover("Pin")
+  wait(1s)
+  expect tab.is_visible("Pin it here")
+  tab.click("Pin")
+  wait(1s)
+  expect tab.is_focused("Pin") and not tab.is_visible("Pin it here")
 }
