@@ -1,7 +1,7 @@
 import test_tabs { BrowserTab, css, open_tab }
 import ./helpers {
-  add_rule, choose, drawn_tags, enter, finish_search, headline, open_page, open_with, pin,
-  saved_concept, start_from,
+  come_to_rest, add_rule, choose, drawn_tags, enter, finish_search, headline, open_page, open_with,
+  pin, saved_concept, start_from,
 }
 
 with test_tabs
@@ -178,4 +178,28 @@ test "Keep and replace keeps what another tab has added while the question was o
   choose(first, "Keep and replace")
   second.click("Shortlist (1)")
   expect second.texts(css(".card .hint")) == ["Forward water, Suction, 0.20 mm walls"]
+}
+
+test "Undo brings a replaced concept back from behind 1,200 steps, and Replace names its limits" {
+  set_time_limit(480s)
+  tab = open_page()
+  choose(tab, "Add Suction")
+  come_to_rest(tab)
+  expect headline(tab) == "Ø 7.13 mm"
+  start_from(tab, "Slim bronchoscope")
+  question = tab.texts(css("#replace-detail"))
+  choose(tab, "Replace")
+  tab.focus("T1 1.2 mm channel")
+  for step in 0..1200 {
+    tab.press(if step % 2 == 0 { "right" } else { "left" })
+  }
+
+  for _ in 0..1201 { tab.press("ctrl+z") }
+
+  expect headline(tab) == "Ø 7.13 mm" and drawn_tags(tab).last() == "S1"
+  tab.click("Undo")
+  expect headline(tab) == "Ø 6.65 mm" and tab.is_disabled("Undo")
+  expect question == [
+    "It has changes that aren't on the shortlist. Undo can bring them back, but only until the page is reloaded or there's work in another tab.",
+  ]
 }
