@@ -52,7 +52,7 @@ Where this ticket was silent:
 ## Two tabs, and Undo
 
 - **A tab that's only left open follows the other,** and never takes back its change or clears its Undo. Only a planner's change is saved under "concept". What a search has found since then is saved under "answer", where the thinner of two tabs' layouts stays.
-- **Work in another tab clears Undo,** so that Undo can't erase it. If two tabs are both worked in within a few milliseconds, the later change stands.
+- **Undo goes back through every step,** however many, until a reload or work in another tab, which Undo would otherwise erase. *Replace* names both limits. If two tabs are both worked in within a few milliseconds, the later change stands.
 
 ## Using it
 

@@ -24,7 +24,8 @@ live store = storage.slot("concept", Concept(:gastroscope), on.outside_change: f
 live answer =
   storage.slot<Proposal?>("answer", none, shows_notice: false, on.outside_change: follow_answer())
 
-var history = History<Concept>.new(max_steps: 200)
+// Replace promises that Undo can bring a concept back, however many steps have come since.
+var history = History<Concept>.new(max_steps: Size.largest())
 
 var selected_tag: Text? = none
 

@@ -13,7 +13,7 @@ pub view ReplaceDialog() {
   >
     <h2 id="replace-title">"Replace {studio.title}?"</h2>
     <p id="replace-detail">
-      "It has changes that aren't on the shortlist. Undo can bring them back, but only until the page is reloaded."
+      "It has changes that aren't on the shortlist. Undo can bring them back, but only until the page is reloaded or there's work in another tab."
     </p>
     <div class="confirm-buttons">
       if studio.accepted is not none {
