@@ -1,7 +1,7 @@
 import test_tabs { BrowserTab, css }
 import ../helpers {
-  choose, enter, finish_search, come_to_rest, is_still_searching, headline, open_holding, open_with,
-  own, pin,
+  saved_concept, open_page, choose, enter, finish_search, come_to_rest, is_still_searching,
+  headline, open_holding, open_with, own, pin,
 }
 
 with test_tabs
@@ -170,5 +170,38 @@ test "the longest names are whole on the sheet, in its drawing and on a card, ev
     expect tab.texts(css(".card .hint"))
       == ["2 × {name} (Own, Ø 1.04, bore 1.00, liner 0.02), 0.20 mm walls"]
     expect not tab.overflows_horizontally(css(".card"))
+  }
+}
+
+fn download(tab: BrowserTab) -> Text {
+  tab.click("Concept sheet")
+  tab.click("Download drawing")
+  (tab.downloads().last() else panic("nothing was downloaded")).text()
+}
+
+test "the downloaded drawing has a space for a pasted line break, and other names as typed" {
+  set_time_limit(240s)
+  (name, label) = each(
+    ("Lamp\u{b}v2", "Lamp v2"),
+    ("Lamp\u{1}v2", "Lamp v2"),
+    ("Lamp\u{ffff}v2", "Lamp v2"),
+    (`A<B> & "C"`, `A&lt;B&gt; &amp; "C"`),
+    ("照明２", "照明２"),
+  )
+
+  tab = open_page()
+  tab.click("New part")
+  tab.type("Family", "Lights")
+  tab.paste("Name", name)
+  tab.type("Diameter", "1.00")
+  tab.click("Save part")
+  choose(tab, css(".offer:has(.words .badge)"))
+  for _ in 0..2 {
+    expect headline(tab) == "Ø 6.67 mm" and tab.count(css(".toast")) == 0
+    expect saved_concept(tab).design.part("L3")?.model.title() == name
+    drawing = download(tab)
+    expect drawing.contains(">L3 {label}<")
+      and drawing.split_text(`class="callout"`).list().size == 12
+    tab.reload()
   }
 }
