@@ -205,3 +205,26 @@ test "the downloaded drawing has a space for a pasted line break, and other name
     tab.reload()
   }
 }
+
+// XML 1.0, section 2.2.
+fn is_legal_in_xml(code: Int) -> Bool {
+  code is 0x9 | 0xa | 0xd | 0x20..=0xd7ff | 0xe000..=0xfffd | 0x10000..=0x10ffff
+}
+
+test "whatever the names, the file has only what XML allows, and a space for each of the rest" {
+  set_time_limit(120s)
+  edges: List<Int> = [
+    0x7f, 0x85, 0x2028, 0xd7ff, 0xe000, 0xfdd0, 0xfffd, 0xfffe, 0xffff, 0x10000, 0x10ffff,
+  ]
+  codes = List.filled_by(0x22, code => code) + edges
+  spelled = codes.map(code => "{Char.of(code) else panic("{code} isn't a character")}")
+  expected =
+    List.filled_by(codes.size, at => if is_legal_in_xml(codes[at]) { spelled[at] } else { " " })
+  tab = open_holding(spelled.chunks(15).map(chars => own(:jet, "a{chars.join("")}z", :round(1000))))
+  drawing = download(tab)
+  for char in drawing.chars { expect is_legal_in_xml(Int(char)) }
+
+  for index, chars in expected.chunks(15) {
+    expect drawing.contains(">J{index + 1} a{chars.join("")}z<")
+  }
+}
