@@ -64,7 +64,7 @@ Where this ticket was silent:
 - **The pin button does what it offered when the press began.** "Pin it here" takes a place that's still being typed, as one step for Undo, and pins nothing if that place is refused.
 - **Set rules:** next to, opposite, or at the rim. A jet comes with a rule that keeps it beside a lens, a second light goes opposite the first, and wires go opposite each other at the rim. Any rule can be dropped.
 - **Read the costs:** how the diameter builds up, the tip for each width of tool channel, and what leaving out each feature would save.
-- **Print the concept sheet,** or download its drawing as SVG. *Keep* puts a concept on a shortlist, where they're compared at one scale.
+- **Print the concept sheet,** or download its drawing as SVG. The drawing has a space for any character of a name that such a file can't hold. *Keep* puts a concept on a shortlist, where they're compared at one scale.
 
 ## The rules that it keeps
 

@@ -44,12 +44,26 @@ fn in_column(take callouts: List<Callout>, x: F64) -> List<Callout> {
 fn part_callout(placed: Placed, frame: Frame, side: F64) -> Callout {
   model = placed.part.model
   (x, y) = frame.place(placed.center)
-  (title, detail) = ("{placed.part.tag} {model.title()}", dimensions_of(model))
+  (title, detail) = (fit_for_xml("{placed.part.tag} {model.title()}"), dimensions_of(model))
   anchor = (x + side * frame.length(model.width() / 2), y)
   if model is not :own(_) { return Callout { title, detail, anchor } }
 
   // The detail isn't bold, and is mostly figures and spaces.
   Callout { title, detail, anchor, width: max(room_for(title), 0.8 * room_for(detail)) }
+}
+
+// The text with a space for each character that an SVG file can't hold, even as an escape.
+pub fn fit_for_xml(text: Str) -> Text {
+  var fit = ""
+  for char in text.chars {
+    fit.push_char(match char {
+      '\t' | '\n' | '\r' => char
+      '\u{0}'..='\u{1f}' | '\u{fffe}' | '\u{ffff}' => ' '
+      else => char
+    })
+  }
+
+  fit
 }
 
 // A downloaded drawing is shown in whatever font is at hand, so this is generous, even for bold.

@@ -1,7 +1,7 @@
 // The dimensioned drawing on the concept sheet.
 import browser
 import ../layout { Layout }
-import ./callouts { Callout, callouts_for, font_size, reach_of }
+import ./callouts { Callout, callouts_for, fit_for_xml, font_size, reach_of }
 import ./drawing { DiameterLine, Parts, Tube }
 import ./frame { Frame }
 
@@ -48,5 +48,8 @@ view Leader(callout: Callout) {
 // Offers the drawing that's on the page as an SVG file.
 pub fn download_plan(title: Str) {
   element = document.get_element_by_id("plan") else return
-  Files.download(File([XMLSerializer().serialize_to_string(element)], "{title}.svg"))
+
+  // The serializer passes on any character, so this covers all the text, and not just the labels.
+  source = fit_for_xml(XMLSerializer().serialize_to_string(element))
+  Files.download(File([source], "{title}.svg"))
 }
