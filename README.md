@@ -40,10 +40,9 @@ Where the ticket was silent, and the owner has since agreed:
 - **A flip never changes the diameter,** and the same flip twice puts every part back exactly where it was.
 - **It shows at once,** with no "Packing…", and is one step for Undo unless nothing moved. The sheet, its drawing and *Keep* take it, and it outlasts a reload. It's only an arrangement, so *Start from* and *Open* don't ask about it. A later change, or a thinner tip that turns up, may rearrange the parts.
 - **The buttons are disabled** for an empty tube, during "Packing…" and when there's no fit found. They work during "Still searching".
+- **A flip doesn't take pins or rules with it,** as the owner has decided. One that would move a pinned part or break a rule changes nothing, and a notice names the pins and rules that are in its way. So "T1 at the left rim" stops *Flip left-right* but not *Flip top-bottom*, and a pin on the mirror's own line stops nothing.
 
-**A question for the owner: should a flip take pins and rules with it?** The ticket moves every part, but the brief says that pinned parts stay put, and an accepted layout keeps every rule. For now those win. A flip that would move a pinned part or break a rule changes nothing, and a notice names the pins and rules that are in its way. So "T1 at the left rim" stops *Flip left-right* but not *Flip top-bottom*, and a pin on the mirror's own line stops nothing. Mirroring the pins and rules too would make a flip a change of design, which *Start from* and *Open* would ask about.
-
-Where this ticket was silent:
+Where the ticket was silent, and the owner has since agreed:
 
 - WL and WR, or WU and WD, trade places even if their rules have been dropped. Their pins and rules stay with their tags, so "L1 next to WL" can stop a flip.
 - The prices and costs are worked out again from the flipped tip, as they are after a reload, so the costs may be shared out differently. That took 1 to 2 seconds for the samples, and 5 for a tip of 24 parts. *Search longer* goes on, and a drag is abandoned.
@@ -66,11 +65,21 @@ Where this ticket was silent:
 - **Read the costs:** how the diameter builds up, the tip for each width of tool channel, and what leaving out each feature would save.
 - **Print the concept sheet,** or download its drawing as SVG. The drawing has a space for any character of a name that such a file can't hold. *Keep* puts a concept on a shortlist, where they're compared at one scale.
 
+## Limits
+
+- **Dropping one wire's rule can stop a flip,** since the wires trade places and the other's rule still has to be met.
+- **A tip's side doesn't last.** A change or a thinner tip may move the channel to another corner, with no notice, and the Undo of a flip may then seem to do nothing. *Open* gives the thinnest tip that's remembered, which may not be arranged as its card is.
+- **Nothing marks a price that's far too high** (see "How far off it may be"), or names two rules that clash. "T1 at the left rim" competes with WL, and takes the gastroscope from 6.65 to 20.24 mm.
+- **A card doesn't give the outer wall,** so two that differ only in that have the same description.
+- ***Keep* doesn't wait for a search.** Pressed straight after typing a wall, it may keep nothing, and still say "Keep". It says "Kept" even if the browser refused to save, though a notice says so.
+- **Undo doesn't bring back a discarded card.** It acts on the open concept, on every screen. *Put back* lasts about ten seconds.
+- **A tap or a click that slips by 4 pixels is a drag,** and pins the part.
+
 ## The rules that it keeps
 
 A search proposes layouts, and a small judge accepts or refuses each one, measuring in whole micrometers. Saved layouts are judged again when they're loaded.
 
-**The proofs cover the calculations, and not the page round them.** None says that a click or a key makes the right change, that the screen shows the right figure, that work is saved, or that the search ends, never panics or finds anything. Those are only tested, and REVIEWS.md lists the known bugs.
+**The proofs cover the calculations, and not the page round them.** None says that a click or a key makes the right change, that the screen shows the right figure, that work is saved, or that the search ends, never panics or finds anything. Those are only tested.
 
 **Proved of a layout**
 

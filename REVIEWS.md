@@ -1,5 +1,7 @@
 # Reviews
 
+All six bugs below have been fixed, and the owner has answered the questions. A flip doesn't take pins or rules with it. The rest stay as they are, and README.md gives them under "Limits".
+
 ## 2027-01-08, of 7778410
 
 Four bugs were found, all in the page round the proved code. Nothing broke a wall, moved a pinned part, or lost or doubled a part.
@@ -32,11 +34,10 @@ The built page was driven in Chromium, with real workers, keys, mouse and touch.
    - *Right:* nothing changes yet, or T1 is pinned at X 0.500. README.md allows full-width figures.
    - *Seen:* T1 is pinned at X 1.000 and the tip becomes 6.66, while the field reads "０．５". A second Enter moves it to 0.500.
 
-### For the owner to decide
+### Put to the owner, and left as they are
 
 README.md allows each of these, but each could hurt a planner.
 
-- **Should a flip take pins and rules with it?** Pin C1 on the gastroscope, and *Flip left-right* is refused. README.md asks this too.
 - **Should dropping a rule be able to stop a flip?** Drop "WL at the left rim" from the gastroscope, which comes to rest at 6.62. *Flip left-right* then says to drop "WR at the right rim" too, which the tip meets. The wires would trade places, and WL is now too far from its side.
 - **Should the channel's side outlast a change?** With the gastroscope flipped to have T1 at the lower left, 13 of the catalog's 18 additions moved it to another corner. One was Forward water, at +0.02. Nothing says so, though the mirror image is as thin.
 - **Should a thinner tip, or *Open*, keep the side?** Add a Hotaru Bright to Two-channel therapeutic, and at once flip left-right and press *Keep*. That's 9.19, with T1 at the lower right. It comes to rest at 8.82 with T1 at the upper right, and the next Undo seems to do nothing. *Open* on the card gives the 8.82 too, so a kept arrangement isn't always the one that reaches the sheet.
@@ -70,7 +71,7 @@ The built page was driven in Chromium, with real workers, keys and mouse, and si
    - *Right:* nothing changes, since the typing was undone. T1 is loose at 0.996, 1.018, in a tip of 6.65.
    - *Seen:* T1 is pinned at 1.000, 1.018, the tip is 6.66, and *Flip left-right* is refused. If T1 was already pinned at 0.996, its pin moves to 1.000, though pinned parts are to stay put. Typing 0.50, Enter, Ctrl+Z and the click also ends with a pin at 1.000.
 
-### For the owner to decide
+### Put to the owner, and left as they are
 
 - **Should a card give the outer wall?** Keep the gastroscope, set *Outer wall* to 0.05, and keep that too. The cards are 6.65 and 5.95, "thinnest", with the same name and the same description, which ends "0.20 mm walls". Only the drawing hints at where the 0.70 mm went.
 - **Should the page say when a rule makes the tip huge?** Add "T1 at the left rim" to the gastroscope, as a planner who's told the channel's side might. The tip goes from 6.65 to 20.24, since T1 and WL must both be at the rim within 5° of the left. That's by the rules, but nothing names the two that clash.
