@@ -50,7 +50,7 @@ Where the ticket was silent, and the owner has since agreed:
 
 ## Two tabs, and Undo
 
-- **A tab that's only left open follows the other,** and never takes back its change or clears its Undo. Only a planner's change is saved under "concept". What a search has found since then is saved under "answer", where the thinner of two tabs' layouts stays.
+- **A tab that's only left open follows the other,** and never takes back its change or clears its Undo. Only a planner's change is saved under "concept". What a search has found since then is saved under "answer", where the thinner of two tabs' layouts stays. A tab that still has an earlier version of the page saves as it used to, so reload it.
 - **Undo goes back through every step,** however many, until a reload or work in another tab, which Undo would otherwise erase. *Replace* names both limits. If two tabs are both worked in within a few milliseconds, the later change stands.
 
 ## Using it
@@ -135,6 +135,11 @@ A search proposes layouts, and a small judge accepts or refuses each one, measur
 - A design's remembered tip never gets wider or is forgotten as more are found. An answer that's compared with it comes out no wider, and never as no fit found.
 - Each part is in one feature, and each feature has one cost, which isn't negative. The costs and the "Outer wall" row add up to the whole diameter. That this row is the empty tube's diameter, and that each feature gets its right share, are only tested.
 
+**Proved of typing and of two tabs**
+
+- After an edit, a length field has either nothing to enter, or exactly what's in it. The browser's Undo and Redo can leave it only a text that was typed there. Telling which kind of edit it was, and entering the figure, are only tested.
+- Of two accepted layouts of one design, the one that's chosen to be saved is the thinner, and on a tie the one that's already saved. That a search never saves over the concept itself is only tested.
+
 **Checked as it runs**
 
 - Saved own parts, in the catalog or in a concept, have sizes and names that are allowed.
@@ -159,7 +164,10 @@ A search proposes layouts, and a small judge accepts or refuses each one, measur
 - No figure for an own part's earlier size stays on the screen. Prices and tips are remembered by design, and a design holds its sizes.
 - A tip with no pins, and no rule added or dropped, flips either way, and its thinnest wall stays as thick. Dropping one wire's rule can stop a flip. The buttons make the right flip, even if pricing has just found a thinner tip, and a refusal names what's in the way.
 - Through random sessions with round parts, the sheet's own figures have each part once, at its pin and a wall from the rest.
-- Everything else that the page draws and does, including dragging, Undo, saving and two tabs at once.
+- Through drawn sessions in two tabs whose saves cross, the one that's left open follows, and takes no change or step of Undo. Undo goes back through 1,200 steps.
+- Through drawn typing, Ctrl+Z and ways of leaving it, X takes just what was typed and is still there. The pin button does what it offered, by mouse or touch.
+- The downloaded drawing has only characters that XML allows, with names that hold every ASCII control character and those at the edges of XML's ranges.
+- Everything else that the page draws and does, including dragging and saving.
 
 **How far off it may be**
 
@@ -196,7 +204,7 @@ All of it is in site/src.
 
 | | |
 |-|-|
-| The rules | `geometry`, `catalog`, `design`, `changes`, `layout` (the judge), `flips`, `concept`, `finds`, `quotes`, `drafts`, `chart` |
+| The rules | `geometry`, `catalog`, `design`, `changes`, `layout` (the judge), `flips`, `concept`, `finds`, `quotes`, `drafts`, `typing`, `chart` |
 | Proofs of what the judge's formulas mean | `meanings`, `points`, `spots`, `angles` |
 | The search | `search`, `springs` and `descent` (those two run as Wasm), `costs` |
 | Samples, figures and words | `presets`, `measures`, `units`, `wording` |

@@ -1,6 +1,6 @@
-// What has been typed in a field and not yet entered. A field rounds what it shows, so its text alone
-// can't say whether the shown figure was typed on purpose, or is what's left of typing that was taken
-// back.
+// What has been typed in a field and not yet entered. A field rounds what it shows, so its text
+// alone can't say whether the shown figure was typed on purpose, or is what's left of typing that
+// was taken back.
 
 pub type Edit = insert | erase | undo | redo
 
@@ -21,6 +21,8 @@ pub fn Typing.follow(edit self, how: Edit, in_field: Str, shown: Str) {
   // The browser's Undo reaches back to figures from before this typing, and those never count.
   claim if how is :undo | :redo {
     @texts == old @texts and (@text is none or (old @texts).has(in_field))
+  } else {
+    every text in @texts { text == in_field or (old @texts).has(text) }
   }
 
   claim if how == :undo and in_field == old @over { @text is none }
