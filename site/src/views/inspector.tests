@@ -5,8 +5,8 @@ import ../concept { Concept }
 import ../layout { Proposal }
 import ../units { mm }
 import ../helpers {
-  on_sheet, choose, drawn_at, drawn_tags, enter, finish_prices, finish_search, finish_studies,
-  headline, open_loose_tip, open_page, open_with, saved_concept,
+  on_sheet, choose, come_to_rest, start_from, drawn_at, drawn_tags, enter, finish_prices,
+  finish_search, finish_studies, headline, open_loose_tip, open_page, open_with, saved_concept,
 }
 
 // These tests need Chromium, which can be slow to start.
@@ -346,4 +346,74 @@ test "after a press, the pin button has the focus, and no tooltip with its old o
   tab.click("Pin")
   wait(1s)
   expect tab.is_focused("Pin") and not tab.is_visible("Pin it here")
+}
+
+const pinned_in_place = "0.996, 1.018, pinned, Ø 6.65 mm"
+
+// Waits for "Still searching" to go. test/search_longer.mjs reads how the button then looks.
+fn expect_ready_to_search(tab: BrowserTab) {
+  come_to_rest(tab)
+  expect tab.is_enabled("Search longer") and tab.attribute("Search longer", "aria-busy") != "true"
+}
+
+test "a tip can be searched longer after a pin and a release, by mouse, finger or key" {
+  set_time_limit(240s)
+  (is_phone, is_key) = each((false, false), (true, false), (false, true))
+  tab = open_channel(is_phone)
+  expect_ready_to_search(tab)
+  for expected in [pinned_in_place, untouched] {
+    if is_key { tab.press_in("Pin", "enter") } else { hit(tab, "Pin", is_phone) }
+    expect_ready_to_search(tab)
+    expect channel(tab) == expected
+  }
+}
+
+test "a tip can be searched longer after a typed place, Undo, an addition and the sheet" {
+  set_time_limit(240s)
+  tab = open_channel(false)
+  expect_ready_to_search(tab)
+  tab.type("X", "0.00")
+  for (button, tip) in [("Pin", "7.43"), ("Undo", "6.65"), ("Add Suction", "7.13")] {
+    choose(tab, button)
+    expect_ready_to_search(tab)
+    expect headline(tab) == "Ø {tip} mm" and tab.is_disabled("Undo") == (button == "Undo")
+  }
+
+  tab.click("Concept sheet")
+  tab.click("Workbench")
+  expect_ready_to_search(tab)
+}
+
+test "with a pin, Search longer is busy only as it searches, and disabled only on an empty tube" {
+  set_time_limit(240s)
+  tab = open_channel(false)
+  expect_ready_to_search(tab)
+  choose(tab, "Pin")
+  expect_ready_to_search(tab)
+  tab.click("Search longer")
+  expect tab.attribute("Search longer", "aria-busy") == "true"
+  finish_search()
+  expect tab.is_visible("No thinner tip found this time.") and headline(tab) == "Ø 6.65 mm"
+  expect_ready_to_search(tab)
+
+  start_from(tab, "Empty tube")
+  choose(tab, "Replace")
+  come_to_rest(tab)
+  expect headline(tab) == "Ø 0.80 mm" and tab.is_disabled("Search longer")
+  choose(tab, "Undo")
+  expect_ready_to_search(tab)
+  expect channel(tab) == pinned_in_place
+}
+
+test "a double click on the pin button pins and releases, as two steps for Undo" {
+  set_time_limit(240s)
+  tab = open_channel(false)
+  expect_ready_to_search(tab)
+  tab.double_click("Pin")
+  expect_ready_to_search(tab)
+  expect channel(tab) == untouched
+  choose(tab, "Undo")
+  expect channel(tab) == pinned_in_place
+  choose(tab, "Undo")
+  expect channel(tab) == untouched and tab.is_disabled("Undo")
 }
