@@ -7,7 +7,7 @@ import { tmpdir } from "node:os";
 import { extname, join } from "node:path";
 import { setTimeout as sleep } from "node:timers/promises";
 
-const patience = 120_000;
+const patience = 60_000;
 
 const contentTypes = {
   ".css": "text/css",
@@ -118,6 +118,9 @@ class Page {
     return this.until(name, ({ control, finishTransitions }, name) => {
       const element = control(name);
       if (!element || element.disabled) return null;
+
+      // The findings move about as the costs come in.
+      if (element.closest(".findings") && document.querySelector(".still-searching")) return null;
       element.scrollIntoView({ block: "center" });
       finishTransitions();
       const box = element.getBoundingClientRect();
@@ -127,7 +130,14 @@ class Page {
   }
 
   async click(name, times = 1) {
-    const at = await this.middleOf(name);
+    // The page would take a quick press near the last one for the rest of a double click.
+    let at = await this.middleOf(name);
+    if (this.lastClick && Math.hypot(at.x - this.lastClick.x, at.y - this.lastClick.y) < 50) {
+      await sleep(600);
+      at = await this.middleOf(name);
+    }
+
+    this.lastClick = at;
     for (let clickCount = 1; clickCount <= times; clickCount++) {
       for (const type of ["mousePressed", "mouseReleased"]) {
         await this.send("Input.dispatchMouseEvent", { type, ...at, button: "left", clickCount });
