@@ -4,7 +4,7 @@ A concept configurator that packs a camera, lights, jets, steering wires and cha
 
     stet run --watch    # serves the page, and needs Node 22.15 or later
     stet prove
-    stet test           # some of the tests need Chromium
+    stet test --scripts # the scripts and some of the tests need Chromium
 
 ## What the owner decided
 
@@ -61,6 +61,7 @@ Where the ticket was silent, and the owner has since agreed:
 - **Drag a part** to pin it, and the rest pack around it. Click one to swap it, remove it or type its place. With the focus on a part, the arrows move it, Enter pins or releases it, Space goes to its model and place, and Delete removes it. Escape abandons a drag, and Ctrl+Z undoes.
 - **A length field takes only a figure that was typed and is still in it,** at Enter or when it's left. Typing that's taken back, by Ctrl+Z or by erasing what was added, changes nothing, but typing the shown figure on purpose in X or Y pins there. Once a field has taken a figure, Ctrl+Z in it is Undo and Ctrl+Shift+Z is Redo, unless there's newer typing for them to work on. While prices are coming in, Chromium may take typing back a key at a time.
 - **The pin button does what it offered when the press began.** "Pin it here" takes a place that's still being typed, as one step for Undo, and pins nothing if that place is refused.
+- **A button looks disabled or busy only while it is,** whatever was pressed earlier. A disabled one is dimmed, and *Search longer* has a spinner while it's searching.
 - **Set rules:** next to, opposite, or at the rim. A jet comes with a rule that keeps it beside a lens, a second light goes opposite the first, and wires go opposite each other at the rim. Any rule can be dropped.
 - **Read the costs:** how the diameter builds up, the tip for each width of tool channel, and what leaving out each feature would save.
 - **Print the concept sheet,** or download its drawing as SVG. The drawing has a space for any character of a name that such a file can't hold. *Keep* puts a concept on a shortlist, where they're compared at one scale.
@@ -166,6 +167,7 @@ A search proposes layouts, and a small judge accepts or refuses each one, measur
 - Through random sessions with round parts, the sheet's own figures have each part once, at its pin and a wall from the rest.
 - Through drawn sessions in two tabs whose saves cross, the one that's left open follows, and takes no change or step of Undo. Undo goes back through 1,200 steps.
 - Through drawn typing, Ctrl+Z and ways of leaving it, X takes just what was typed and is still there. The pin button does what it offered, by mouse or touch.
+- Through a press of every kind of button, a button is dimmed only while it's disabled, and has a spinner only while it's busy. No control's colors or opacity depend on what was pressed earlier.
 - The downloaded drawing has only characters that XML allows, with names that hold every ASCII control character and those at the edges of XML's ranges.
 - Everything else that the page draws and does, including dragging and saving.
 
@@ -200,7 +202,7 @@ The savings and the chart get the same two searches, and the costs get one. If a
 
 ## The code
 
-All of it is in site/src.
+All of it is in site/src. The scripts in test/ read the built page's styles in Chromium, which a page test can't do.
 
 | | |
 |-|-|

@@ -4,6 +4,10 @@
 
 :root { --font-size: 14px; --radius: 8px; --top-bar: 3.75rem; font-variant-numeric: tabular-nums }
 
+/* Once any button's handler has awaited, Stet dims every button that has aria-busy, even if that's
+   "false", until a reload. This leaves them to the look, which gives a busy one a spinner. */
+button[aria-busy] { opacity: revert-layer; transition: revert-layer }
+
 .caption {
   color: var(--muted-foreground);
   font-size: 0.7rem;
