@@ -2,7 +2,7 @@ import json
 import test_tabs { BrowserTab, css, open_blank_tab, open_tab, wait }
 import ./concept { Concept }
 import ./helpers {
-  enter, choose, drawn_tags, finish_search, headline, open_page, open_with, start_from,
+  choose, drawn_tags, enter, finish_search, headline, open_page, open_with, sheet_lines, start_from,
 }
 
 with test_tabs
@@ -151,7 +151,7 @@ test "work that was saved before there were own parts opens unchanged, with no n
   tab.visit("/")
   tab.click("Concept sheet")
   expect headline(tab) == "Ø 5.80 mm"
-  expect tab.texts(css(".parts td")).chunks(5).map(cells => cells.join(" | ")) == [
+  expect sheet_lines(tab) == [
     "L1 | Akari LED | 1.2 × 0.8 | 0.000 | -0.953",
     "S1 | Suction (pinned) | Ø 1.8 | 1.500 | 0.549",
   ]

@@ -168,11 +168,38 @@ pub fn open_loose_tip(may_glide: Bool = true) -> BrowserTab {
   tab
 }
 
-// A part's center as the sheet gives it, such as "0.996, 1.018, loose".
-pub fn on_sheet(tab: BrowserTab, tag: Str) -> Text {
+// Reads the concept sheet, and comes back to the workbench if that's where it was.
+pub fn sheet_texts(tab: BrowserTab, selector: Str) -> List<Text> {
+  if tab.count(css(".workbench")) == 0 { return tab.texts(css(selector)) }
   tab.click("Concept sheet")
-  rows = tab.texts(css(".parts td")).chunks(5).map(cells => cells.list())
+  texts = tab.texts(css(selector))
   tab.click("Workbench")
-  cells = rows.first_where(row => row[0] == tag) else panic("the sheet has no {tag}")
-  "{cells[3]}, {cells[4]}, {if cells[1].contains("pinned") { "pinned" } else { "loose" }}"
+  texts
+}
+
+// A row of the sheet's table of parts.
+pub data SheetRow { tag: Text, part: Text, size: Text, x: Text, y: Text }
+
+pub fn sheet_rows(tab: BrowserTab) -> List<SheetRow> {
+  sheet_texts(tab, ".parts td").chunks(5).map(cells => SheetRow {
+    tag: cells[0],
+    part: cells[1],
+    size: cells[2],
+    x: cells[3],
+    y: cells[4],
+  })
+}
+
+// Each row whole, such as "L1 | Akari LED | 1.2 × 0.8 | 0.000 | -0.953".
+pub fn sheet_lines(tab: BrowserTab) -> List<Text> {
+  sheet_rows(tab).map(row => "{row.description()} | {row.x} | {row.y}")
+}
+
+// A row without its place.
+pub fn SheetRow.description(self) -> Text { "{@tag} | {@part} | {@size}" }
+
+// A part's center, and whether it's pinned there, such as "0.996, 1.018, loose".
+pub fn place_on_sheet(tab: BrowserTab, tag: Str) -> Text {
+  row = sheet_rows(tab).first_where(it => it.tag == tag) else panic("the sheet has no {tag}")
+  "{row.x}, {row.y}, {if row.part.contains("pinned") { "pinned" } else { "loose" }}"
 }

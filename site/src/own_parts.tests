@@ -2,7 +2,7 @@ import sim { always }
 import test_tabs { BrowserTab, css, open_tab }
 import ./helpers {
   choose, come_to_rest, drawn_tags, finish_search, headline, make, open_holding, open_with, own,
-  own_offers, pin, refusals, saved_concept, start_from, stock, unlisted,
+  own_offers, pin, refusals, saved_concept, sheet_lines, start_from, stock, unlisted,
 }
 
 with test_tabs
@@ -50,14 +50,6 @@ fn revise_by_hand(tab: BrowserTab, name: Str, field: Str, text: Str) {
   tab.click("Edit {name}")
   tab.type(field, text)
   choose(tab, "Save part")
-}
-
-// The sheet's list of parts.
-fn rows(tab: BrowserTab) -> List<Text> {
-  tab.click("Concept sheet")
-  cells = tab.texts(css(".parts td"))
-  tab.click("Workbench")
-  cells.chunks(5).map(row => row.join(" | "))
 }
 
 test "an edit changes the tip, unless it's refused" {
@@ -140,7 +132,7 @@ test "pins, Undo and kept concepts go by their own sizes, as an entry is edited,
   tab.type("Model", "Hikari (Own, Ø 0.60)")
   finish_search()
   expect headline(tab) == "Ø 3.20 mm" and unlisted(tab) == ["L2 Hikari Ø 1.00"]
-  expect rows(tab) == [
+  expect sheet_lines(tab) == [
     "L1 | Hikari (Own, pinned) | Ø 0.60 | 0.700 | 0.000",
     "L2 | Hikari (Own, pinned) | Ø 1.00 | -0.700 | 0.000",
   ]

@@ -12,7 +12,7 @@ import ./search { search }
 import ./helpers {
   add_rule, choose, come_to_rest, diameter, drawn_tags, enter, finish_prices, finish_search,
   finish_studies, headline, is_still_searching, micrometers_in, open_at, open_loose_tip, open_with,
-  pin, prices, saved_concept, start_from,
+  pin, prices, saved_concept, sheet_lines, start_from,
 }
 import ./units { mm }
 import ./wording { progress_text }
@@ -76,9 +76,7 @@ test "a pinned part stays put in a thinner tip" {
   pin(tab, "C1 Hitomi 4K", "-0.90", "1.90")
   choose(tab, "Add Hotaru Bright")
   expect settled_diameter(tab) <= 9010
-  tab.click("Concept sheet")
-  expect tab.texts(css(".parts td"))[..5].join(" | ")
-    == "C1 | Hitomi 4K (pinned) | 3.4 × 2.6 | -0.900 | 1.900"
+  expect sheet_lines(tab)[0] == "C1 | Hitomi 4K (pinned) | 3.4 × 2.6 | -0.900 | 1.900"
 }
 
 test "a first price that's far too high is what the click gives, and the tip then only gets thinner" {

@@ -1,10 +1,10 @@
 // The proofs stop at one change and one layout. This follows a whole session through the page, and
 // reads the three main rules off the sheet that comes of it.
 import random
-import test_tabs { BrowserTab, css }
+import test_tabs { BrowserTab }
 import ./catalog { Model }
 import ./helpers {
-  diameter, enter, finish_search, make, micrometers_in, open_with, own, pin, unlisted,
+  diameter, enter, finish_search, make, micrometers_in, open_with, own, pin, sheet_rows, unlisted,
 }
 import ./units { mm }
 
@@ -20,20 +20,20 @@ data Disc { x: Int, y: Int, width: Int }
 
 fn expect_on_sheet(tab: BrowserTab, wishes: [Wish], wall: Int) {
   tab.click("Concept sheet")
-  rows = tab.texts(css(".parts td")).chunks(5).map(cells => cells.list())
-  expect rows.map(cells => cells[0]) == wishes.map(wish => wish.tag)
+  rows = sheet_rows(tab)
+  expect rows.map(row => row.tag) == wishes.map(wish => wish.tag)
 
   var discs = List<Disc>()
   for index, wish in wishes {
-    cells = rows[index]
+    row = rows[index]
     disc = Disc {
-      x: micrometers_in(cells[3]),
-      y: micrometers_in(cells[4]),
-      width: micrometers_in(cells[2].replace("Ø ", "").cut(',').0),
+      x: micrometers_in(row.x),
+      y: micrometers_in(row.y),
+      width: micrometers_in(row.size.replace("Ø ", "").cut(',').0),
     }
 
     expect disc.width == wish.model.width()
-      and cells[1] == match (wish.model, wish.pin) {
+      and row.part == match (wish.model, wish.pin) {
         (:own(entry), none) => "{entry.name} (Own)"
         (:own(entry), some(_)) => "{entry.name} (Own, pinned)"
         (_, none) => "{wish.model.title()}"

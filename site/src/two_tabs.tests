@@ -7,7 +7,7 @@ import ./design { Design }
 import ./geometry { Point }
 import ./layout { Proposal }
 import ./helpers {
-  drawn_tags, choose, come_to_rest, finish_search, headline, on_sheet, open_page, open_with,
+  choose, come_to_rest, drawn_tags, finish_search, headline, open_page, open_with, place_on_sheet,
   saved_concept, start_from,
 }
 
@@ -57,7 +57,7 @@ test "a tab that's left open loses none of 20 arrow steps, and Undo goes back th
   start_from(first, "Slim bronchoscope")
   choose(first, "Add Shizuku Slim")
   come_to_rest(first)
-  expect headline(first) == "Ø 3.86 mm" and on_sheet(first, "T1") == "0.743, 0.366, loose"
+  expect headline(first) == "Ø 3.86 mm" and place_on_sheet(first, "T1") == "0.743, 0.366, loose"
 
   // A search takes 10 ms, so the second tab's ends just before each press, or each second one.
   pace = each(5ms, 10ms)
@@ -70,7 +70,7 @@ test "a tab that's left open loses none of 20 arrow steps, and Undo goes back th
 
   finish_search()
   pair.exchange(last: pair.second)
-  for tab in [first, pair.second] { expect on_sheet(tab, "T1") == "2.743, 0.366, pinned" }
+  for tab in [first, pair.second] { expect place_on_sheet(tab, "T1") == "2.743, 0.366, pinned" }
 
   undo(first, 22)
   expect first.is_disabled("Undo") and headline(first) == "Ø 6.65 mm"
@@ -148,7 +148,7 @@ test "however saves cross, a tab that's left open follows, and takes no change o
 
   pair.exchange(last: tabs[rng.below(2)])
   expect headline(pair.first) == headline(pair.second)
-  expect on_sheet(pair.first, "S1") == on_sheet(pair.second, "S1")
+  expect place_on_sheet(pair.first, "S1") == place_on_sheet(pair.second, "S1")
 }
 
 // A suction line `x` from the axis, which needs a tube of 2.6 mm and twice that.

@@ -1,7 +1,8 @@
 import test_tabs { BrowserTab, css, open_tab, wait }
 import ../helpers {
   choose, come_to_rest, diameter, drawn_at, drawn_tags, finish_prices, finish_search, headline,
-  is_still_searching, make, open_loose_tip, open_page, open_with, pin, saved_concept, start_from,
+  is_still_searching, make, open_loose_tip, open_page, open_with, pin, saved_concept, sheet_rows,
+  sheet_texts, start_from,
 }
 
 with test_tabs
@@ -15,23 +16,13 @@ fn open_at_rest(sample: Str) -> BrowserTab {
 
 // Each part's tag and center, as the sheet gives them.
 fn centers(tab: BrowserTab) -> List<Text> {
-  tab.click("Concept sheet")
-  rows = tab.texts(css(".parts td")).chunks(5).map(cells => "{cells[0]} {cells[3]}, {cells[4]}")
-  tab.click("Workbench")
-  rows
+  sheet_rows(tab).map(row => "{row.tag} {row.x}, {row.y}")
 }
 
 fn expect_tip(tab: BrowserTab, figure: Str, places: [Str]) {
   expect headline(tab) == "Ø {figure} mm"
   shown = centers(tab)
   for place in places { expect shown.has(place) }
-}
-
-fn sheet_texts(tab: BrowserTab, selector: Str) -> List<Text> {
-  tab.click("Concept sheet")
-  texts = tab.texts(css(selector))
-  tab.click("Workbench")
-  texts
 }
 
 fn disabled_flips(tab: BrowserTab) -> Int {
@@ -135,7 +126,7 @@ test "an own rectangle stays upright, with its jet next to it" {
   rules = sheet_texts(tab, ".kept li")
   tab.click("Flip top-bottom")
   expect_tip(tab, "6.37", ["C1 0.000, -0.720", "J1 1.380, 1.401", "S1 0.003, 1.882"])
-  expect sheet_texts(tab, ".parts td")[..3] == ["C1", "Brick (Own)", "4.00 × 3.00, R 0.50"]
+  expect sheet_rows(tab)[0].description() == "C1 | Brick (Own) | 4.00 × 3.00, R 0.50"
   expect sheet_texts(tab, ".kept li") == rules and rules[0].starts_with("J1 next to C1")
 
   // The field rounds -0.003.

@@ -5,8 +5,8 @@ import ../concept { Concept }
 import ../layout { Proposal }
 import ../units { mm }
 import ../helpers {
-  on_sheet, choose, come_to_rest, start_from, drawn_at, drawn_tags, enter, finish_prices,
-  finish_search, finish_studies, headline, open_loose_tip, open_page, open_with, saved_concept,
+  choose, come_to_rest, drawn_at, drawn_tags, enter, finish_prices, finish_search, finish_studies,
+  headline, open_loose_tip, open_page, open_with, place_on_sheet, saved_concept, start_from,
 }
 
 // These tests need Chromium, which can be slow to start.
@@ -199,7 +199,7 @@ fn hit(tab: BrowserTab, target: Str, is_phone: Bool) {
   finish_search()
 }
 
-fn channel(tab: BrowserTab) -> Text { "{on_sheet(tab, "T1")}, {headline(tab)}" }
+fn channel(tab: BrowserTab) -> Text { "{place_on_sheet(tab, "T1")}, {headline(tab)}" }
 
 const untouched = "0.996, 1.018, loose, Ø 6.65 mm"
 

@@ -1,7 +1,7 @@
 import test_tabs { BrowserTab, css }
 import ../helpers {
-  saved_concept, open_page, choose, enter, finish_search, come_to_rest, is_still_searching,
-  headline, open_holding, open_with, own, pin,
+  choose, come_to_rest, enter, finish_search, headline, is_still_searching, open_holding, open_page,
+  open_with, own, pin, saved_concept, sheet_lines, sheet_rows,
 }
 
 with test_tabs
@@ -21,7 +21,7 @@ fn open_sheet() -> BrowserTab {
 test "the sheet gives each part's size and place, and the walls" {
   tab = open_sheet()
   expect headline(tab) == "Ø 8.00 mm"
-  expect tab.texts(css(".parts td")).chunks(5).map(cells => cells.join(" | ")) == [
+  expect sheet_lines(tab) == [
     "L1 | Akari LED (pinned) | 1.2 × 0.8 | -1.000 | 1.500",
     "T1 | 2.0 mm channel (pinned) | Ø 2.2 | 1.500 | -2.000",
     "S1 | Forward water (pinned) | Ø 1.0 | -1.200 | 0.250",
@@ -100,7 +100,7 @@ test "a full tip takes no more parts, and its sheet has all 24" {
   expect tab.is_disabled("Add Suction")
   finish_search()
   tab.click("Concept sheet")
-  expect tab.texts(css(".parts td:first-child")) == List.filled_by(24, index => "S{index + 1}")
+  expect sheet_rows(tab).map(row => row.tag) == List.filled_by(24, index => "S{index + 1}")
   expect tab.count(css("#plan .part")) == 24 and tab.count(css(".callout")) == 25
 }
 
@@ -126,7 +126,7 @@ test "the sheet and its drawing mark an own part, and give its exact sizes" {
   tab.press_in("L1 Bar", "enter")
   finish_search()
   tab.click("Concept sheet")
-  expect tab.texts(css(".parts td")).chunks(5).map(cells => cells[..3].join(" | ")) == [
+  expect sheet_rows(tab).map(row => row.description()) == [
     "T1 | Thin (Own, pinned) | Ø 3.11, bore 3.05, liner 0.03",
     "L1 | Bar (Own) | 0.31 × 1.65, R 0.00",
   ]

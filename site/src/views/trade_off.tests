@@ -5,8 +5,9 @@ import ../catalog { Family, built_in_models }
 import ../changes { changed, design_of }
 import ../geometry { Point }
 import ../helpers {
-  choose, diameter, enter, come_to_rest, finish_prices, finish_studies, headline, micrometers_in,
-  open_at, open_holding, open_page, open_with, own, make, pin, start_from, stock,
+  choose, come_to_rest, diameter, enter, finish_prices, finish_studies, headline, make,
+  micrometers_in, open_at, open_holding, open_page, open_with, own, pin, sheet_rows, start_from,
+  stock,
 }
 import ../layout { Proposal }
 import ../presets { Preset }
@@ -140,8 +141,7 @@ test "a smaller camera lets the gastroscope take the 3.2 mm channel, and is on i
   expect (figure_for(tab, "3.2 mm channel") - 6870).abs() <= 50
   tab.click("Concept sheet")
   expect tab.texts(css(".kept b")).has("J1 next to C1")
-  expect tab.texts(css(".parts td"))[..3].join(" | ")
-    == "C1 | 瞳ミニ 試作 (Own) | 1.65 × 1.65, R 0.15"
+  expect sheet_rows(tab)[0].description() == "C1 | 瞳ミニ 試作 (Own) | 1.65 × 1.65, R 0.15"
 
   tab.click("Workbench")
   start_from(tab, "Slim bronchoscope")
