@@ -207,19 +207,6 @@ test "work that's spoiled while the page is open gets one notice too" {
   expect notices(tab) == ["The open concept couldn't be read", "The shortlist couldn't be read"]
 }
 
-test "two tabs share the concept, and neither can undo the other's work" {
-  first = open_with(["2.8 mm channel"])
-  second = open_tab("/")
-  choose(first, "Add Suction")
-  expect headline(second) == "Ø 5.81 mm" and not first.is_disabled("Undo")
-
-  first.click("Add Akari LED")
-  choose(second, "Add Hitomi Nano")
-  finish_search()
-  expect drawn_tags(first) == ["T1", "S1", "L1", "C1"] and headline(first) == headline(second)
-  expect first.is_disabled("Undo")
-}
-
 test "every screen fits a phone and a tablet" {
   set_time_limit(120s)
   tab = open_with(["2.8 mm channel", "4.2 mm channel"])

@@ -1,24 +1,23 @@
 import json
 import ./changes { design_of }
 import ./geometry { Point }
+import ./helpers { suction_at }
 
-// A suction line `x` from the axis, which needs a tube of 2.6 mm and twice that.
-fn suction_at(x: Int, diameter: Length) -> Proposal {
-  Proposal { design: design_of([:suction]), centers: [Point { x, y: 0 }], diameter }
-}
+// Its tube is 0.01 mm too thin, so the judge refuses it.
+fn near_miss() -> Proposal { Proposal { ..suction_at(0), diameter: 2590 } }
 
 test "a tip gives way to a thinner answer, but not to a tie, a wider one or a miss" {
   var concept = Concept { ..Concept(:empty), design: design_of([:suction]) }
-  concept.receive(suction_at(100, 2800))
-  concept.receive(each(suction_at(-100, 2800), suction_at(200, 3000), suction_at(0, 2590)))
-  expect concept.proposal == suction_at(100, 2800)
-  concept.receive(suction_at(0, 2600))
+  concept.receive(suction_at(100))
+  concept.receive(each(suction_at(-100), suction_at(200), near_miss()))
+  expect concept.proposal == suction_at(100)
+  concept.receive(suction_at(0))
   expect concept.verdict() == :fits(2600)
 }
 
 test "a miss reads no fit found only if it's the search's answer for the chosen design" {
   var concept = Concept { ..Concept(:empty), design: design_of([:suction]) }
-  concept.receive(suction_at(0, 2590))
+  concept.receive(near_miss())
   expect concept.verdict() == :no_fit_found
   expect Concept { ..concept, is_draft: true }.verdict() == :searching
   expect Concept { ..concept, design: design_of([:water]) }.verdict() == :searching

@@ -3,10 +3,21 @@ import test_tabs { BrowserTab, becomes_true, css, open_blank_tab, open_tab, wait
 import ./catalog { Catalog, Family, Form, Model, Own }
 import ./changes { design_of }
 import ./concept { Concept }
+import ./geometry { Point }
 import ./layout { Proposal }
 import ./search { search }
 
 pub fn own(family: Family, name: Str, form: Form) -> Model { :own(Own { family, name, form }) }
+
+// A suction line `x` from the axis, in the tube of 2.6 mm and twice that which it needs.
+pub fn suction_at(x: Int) -> Proposal {
+  diameter_needed = 2600 + 2 * x.abs()
+  Proposal {
+    design: design_of([:suction]),
+    centers: [Point { x, y: 0 }],
+    diameter: diameter_needed,
+  }
+}
 
 // In a test, each of a worker's jobs takes this long.
 pub fn finish_search() { wait(10ms) }
@@ -27,11 +38,14 @@ pub fn open_with(titles: [Str]) -> BrowserTab {
   tab
 }
 
+pub fn concept_of(proposal: Proposal) -> Concept {
+  Concept { ..Concept(:empty), design: proposal.design, proposal, is_draft: false }
+}
+
 // The page, with this as its saved tip.
 pub fn open_at(proposal: Proposal) -> BrowserTab {
-  saved = Concept { ..Concept(:empty), design: proposal.design, proposal, is_draft: false }
   tab = open_blank_tab()
-  tab.store(:local, "concept", json.encode(saved))
+  tab.store(:local, "concept", json.encode(concept_of(proposal)))
   tab.visit("/")
   tab
 }
@@ -159,7 +173,7 @@ pub fn micrometers_in(figure: Str) -> Int {
 
 // Twelve parts whose first search gives 9.19 mm, though they fit in 8.88 with a jet as well. None
 // of their prices is in yet. A pointer can miss a part that's still gliding to its place.
-pub fn open_loose_tip(may_glide: Bool = true) -> BrowserTab {
+pub fn open_badly_packed_tip(may_glide: Bool = true) -> BrowserTab {
   tab = open_tab("/")
   if not may_glide { tab.set_reduced_motion(true) }
   start_from(tab, "Two-channel therapeutic")

@@ -1,7 +1,6 @@
-import json
 import random { Rng }
 import sim { always }
-import test_tabs { BrowserTab, css, open_blank_tab, open_tab, wait }
+import test_tabs { BrowserTab, css, open_tab, wait }
 import ./catalog { Family, Model, built_in_models }
 import ./changes { design_of }
 import ./concept { Concept }
@@ -10,9 +9,9 @@ import ./geometry { Point }
 import ./layout { Proposal }
 import ./search { search }
 import ./helpers {
-  add_rule, choose, come_to_rest, diameter, drawn_tags, enter, finish_prices, finish_search,
-  finish_studies, headline, is_still_searching, micrometers_in, open_at, open_loose_tip, open_with,
-  pin, prices, saved_concept, sheet_lines, start_from,
+  add_rule, choose, come_to_rest, concept_of, diameter, drawn_tags, enter, finish_prices,
+  finish_search, finish_studies, headline, is_still_searching, micrometers_in, open_at,
+  open_badly_packed_tip, open_with, pin, prices, saved_concept, sheet_lines, start_from,
 }
 import ./units { mm }
 import ./wording { progress_text }
@@ -36,7 +35,7 @@ test "a sample takes the thinner tip that pricing a jet turns up" {
 
 test "the drawing, the costs, the chart, the sheet and the saved work follow a thinner tip" {
   set_time_limit(120s)
-  tab = open_loose_tip()
+  tab = open_badly_packed_tip()
   thinner = settled_diameter(tab)
   expect thinner <= 8880
   expect tab.texts(css("#stage .dimension")) == ["Ø {mm(thinner)}"]
@@ -52,7 +51,7 @@ test "the drawing, the costs, the chart, the sheet and the saved work follow a t
 
 test "a thinner tip is no step for Undo, and leaves Redo alone" {
   set_time_limit(120s)
-  tab = open_loose_tip()
+  tab = open_badly_packed_tip()
   finish_prices(tab)
   tab.click("Undo")
   expect drawn_tags(tab).size == 11 and settled_diameter(tab) <= 8810
@@ -69,22 +68,25 @@ test "a transnasal scope with a second camera takes a thinner tip" {
   expect settled_diameter(tab) <= 5520
 }
 
-test "a pinned part stays put in a thinner tip" {
-  set_time_limit(120s)
+// A sample with its camera pinned, and a light that has just been added and is still being packed.
+fn open_pinned_tip() -> BrowserTab {
   tab = open_tab("/")
   start_from(tab, "Two-channel therapeutic")
   pin(tab, "C1 Hitomi 4K", "-0.90", "1.90")
-  choose(tab, "Add Hotaru Bright")
+  tab.click("Add Hotaru Bright")
+  tab
+}
+
+test "a pinned part stays put in a thinner tip" {
+  set_time_limit(120s)
+  tab = open_pinned_tip()
   expect settled_diameter(tab) <= 9010
   expect sheet_lines(tab)[0] == "C1 | Hitomi 4K (pinned) | 3.4 × 2.6 | -0.900 | 1.900"
 }
 
 test "a first price that's far too high is what the click gives, and the tip then only gets thinner" {
   set_time_limit(480s)
-  tab = open_tab("/")
-  start_from(tab, "Two-channel therapeutic")
-  pin(tab, "C1 Hitomi 4K", "-0.90", "1.90")
-  choose(tab, "Add Hotaru Bright")
+  tab = open_pinned_tip()
   expect settled_diameter(tab) == 8860
 
   // From here a search gives +0.74, but one from an earlier, wider tip did better.
@@ -112,7 +114,7 @@ fn quoted_with(tab: BrowserTab, model: catalog.Model) -> Int {
   diameter(tab) + amount_of(tab.texts(css("#price-{model.id()}")).join(""))
 }
 
-test "an LED that was first priced at 5.76 comes down, and the click gives the lower price" {
+test "an LED among awkward rules is quoted at most 8.15 at rest, and the click gives no more" {
   set_time_limit(480s)
   tab = open_with([])
   for title in ["3.7 mm channel", "Left/right wires", "Up/down wires", "Hotaru Slim"] {
@@ -132,12 +134,9 @@ test "an LED that was first priced at 5.76 comes down, and the click gives the l
   expect diameter(tab) <= quoted
 }
 
-test "a camera that was first priced at 0.74 comes down, while the sheet says still searching" {
+test "pricing goes on behind the sheet, which says so, and ends with a camera at 9.30 or less" {
   set_time_limit(480s)
-  tab = open_tab("/")
-  start_from(tab, "Two-channel therapeutic")
-  pin(tab, "C1 Hitomi 4K", "-0.90", "1.90")
-  tab.click("Add Hotaru Bright")
+  tab = open_pinned_tip()
   tab.click("Concept sheet")
   was_searching = is_still_searching(tab)
   come_to_rest(tab)
@@ -158,10 +157,7 @@ test "trying a narrower channel and going back loses nothing" {
 
 test "a camera costs as much as it was seen to add" {
   set_time_limit(240s)
-  tab = open_tab("/")
-  start_from(tab, "Two-channel therapeutic")
-  pin(tab, "C1 Hitomi 4K", "-0.90", "1.90")
-  choose(tab, "Add Hotaru Bright")
+  tab = open_pinned_tip()
   expect settled_diameter(tab) == 8860
   choose(tab, "Add Hitomi HD")
   expect settled_diameter(tab) == 9450
@@ -179,7 +175,7 @@ test "where nothing thinner turns up, nothing moves" {
 
 test "Search longer runs on as a thinner tip arrives, and the thinner of the two stays" {
   set_time_limit(120s)
-  tab = open_loose_tip()
+  tab = open_badly_packed_tip()
 
   // Pricing's tip arrives after 190 ms, and the longer search takes 10.
   is_pricing_first = each(false, true)
@@ -196,7 +192,7 @@ test "Search longer runs on as a thinner tip arrives, and the thinner of the two
 
 test "a kept concept stays as it was kept" {
   set_time_limit(120s)
-  tab = open_loose_tip()
+  tab = open_badly_packed_tip()
   tab.click("Keep")
   expect settled_diameter(tab) <= 8880
   tab.click("Shortlist (1)")
@@ -205,7 +201,7 @@ test "a kept concept stays as it was kept" {
 
 test "a thinner tip comes straight back if Undo restores the same parts in a wider one" {
   set_time_limit(120s)
-  tab = open_loose_tip()
+  tab = open_badly_packed_tip()
   tab.click("Target and walls")
   enter(tab, "Target diameter", "9")
   finish_prices(tab)
@@ -215,7 +211,7 @@ test "a thinner tip comes straight back if Undo restores the same parts in a wid
 
 test "two tabs come to rest at the same thinner tip, and Undo is still there" {
   set_time_limit(480s)
-  first = open_loose_tip()
+  first = open_badly_packed_tip()
   second = open_tab("/")
   come_to_rest(first)
   come_to_rest(second)
@@ -225,7 +221,7 @@ test "two tabs come to rest at the same thinner tip, and Undo is still there" {
 }
 
 // A few parts, perhaps with a pin, packed by a search that's so short that pricing often beats it.
-fn loose_concept(edit rng: Rng) -> Concept {
+fn badly_packed_tip(edit rng: Rng) -> Proposal {
   loop {
     models = List.filled_by(3 + rng.below(3), _ => built_in_models[rng.below(built_in_models.size)])
     var design = design_of(models)
@@ -235,9 +231,7 @@ fn loose_concept(edit rng: Rng) -> Concept {
     }
 
     proposal = search(design, Proposal.blank(), tries: 1)
-    if proposal.accepted_diameter() is not none {
-      return Concept { ..Concept(:empty), design, proposal, is_draft: false }
-    }
+    if proposal.accepted_diameter() is not none { return proposal }
   }
 }
 
@@ -248,10 +242,8 @@ fn is_fair(price: Str) -> Bool {
 test "any tip comes to rest no wider than it fits with one more feature, and its prices hold" {
   set_time_limit(120s)
   var rng = random.new(each(0..8))
-  first = loose_concept(edit rng)
-  tab = open_blank_tab()
-  tab.store(:local, "concept", json.encode(first))
-  tab.visit("/")
+  packed = badly_packed_tip(edit rng)
+  (first, tab) = (concept_of(packed), open_at(packed))
   always(() => prices(tab).all(price => is_fair(price)), () => come_to_rest(tab))
 
   last = saved_concept(tab)
@@ -299,10 +291,10 @@ test "at rest, no price is far above what a search of our own finds" {
   come_to_rest(tab)
   design = saved_concept(tab).design
   for model in built_in_models.filter(it => can_add(design, it)) {
-    own = search(changed(design, :add(model)), Proposal.blank(), seed: 99).accepted_diameter()
+    found = search(changed(design, :add(model)), Proposal.blank(), seed: 99).accepted_diameter()
       else continue
     expect tab.texts(css("#price-{model.id()}")) != ["no fit found"]
-    expect quoted_with(tab, model) <= own * 105 / 100
+    expect quoted_with(tab, model) <= found * 105 / 100
   }
 }
 
@@ -418,24 +410,12 @@ fn open_tight_tip() -> BrowserTab {
   tab
 }
 
-// Each design that the screen gives a diameter for: in the headline, the chart, a price or a cost.
-fn figures_shown(tab: BrowserTab) -> List<(Design, Int)> {
-  design = saved_concept(tab).design
-  var figures: List<(Design, Int)> = [(design, diameter(tab))]
-  for index, outcome in tab.texts(css(".outcome")) {
-    swapped = changed(design, :swap("T1", Family.channel.built_ins()[index]))
-    figures.push((swapped, micrometers_in(outcome)))
-  }
-
-  each_removal = design.features().map(feature => Change.remove(feature.tags[0]))
-  listed = built_in_models.map(model => Change.add(model)) + each_removal
-  for index, price in tab.texts(css(".price")) {
-    figures.push((changed(design, listed[index]), diameter(tab) + amount_of(price)))
-  }
-
-  var earlier = copy design, left = diameter(tab)
-  for index, removal in reverse each_removal {
-    earlier = changed(earlier, removal)
+// Each design that the costs give a diameter for, from the last feature back to the empty tube.
+fn costs_shown(tab: BrowserTab) -> List<(Design, Int)> {
+  whole = saved_concept(tab).design
+  var earlier = copy whole, left = diameter(tab), figures = List<(Design, Int)>()
+  for index, feature in reverse whole.features() {
+    earlier = changed(earlier, :remove(feature.tags[0]))
     left -= amount_of(tab.texts(css(".waterfall .figure"))[index + 1])
     figures.push((earlier, left))
   }
@@ -468,6 +448,12 @@ test "through any session, no figure for a design is wider than a tip that it ha
     }
 
     finish_studies()
-    for (shown, figure) in figures_shown(tab) { expect figure <= (thinnest.get(shown) else figure) }
+    expect tab.texts(css(".price, .outcome")).all(text => text is not "…" | "no fit found")
+    now = saved_concept(tab).design
+    quoted = quotes_shown(tab)
+      .map((change, figure) => (change.map(it => changed(now, it)) else now, figure))
+    for (shown, figure) in quoted + costs_shown(tab) {
+      expect figure <= (thinnest.get(shown) else figure)
+    }
   }
 }

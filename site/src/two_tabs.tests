@@ -4,11 +4,10 @@ import test_tabs { BrowserTab, open_blank_tab, open_tab, wait }
 import ./changes { design_of }
 import ./concept { Concept }
 import ./design { Design }
-import ./geometry { Point }
 import ./layout { Proposal }
 import ./helpers {
   choose, come_to_rest, drawn_tags, finish_search, headline, open_page, open_with, place_on_sheet,
-  saved_concept, start_from,
+  saved_concept, start_from, suction_at,
 }
 
 with test_tabs
@@ -151,11 +150,6 @@ test "however saves cross, a tab that's left open follows, and takes no change o
   expect place_on_sheet(pair.first, "S1") == place_on_sheet(pair.second, "S1")
 }
 
-// A suction line `x` from the axis, which needs a tube of 2.6 mm and twice that.
-fn suction_at(x: Int) -> Proposal {
-  Proposal { design: design_of([:suction]), centers: [Point { x, y: 0 }], diameter: 2600 + 2 * x }
-}
-
 test "an answer that's saved late, wider or for another design, changes nothing" {
   tab = open_with(["Suction"])
   late = each(suction_at(100), Proposal { ..suction_at(0), design: design_of([:water]) })
@@ -173,14 +167,21 @@ test "an earlier version of the page, which saves its answer with the concept, l
   expect headline(tab) == "Ø 2.60 mm" and tab.is_enabled("Undo")
 }
 
-test "work in the second tab shows in both, and clears the first one's Undo" {
+test "work in either tab shows in both, even during a search, and clears the other's Undo" {
+  set_time_limit(120s)
   first = open_page()
   second = open_tab("/")
   choose(first, "Add Suction")
-  expect first.is_enabled("Undo")
-  choose(second, "Add Forward water")
-  for tab in [first, second] { expect drawn_tags(tab)[9..] == ["S1", "S2"] }
+  expect headline(second) == "Ø 7.13 mm" and first.is_enabled("Undo")
 
+  is_first_searching = each(false, true)
+  if is_first_searching { first.click("Add Akari LED") }
+  choose(second, "Add Forward water")
+  added = if is_first_searching { "S1 L3 S2" } else { "S1 S2" }
+  for tab in [first, second] { expect drawn_tags(tab)[9..].join(" ") == added }
+
+  finish_search()
+  expect headline(first) == headline(second)
   expect first.is_disabled("Undo") and second.is_enabled("Undo")
 }
 

@@ -1,7 +1,7 @@
 import test_tabs { BrowserTab, css }
 import ../helpers {
-  choose, diameter, drawn_at, drawn_tags, finish_search, finish_prices, headline, open_loose_tip,
-  open_page, open_with,
+  choose, diameter, drawn_at, drawn_tags, finish_search, finish_prices, headline,
+  open_badly_packed_tip, open_page, open_with,
 }
 
 // These tests need Chromium, which can be slow to start.
@@ -90,7 +90,7 @@ fn large_parts(tab: BrowserTab) -> List<Text> {
 
 test "a thinner tip that arrives during a drag moves nothing under the pointer" {
   set_time_limit(120s)
-  tab = open_loose_tip(may_glide: false)
+  tab = open_badly_packed_tip(may_glide: false)
   hold(tab, "L3 Hotaru Bright")
   tab.point_at(css("#stage"), 150.0, 0.0)
   (light, others) = (drawn_at(tab, "L3 Hotaru Bright"), large_parts(tab))
@@ -106,7 +106,7 @@ test "a thinner tip that arrives during a drag moves nothing under the pointer" 
 
 test "a thinner tip that arrives during a press is drawn at its release" {
   set_time_limit(120s)
-  tab = open_loose_tip(may_glide: false)
+  tab = open_badly_packed_tip(may_glide: false)
   before = large_parts(tab)
   hold(tab, "L3 Hotaru Bright")
   finish_prices(tab)
@@ -118,7 +118,7 @@ test "a thinner tip that arrives during a press is drawn at its release" {
 
 test "an Undo during a press is drawn at once" {
   set_time_limit(120s)
-  tab = open_loose_tip(may_glide: false)
+  tab = open_badly_packed_tip(may_glide: false)
   hold(tab, "C1 Hitomi 4K")
   tab.press("ctrl+z")
   expect drawn_tags(tab).size == 11

@@ -1,8 +1,8 @@
 import test_tabs { BrowserTab, css, open_tab, wait }
 import ../helpers {
   choose, come_to_rest, diameter, drawn_at, drawn_tags, finish_prices, finish_search, headline,
-  is_still_searching, make, open_loose_tip, open_page, open_with, pin, saved_concept, sheet_rows,
-  sheet_texts, start_from,
+  is_still_searching, make, open_badly_packed_tip, open_page, open_with, pin, saved_concept,
+  sheet_rows, sheet_texts, start_from,
 }
 
 with test_tabs
@@ -228,7 +228,7 @@ test "a rule for one rim stops only the flip that would break it" {
 
 test "a flip keeps the diameter even if pricing has found a thinner tip, which still arrives" {
   set_time_limit(240s)
-  tab = open_loose_tip()
+  tab = open_badly_packed_tip()
 
   // Pricing has the thinner tip by now, and hands it over at 190 ms.
   wait(185ms)

@@ -1,12 +1,10 @@
-import json
 import test_tabs { BrowserTab, css, open_blank_tab, role, wait }
-import ../changes { design_of }
-import ../concept { Concept }
 import ../layout { Proposal }
 import ../units { mm }
 import ../helpers {
   choose, come_to_rest, drawn_at, drawn_tags, enter, finish_prices, finish_search, finish_studies,
-  headline, open_loose_tip, open_page, open_with, place_on_sheet, saved_concept, start_from,
+  headline, open_at, open_badly_packed_tip, open_page, open_with, place_on_sheet, saved_concept,
+  start_from, suction_at,
 }
 
 // These tests need Chromium, which can be slow to start.
@@ -29,19 +27,7 @@ test "a typed place pins a part, and it stays there as others are added" {
 
 test "whatever place is typed is the pin, even if it's the rounded one that was shown" {
   set_time_limit(120s)
-  x = each(0..10)
-  design = design_of([:suction])
-  proposal = Proposal { design, centers: [Point { x, y: 0 }], diameter: 4000 }
-  tab = open_blank_tab()
-  tab.store(:local, "concept", json.encode(Concept {
-    ..Concept(:empty),
-    design,
-    proposal,
-    is_draft: false,
-  }))
-
-  tab.visit("/")
-
+  tab = open_at(Proposal { ..suction_at(each(0..10)), diameter: 4000 })
   typed = each(0, 10)
   tab.focus("S1 Suction")
   tab.type("X", mm(typed))
@@ -62,7 +48,7 @@ test "passing through the place's fields pins nothing, and nor does typing a wor
 
 test "a place that's half typed outlasts a thinner tip, and is one step for Undo" {
   set_time_limit(120s)
-  tab = open_loose_tip()
+  tab = open_badly_packed_tip()
   tab.focus("L3 Hotaru Bright")
   tab.type("X", "1")
   finish_prices(tab)
@@ -179,8 +165,27 @@ test "the keyboard reaches all that a click on a part offers, and changes nothin
   expect (tab.screen(), saved_concept(tab)) == clicked
 }
 
+type Press = click | slow_click | tap | enter_key
+
+// Presses something, and waits for the search that follows.
+fn press_by(tab: BrowserTab, press: Press, target: Str) {
+  match press {
+    :click => tab.click(target)
+    :slow_click => {
+      tab.hover(target)
+      tab.pointer_down()
+      finish_search()
+      tab.pointer_up()
+    }
+    :tap => tab.tap(target)
+    :enter_key => tab.press_in(target, "enter")
+  }
+
+  finish_search()
+}
+
 // The gastroscope with T1 selected, for a mouse or on a phone.
-fn open_channel(is_phone: Bool) -> BrowserTab {
+fn open_channel(is_phone: Bool = false) -> BrowserTab {
   tab = open_blank_tab()
   if is_phone {
     tab.add_touch_screen()
@@ -190,55 +195,34 @@ fn open_channel(is_phone: Bool) -> BrowserTab {
   tab.set_reduced_motion(true)
   tab.visit("/")
   finish_search()
-  hit(tab, "T1 2.8 mm channel", is_phone)
+  press_by(tab, if is_phone { :tap } else { :click }, "T1 2.8 mm channel")
   tab
 }
 
-fn hit(tab: BrowserTab, target: Str, is_phone: Bool) {
-  if is_phone { tab.tap(target) } else { tab.click(target) }
-  finish_search()
-}
-
-fn channel(tab: BrowserTab) -> Text { "{place_on_sheet(tab, "T1")}, {headline(tab)}" }
+// T1's place, whether it's pinned there, and the headline.
+fn place_and_headline(tab: BrowserTab) -> Text { "{place_on_sheet(tab, "T1")}, {headline(tab)}" }
 
 const untouched = "0.996, 1.018, loose, Ø 6.65 mm"
 
 test "the pin button pins at a place that's typed and not yet entered, or releases the pin" {
   set_time_limit(240s)
-  is_phone = each(false, true)
-  tab = open_channel(is_phone)
+  press = each(Press.click, Press.tap)
+  tab = open_channel(is_phone: press == :tap)
   tab.type("X", "0.00")
-  hit(tab, "Pin", is_phone)
-  expect channel(tab) == "0.000, 1.018, pinned, Ø 7.43 mm"
-  hit(tab, "Undo", is_phone)
-  expect channel(tab) == untouched and tab.is_disabled("Undo")
+  press_by(tab, press, "Pin")
+  expect place_and_headline(tab) == "0.000, 1.018, pinned, Ø 7.43 mm"
+  press_by(tab, press, "Undo")
+  expect place_and_headline(tab) == untouched and tab.is_disabled("Undo")
 
-  hit(tab, "Pin", is_phone)
+  press_by(tab, press, "Pin")
   tab.type("X", "0.00")
   expect tab.attribute("Pin", "data-tip") == "Release the pin"
-  hit(tab, "Pin", is_phone)
-  expect channel(tab).ends_with("loose, Ø 6.65 mm")
+  press_by(tab, press, "Pin")
+  expect place_and_headline(tab).ends_with("loose, Ø 6.65 mm")
 }
 
 // What's in the field when the press begins.
 type Entry = nothing | figure | out_of_range | word | mended_word
-
-type Press = quick | slow | finger
-
-fn press_pin(tab: BrowserTab, press: Press) {
-  match press {
-    :quick => tab.click("Pin")
-    :finger => tab.tap("Pin")
-    :slow => {
-      tab.hover("Pin")
-      tab.pointer_down()
-      finish_search()
-      tab.pointer_up()
-    }
-  }
-
-  finish_search()
-}
 
 fn pin_of(tab: BrowserTab) -> Point? { saved_concept(tab).design.parts[0].pin }
 
@@ -247,7 +231,7 @@ test "whatever is typed and however it's pressed, the pin button does what it of
   tab = open_with(["Suction"])
   tab.set_reduced_motion(true)
   tab.resize(each(1280, 390), 800)
-  press = Press.all[each(0..Press.all.size)]
+  press = each(Press.click, Press.slow_click, Press.tap)
   tab.focus("S1 Suction")
   for entry in Entry.all {
     for was_pinned in [false, true] {
@@ -263,7 +247,7 @@ test "whatever is typed and however it's pressed, the pin button does what it of
         :word => tab.type("Y", "high")
       }
 
-      press_pin(tab, press)
+      press_by(tab, press, "Pin")
       tab.focus("S1 Suction")
       asked: Point? = match (was_pinned, entry) {
         (true, _) | (_, :out_of_range | :word) => none
@@ -308,7 +292,7 @@ test "a press that slides off the pin button does nothing, and the keyboard then
 
 test "typing that's taken back with Ctrl+Z pins nothing, and moves no pin" {
   set_time_limit(240s)
-  tab = open_channel(false)
+  tab = open_channel()
   for state in ["loose", "pinned"] {
     if state == "pinned" { choose(tab, "Pin") }
     tab.focus("X")
@@ -316,29 +300,29 @@ test "typing that's taken back with Ctrl+Z pins nothing, and moves no pin" {
 
     expect tab.value("X") == "1.00"
     choose(tab, css("#diameter"))
-    expect channel(tab) == "0.996, 1.018, {state}, Ø 6.65 mm"
+    expect place_and_headline(tab) == "0.996, 1.018, {state}, Ø 6.65 mm"
     expect tab.is_disabled("Undo") == (state == "loose")
   }
 
   enter(tab, "X", "1.00")
-  expect channel(tab) == "1.000, 1.018, pinned, Ø 6.66 mm"
+  expect place_and_headline(tab) == "1.000, 1.018, pinned, Ø 6.66 mm"
 }
 
 test "once a place has been entered, Ctrl+Z in its field is Undo" {
   set_time_limit(240s)
-  tab = open_channel(false)
+  tab = open_channel()
   enter(tab, "X", "0.50")
   expect headline(tab) == "Ø 7.19 mm" and tab.is_focused("X")
   tab.press("ctrl+z")
   choose(tab, css("#diameter"))
-  expect channel(tab) == untouched
+  expect place_and_headline(tab) == untouched
   choose(tab, "Redo")
-  expect channel(tab) == "0.500, 1.018, pinned, Ø 7.19 mm"
+  expect place_and_headline(tab) == "0.500, 1.018, pinned, Ø 7.19 mm"
 }
 
 test "after a press, the pin button has the focus, and no tooltip with its old offer" {
   set_time_limit(120s)
-  tab = open_channel(false)
+  tab = open_channel()
   tab.type("X", "0.00")
   tab.hover("Pin")
   wait(1s)
@@ -358,19 +342,19 @@ fn expect_ready_to_search(tab: BrowserTab) {
 
 test "a tip can be searched longer after a pin and a release, by mouse, finger or key" {
   set_time_limit(240s)
-  (is_phone, is_key) = each((false, false), (true, false), (false, true))
-  tab = open_channel(is_phone)
+  press = each(Press.click, Press.tap, Press.enter_key)
+  tab = open_channel(is_phone: press == :tap)
   expect_ready_to_search(tab)
   for expected in [pinned_in_place, untouched] {
-    if is_key { tab.press_in("Pin", "enter") } else { hit(tab, "Pin", is_phone) }
+    press_by(tab, press, "Pin")
     expect_ready_to_search(tab)
-    expect channel(tab) == expected
+    expect place_and_headline(tab) == expected
   }
 }
 
 test "a tip can be searched longer after a typed place, Undo, an addition and the sheet" {
   set_time_limit(240s)
-  tab = open_channel(false)
+  tab = open_channel()
   expect_ready_to_search(tab)
   tab.type("X", "0.00")
   for (button, tip) in [("Pin", "7.43"), ("Undo", "6.65"), ("Add Suction", "7.13")] {
@@ -386,7 +370,7 @@ test "a tip can be searched longer after a typed place, Undo, an addition and th
 
 test "with a pin, Search longer is busy only as it searches, and disabled only on an empty tube" {
   set_time_limit(240s)
-  tab = open_channel(false)
+  tab = open_channel()
   expect_ready_to_search(tab)
   choose(tab, "Pin")
   expect_ready_to_search(tab)
@@ -402,18 +386,18 @@ test "with a pin, Search longer is busy only as it searches, and disabled only o
   expect headline(tab) == "Ø 0.80 mm" and tab.is_disabled("Search longer")
   choose(tab, "Undo")
   expect_ready_to_search(tab)
-  expect channel(tab) == pinned_in_place
+  expect place_and_headline(tab) == pinned_in_place
 }
 
 test "a double click on the pin button pins and releases, as two steps for Undo" {
   set_time_limit(240s)
-  tab = open_channel(false)
+  tab = open_channel()
   expect_ready_to_search(tab)
   tab.double_click("Pin")
   expect_ready_to_search(tab)
-  expect channel(tab) == untouched
+  expect place_and_headline(tab) == untouched
   choose(tab, "Undo")
-  expect channel(tab) == pinned_in_place
+  expect place_and_headline(tab) == pinned_in_place
   choose(tab, "Undo")
-  expect channel(tab) == untouched and tab.is_disabled("Undo")
+  expect place_and_headline(tab) == untouched and tab.is_disabled("Undo")
 }

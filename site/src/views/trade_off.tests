@@ -68,7 +68,7 @@ test "a crowded colonoscope is no wider with a 2.8 mm channel than with a 3.2" {
 
 // The channel and a few more parts, packed by a search that's so short that the chart's may beat
 // it.
-fn loose_tip(channel: Model, edit rng: Rng) -> Proposal {
+fn badly_packed_tip(channel: Model, edit rng: Rng) -> Proposal {
   loop {
     others = List.filled_by(6, _ => built_in_models[rng.below(built_in_models.size)])
     found = search(design_of([channel] + others), Proposal.blank(), tries: 1)
@@ -80,7 +80,7 @@ test "no chart ever falls as the channel widens, and a click gives its figure" {
   set_time_limit(120s)
   var rng = random.new(each(0..8))
   widths = Family.channel.built_ins()
-  tab = open_at(loose_tip(widths[rng.below(3)], edit rng))
+  tab = open_at(badly_packed_tip(widths[rng.below(3)], edit rng))
   always(() => charted(tab) == charted(tab).sorted(), () => come_to_rest(tab))
   figures = charted(tab)
   expect figures.size == 7 and figures.has(diameter(tab))
@@ -225,7 +225,7 @@ test "one that's narrower outside never shows a wider tip, whenever it's made or
 
   // Each is a hair narrower than a built-in one, so any luck in that one's search would show.
   made = built_in[2..].map(it => own(:channel, "Near {it.id()}", :tube(it.width() - 610, 300)))
-  tab = open_at(loose_tip(built_in[0], edit rng))
+  tab = open_at(badly_packed_tip(built_in[0], edit rng))
   always(
     () => charted_by_outside(tab, built_in + made)
       == charted_by_outside(tab, built_in + made).sorted(),
