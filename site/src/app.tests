@@ -2,7 +2,8 @@ import json
 import test_tabs { BrowserTab, css, open_blank_tab, open_tab, wait }
 import ./concept { Concept }
 import ./helpers {
-  choose, drawn_tags, enter, finish_search, headline, open_page, open_with, sheet_lines, start_from,
+  choose, come_to_rest, drawn_tags, enter, finish_search, headline, open_page, open_with,
+  place_on_sheet, sheet_lines, start_from,
 }
 
 with test_tabs
@@ -195,6 +196,22 @@ test "a notice says which saved work couldn't be read, until it's dismissed" {
   tab.click("Dismiss")
   choose(tab, "Add Suction")
   expect notices(tab) == []
+}
+
+test "a search's answer that can't be read gets no notice, and is found again" {
+  set_time_limit(120s)
+  tab = open_page()
+  start_from(tab, "Slim bronchoscope")
+  for is_spoiled in [false, true] {
+    if is_spoiled {
+      tab.store(:local, "answer", "\{", is_heard: false)
+      tab.reload()
+    }
+
+    come_to_rest(tab)
+    expect headline(tab) == "Ø 3.77 mm" and place_on_sheet(tab, "T1") == "0.732, 0.058, loose"
+    expect notices(tab) == []
+  }
 }
 
 test "work that's spoiled while the page is open gets one notice too" {

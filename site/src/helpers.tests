@@ -158,6 +158,13 @@ pub fn is_still_searching(tab: BrowserTab) -> Bool { tab.is_visible("Still searc
 
 pub fn come_to_rest(tab: BrowserTab) { expect becomes_true(1m, () => not is_still_searching(tab)) }
 
+// The gastroscope, once "Still searching" has gone.
+pub fn open_page_at_rest() -> BrowserTab {
+  tab = open_page()
+  come_to_rest(tab)
+  tab
+}
+
 // The price of each part that the catalog offers.
 pub fn prices(tab: BrowserTab) -> List<Text> { tab.texts(css(".offer .price")) }
 

@@ -1,8 +1,9 @@
 import sim { always }
 import test_tabs { BrowserTab, css, open_tab }
 import ./helpers {
-  choose, come_to_rest, drawn_tags, finish_search, headline, make, open_holding, open_with, own,
-  own_offers, pin, refusals, saved_concept, sheet_lines, start_from, stock, unlisted,
+  choose, come_to_rest, drawn_tags, finish_search, headline, make, open_holding, open_page,
+  open_with, own, own_offers, pin, refusals, saved_concept, sheet_lines, sheet_texts, start_from,
+  stock, unlisted,
 }
 
 with test_tabs
@@ -185,6 +186,29 @@ test "deleting asks first, and is no step for Undo" {
   expect unlisted(tab) == ["L1 Hikari Ø 1.00"] and headline(tab) == "Ø 1.80 mm"
   choose(tab, "Undo")
   expect drawn_tags(tab) == [] and own_offers(tab) == []
+}
+
+test "a pinned channel whose entry is deleted has its name, marks and sizes wherever it's shown" {
+  set_time_limit(480s)
+  tab = open_page()
+  make(tab, "Tool channels", "Kawa", ["2.90", "0.05"])
+  come_to_rest(tab)
+  tab.click("Swap to Kawa")
+  come_to_rest(tab)
+  tab.press_in("T1 Kawa", "enter")
+  come_to_rest(tab)
+  tab.click("Delete Kawa")
+  tab.click("Delete")
+  come_to_rest(tab)
+
+  sizes = "Ø 3.00, bore 2.90, liner 0.05"
+  expect headline(tab) == "Ø 6.65 mm"
+  expect tab.texts(css(".model option")).last() == "Kawa (Own, {sizes}) · Not in the catalog"
+  expect tab.screen().contains("The widest found to fit Ø 7.00 is Kawa (Not in the catalog).")
+  expect sheet_lines(tab)[4] == "T1 | Kawa (Own, pinned) | {sizes} | 0.996 | 1.018"
+  expect sheet_texts(tab, ".callout text")
+    .chunks(2)
+    .any(label => label == ["T1 Kawa", "Own, {sizes}"])
 }
 
 test "of two tabs that edit one entry, the later is refused and changes nothing" {

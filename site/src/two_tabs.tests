@@ -6,8 +6,8 @@ import ./concept { Concept }
 import ./design { Design }
 import ./layout { Proposal }
 import ./helpers {
-  choose, come_to_rest, drawn_tags, finish_search, headline, open_page, open_with, place_on_sheet,
-  saved_concept, start_from, suction_at,
+  choose, come_to_rest, drawn_tags, enter, finish_search, headline, make, open_page,
+  open_page_at_rest, open_with, place_on_sheet, saved_concept, start_from, suction_at,
 }
 
 with test_tabs
@@ -182,6 +182,25 @@ test "work in either tab shows in both, even during a search, and clears the oth
 
   finish_search()
   expect headline(first) == headline(second)
+  expect first.is_disabled("Undo") and second.is_enabled("Undo")
+}
+
+test "another tab's Keep and own part leave Undo alone, but its target or name alone clears it" {
+  set_time_limit(480s)
+  first = open_page_at_rest()
+  second = open_tab("/")
+  first.click("Add Suction")
+  for tab in [first, second] { come_to_rest(tab) }
+
+  expect headline(first) == "Ø 7.13 mm"
+  second.click("Keep")
+  make(second, "Lights", "Lamp", ["1.00"])
+  for tab in [first, second] { come_to_rest(tab) }
+
+  expect first.is_visible("Shortlist (1)") and first.is_enabled("Undo")
+  (screen, field) = each(("Target and walls", "Target diameter"), ("Concept sheet", "Concept name"))
+  second.click(screen)
+  enter(second, field, "7.50")
   expect first.is_disabled("Undo") and second.is_enabled("Undo")
 }
 

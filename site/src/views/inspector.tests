@@ -401,3 +401,64 @@ test "a double click on the pin button pins and releases, as two steps for Undo"
   choose(tab, "Undo")
   expect place_and_headline(tab) == untouched and tab.is_disabled("Undo")
 }
+
+test "the pin button takes a typed Y with the exact X of a flipped tip, as one step for Undo" {
+  set_time_limit(240s)
+  tab = open_channel()
+  come_to_rest(tab)
+  tab.click("Flip left-right")
+  come_to_rest(tab)
+  tab.click("T1 2.8 mm channel")
+  expect (tab.value("X"), tab.value("Y")) == ("-1.00", "1.02")
+  tab.type("Y", "0.00")
+  tab.click("Pin")
+  come_to_rest(tab)
+  expect place_and_headline(tab) == "-0.996, 0.000, pinned, Ø 7.39 mm"
+  choose(tab, "Undo")
+  expect place_and_headline(tab) == "-0.996, 1.018, loose, Ø 6.65 mm"
+}
+
+test "Escape drops a place that's being typed, and a later pin doesn't take it" {
+  set_time_limit(240s)
+  tab = open_channel()
+  come_to_rest(tab)
+  tab.type("X", "0.50")
+  tab.press("escape")
+  expect place_and_headline(tab) == untouched and tab.is_disabled("Undo")
+  tab.click("T1 2.8 mm channel")
+  expect tab.value("X") == "1.00"
+  choose(tab, "Pin")
+  expect place_and_headline(tab) == pinned_in_place
+}
+
+test "the pin button enters a wall that's being typed first, and pins even if that's refused" {
+  set_time_limit(120s)
+  tab = open_with(["Suction"])
+  tab.click("Target and walls")
+  tab.focus("S1 Suction")
+  (typed, wall) = each(("0.30", "0.30"), ("9", "0.40"), ("thick", "0.40"))
+  tab.type("Outer wall", typed)
+  choose(tab, "Pin")
+  expect pin_of(tab) == Point { x: 0, y: 0 } and tab.value("Outer wall") == wall
+  expect tab.count(css("small[role=alert]")) == if typed == wall { 0 } else { 1 }
+  tab.click(role(:button, "Undo"))
+  expect pin_of(tab) is none and tab.value("Outer wall") == wall
+}
+
+test "a refused place stays with its part, and doesn't stop a later press of the pin button" {
+  set_time_limit(120s)
+  tab = open_with(["Suction", "Forward water"])
+  tab.focus("S2 Forward water")
+  enter(tab, "X", "60")
+  tab.focus("S1 Suction")
+  expect tab.count(css("small[role=alert]")) == 0
+
+  shown = tab.value("X")
+  tab.type("X", each("60", "left"))
+  choose(tab, "Pin")
+  expect pin_of(tab) is none
+    and tab.value("X") == shown
+    and tab.count(css("small[role=alert]")) == 1
+  choose(tab, "Pin")
+  expect pin_of(tab) is not none
+}

@@ -1,5 +1,5 @@
 import test_tabs { css }
-import ../helpers { choose, finish_search, headline, open_with, pin }
+import ../helpers { choose, finish_search, headline, open_page_at_rest, open_with, pin }
 
 with test_tabs
 
@@ -40,4 +40,19 @@ test "a change abandons a longer search" {
   choose(tab, "Add Suction")
   finish_search()
   expect not tab.is_visible("No thinner tip found this time.") and headline(tab) == "Ø 5.81 mm"
+}
+
+test "a longer search goes on through a new target, and is no step for Undo" {
+  set_time_limit(240s)
+  tab = open_page_at_rest()
+  tab.click("Target and walls")
+  tab.click("Search longer")
+  tab.type("Target diameter", "7.50")
+  tab.press("enter")
+  expect tab.attribute("Search longer", "aria-busy") == "true"
+  finish_search()
+  expect tab.is_visible("No thinner tip found this time.")
+  expect headline(tab) == "Ø 6.65 mm" and tab.is_visible("0.85 mm under target")
+  tab.click("Undo")
+  expect tab.value("Target diameter") == "7.00" and tab.is_disabled("Undo")
 }

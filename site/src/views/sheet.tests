@@ -1,7 +1,7 @@
 import test_tabs { BrowserTab, css }
 import ../helpers {
-  choose, come_to_rest, enter, finish_search, headline, is_still_searching, open_holding, open_page,
-  open_with, own, pin, saved_concept, sheet_lines, sheet_rows,
+  choose, come_to_rest, enter, finish_search, headline, is_still_searching, make, open_holding,
+  open_page, open_with, own, pin, saved_concept, sheet_lines, sheet_rows, sheet_texts,
 }
 
 with test_tabs
@@ -143,6 +143,11 @@ test "the sheet and its drawing mark an own part, and give its exact sizes" {
     == "122"
 }
 
+test "an own rectangle that's rounded into a circle still has the sizes that were typed" {
+  tab = open_holding([own(:light, "Disc", :rectangle(1000, 1000, 500))])
+  expect sheet_rows(tab)[0].size == "1.00 × 1.00, R 0.50"
+}
+
 test "the longest names are whole on the sheet, in its drawing and on a card, even on a phone" {
   set_time_limit(120s)
   name = each("W", "瞳", "i").repeat(24)
@@ -204,6 +209,15 @@ test "the downloaded drawing has a space for a pasted line break, and other name
       and drawing.split_text(`class="callout"`).list().size == 12
     tab.reload()
   }
+}
+
+test "the sheet's own drawing has that space too, before any download" {
+  set_time_limit(120s)
+  tab = open_page()
+  make(tab, "Lights", "Lamp\u{b}v2", ["1.00"])
+  choose(tab, css(".offer:has(.words .badge)"))
+  expect saved_concept(tab).design.part("L3")?.model.title() == "Lamp\u{b}v2"
+  expect sheet_texts(tab, ".callout text").has("L3 Lamp v2")
 }
 
 // XML 1.0, section 2.2.

@@ -6,8 +6,8 @@ import ../changes { changed, design_of }
 import ../geometry { Point }
 import ../helpers {
   choose, come_to_rest, diameter, enter, finish_prices, finish_studies, headline, make,
-  micrometers_in, open_at, open_holding, open_page, open_with, own, pin, sheet_rows, start_from,
-  stock,
+  micrometers_in, open_at, open_holding, open_page, open_page_at_rest, open_with, own, pin,
+  sheet_rows, start_from, stock,
 }
 import ../layout { Proposal }
 import ../presets { Preset }
@@ -239,4 +239,16 @@ test "one that's narrower outside never shows a wider tip, whenever it's made or
     },
   )
   expect charted(tab).size == 12
+}
+
+test "the gastroscope misses its target with a 3.2 mm channel, and meets it with thinner walls" {
+  set_time_limit(480s)
+  tab = open_page_at_rest()
+  tab.click("Swap to 3.2 mm channel")
+  come_to_rest(tab)
+  expect headline(tab) == "Ø 7.07 mm" and tab.is_visible("No fit found within target: 0.07 mm over")
+  tab.click("Target and walls")
+  enter(tab, "Minimum wall", "0.15")
+  come_to_rest(tab)
+  expect headline(tab) == "Ø 6.97 mm" and tab.is_visible("0.03 mm under target")
 }
