@@ -7,7 +7,9 @@ import widgets/tooltips { Tooltips }
 import ./concept { Concept }
 import ./own_parts
 import ./replacing
+import ./selection
 import ./shortlist
+import ./steps
 import ./studio
 import ./views/comparison { Comparison }
 import ./views/dragging
@@ -29,11 +31,11 @@ const commands = [
 
 fn run(shortcut: Shortcut) {
   match shortcut {
-    :undo => studio.step_back()
-    :redo => studio.step_forward()
+    :undo => steps.undo()
+    :redo => steps.redo()
     :cancel => {
       dragging.cancel()
-      studio.select(none)
+      selection.select(none)
     }
   }
 }
@@ -59,7 +61,8 @@ task report_unreadable_work {
 
 view Page() {
   // No handler gets round the question about unkept work.
-  claim never uses studio.open except [replacing.replace_with]
+  claim never uses steps.open except [replacing.replace_with]
+  claim never uses studio.save except [steps.step_to, steps.move_to]
 
   var screen = Screen.workbench
   var listener = shortcuts.Listener()

@@ -2,7 +2,7 @@
 import storage
 import widgets/dialog
 import ./catalog { Catalog, Own }
-import ./studio
+import ./steps
 
 live store = storage.slot("own_parts", Catalog())
 
@@ -14,7 +14,7 @@ pub fn add(entry: Own) { @store.change(it => it.add(entry)) }
 // The open concept follows an edit, unless it's refused. Kept ones never do.
 pub fn revise(before: Own, after: Own) {
   @store.change(it => it.revise(before, after))
-  studio.apply(:revise(before, after))
+  steps.apply(:revise(before, after))
 }
 
 pub action ask_to_delete(entry: Own) {

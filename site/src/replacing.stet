@@ -1,6 +1,7 @@
 // Start from and Open, which replace the open concept, and ask first if that would lose work.
 import ./concept { Concept }
 import ./shortlist
+import ./steps
 import ./studio
 
 pub type Answer = keep_and_replace | replace | cancel
@@ -21,7 +22,7 @@ pub fn replace_with(next: Concept) -> Bool {
     }
   }
 
-  studio.open(next)
+  steps.open(next)
   true
 }
 

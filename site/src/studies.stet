@@ -6,8 +6,11 @@ import ./concept { Verdict }
 import ./costs { Costs, costs_of }
 import ./design { Design }
 import ./layout { Layout }
+import ./memory
 import ./own_parts
 import ./search { search, second_tries }
+import ./searches
+import ./selection
 import ./studio
 
 var costed: (Layout, Costs)? = none
@@ -27,13 +30,13 @@ task count_costs {
   restart on studio.accepted
 
   tip = studio.accepted else return
-  known = studio.quotes.finds.leading_to(tip.proposal.design)
+  known = memory.quotes.finds.leading_to(tip.proposal.design)
   counted = await worker.run(() => costs_of(tip, known)) else costs_of(tip, known)
   @costed = (tip, counted)
 }
 
 // The tool channel whose other widths are tried. It's the selected one, or else the first.
-pub live channel = if studio.selected is some(part) and part.model.family() == :channel {
+pub live channel = if selection.part is some(part) and part.model.family() == :channel {
   some(part)
 } else {
   studio.chosen.parts_in(:channel).first()
@@ -62,14 +65,15 @@ live additions = own_parts.listed.models()
 live priced = @additions + @swaps + @removals
 
 pub fn quote(change: Change) -> Verdict {
-  studio.quotes.quote(studio.accepted else return :searching, change)
+  memory.quotes.quote(studio.accepted else return :searching, change)
 }
 
 // The first round's changes are split between two tasks, so that two workers share them.
 task quote_alterations {
   restart on studio.accepted, @channel, @widths
 
-  if @channel is some(part) { studio.pass_down(part.tag, @widths) }
+  tip = studio.accepted else return
+  if @channel is some(part) { memory.pass_down(tip, part.tag, @widths) }
   await quote_each(@swaps + @removals)
 }
 
@@ -80,13 +84,13 @@ task quote_additions {
   restart on studio.accepted, @additions
 
   tip = studio.accepted else return
-  if studio.quotes.finds.thinner_than(tip) is none { await quote_each(@additions) }
+  if memory.quotes.finds.thinner_than(tip) is none { await quote_each(@additions) }
 
-  await until studio.quotes.finds.thinner_than(tip) is not none
+  await until memory.quotes.finds.thinner_than(tip) is not none
 
   // With less in the tube, the rest can often close up further.
-  thinner = studio.quotes.finds.thinner_than(tip)?.proposal else return
-  closer = await studio.search_in_background(copy thinner.design, copy thinner)
+  thinner = memory.quotes.finds.thinner_than(tip)?.proposal else return
+  closer = await searches.search_in_background(copy thinner.design, copy thinner)
   studio.receive(thinner)
   studio.receive(closer)
 }
@@ -94,15 +98,15 @@ task quote_additions {
 fn quote_each(take wanted: List<Change>) {
   tip = studio.accepted else return
   for change in wanted {
-    if studio.quotes.has_tried(tip, change) { continue }
+    if memory.quotes.has_tried(tip, change) { continue }
     altered = changed(tip.proposal.design, change)
     found = if altered == tip.proposal.design {
       tip.proposal
     } else {
-      await studio.search_in_background(altered, copy tip.proposal)
+      await searches.search_in_background(altered, copy tip.proposal)
     }
 
-    studio.record_quote(tip, change, found, @widths)
+    memory.record_quote(tip, change, found, @widths)
   }
 }
 
@@ -132,6 +136,6 @@ task quote_again {
   // The first round's seed would only retrace its steps. With no worker there's no second search,
   // since it would hold up the page.
   found = await worker.run(() => search(altered, tip.proposal, tries: second_tries, seed: 1))
-  if found is some(answer) { studio.record_quote(tip, change, answer, @widths) }
+  if found is some(answer) { memory.record_quote(tip, change, answer, @widths) }
   @searched_again.add(altered)
 }

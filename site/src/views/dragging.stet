@@ -3,6 +3,7 @@ import ../changes { changed }
 import ../geometry { Coordinate, Point, max_coordinate }
 import ../layout { Placed, Proposal }
 import ../search { search }
+import ../steps
 import ../studio
 import ./frame { Frame }
 
@@ -66,7 +67,7 @@ pub fn follow(event: PointerEvent, units_per_pixel: F64) {
 
 pub fn drop(event: PointerEvent) {
   if @drag?.pointer != event.id { return }
-  if @preview is some(draft) { studio.continue_from(draft) }
+  if @preview is some(draft) { steps.continue_from(draft) }
   @drag = none
 }
 

@@ -1,6 +1,7 @@
 // The buttons under the drawing that mirror the tip.
 import icons { Icon }
 import ../flips { Flip }
+import ../steps
 import ../studio
 import ./dragging
 
@@ -21,5 +22,5 @@ pub view FlipButtons() {
 // A drag would go on showing the arrangement that it began with.
 fn flip(way: Flip) {
   dragging.cancel()
-  studio.flip(way)
+  steps.flip(way)
 }

@@ -4,13 +4,15 @@ import icons { Icon }
 import ../design { Part }
 import ../geometry { Point, max_coordinate }
 import ../own_parts
+import ../selection
+import ../steps
 import ../studio
 import ../wording { choice_text }
 import ./length_field { LengthField }
 
 pub view Inspector() {
   <div id="inspector" class="inspector" tabindex="-1">
-    if studio.selected is some(part) {
+    if selection.part is some(part) {
       <Controls key={part.tag} part={part}/>
     } else {
       pins = studio.chosen.parts.count(it => it.pin is not none)
@@ -22,7 +24,7 @@ pub view Inspector() {
         }
       </p>
       if pins > 0 {
-        <button on.click={studio.apply(:unpin_all)}>
+        <button on.click={steps.apply(:unpin_all)}>
           <Icon name={icons.pin_off}/>"Release {pins.with_noun("pin")}"
         </button>
       }
@@ -43,16 +45,16 @@ view Controls(part: Part) {
     if document.active_element?.as<HTMLInputElement>() is some(field) { field.blur() }
     await next_draw()
     if not should_pin {
-      studio.apply(:unpin(part.tag))
+      steps.apply(:unpin(part.tag))
     } else if not @is_place_refused {
-      studio.pin_in_place(part.tag)
+      steps.pin_in_place(part.tag)
     }
 
     Window.focus("pin")
   }
 
   fn swap_to(id: Str) {
-    studio.apply(:swap(part.tag, @models.first_where(model => model.id() == id) else return))
+    steps.apply(:swap(part.tag, @models.first_where(model => model.id() == id) else return))
   }
 
   <strong style.color={part.model.family().color}>{part.tag}</strong>
@@ -71,7 +73,7 @@ view Controls(part: Part) {
       length={at.x}
       low={-max_coordinate}
       high={max_coordinate}
-      on.change={studio.apply(:pin(part.tag, Point { ..at, x: value }))}
+      on.change={steps.apply(:pin(part.tag, Point { ..at, x: value }))}
       on.refuse={@is_place_refused = true}
     />
     <LengthField
@@ -79,7 +81,7 @@ view Controls(part: Part) {
       length={at.y}
       low={-max_coordinate}
       high={max_coordinate}
-      on.change={studio.apply(:pin(part.tag, Point { ..at, y: value }))}
+      on.change={steps.apply(:pin(part.tag, Point { ..at, y: value }))}
       on.refuse={@is_place_refused = true}
     />
   }
@@ -102,7 +104,7 @@ view Controls(part: Part) {
     class="icon"
     aria-label="Remove"
     data-tip="Remove"
-    on.click={studio.apply(:remove(part.tag))}
+    on.click={steps.apply(:remove(part.tag))}
   >
     <Icon name={icons.trash_2}/>
   </button>

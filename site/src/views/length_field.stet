@@ -1,6 +1,6 @@
 import browser
 import widgets/shortcuts
-import ../studio
+import ../steps
 import ../typing { Edit, Typing }
 import ../units { BadLength, mm, read_mm }
 import ../wording { bad_length_text }
@@ -48,9 +48,9 @@ pub view LengthField(label: Str, length: Int, low: Int, high: Int, on.change: In
     match shortcuts.keys_of(key) else "" {
       "mod+z" if @typing.text is none => {
         @typing = Typing()
-        studio.step_back()
+        steps.undo()
       }
-      "mod+shift+z" if not @typing.has_begun() => studio.step_forward()
+      "mod+shift+z" if not @typing.has_begun() => steps.redo()
       else => return
     }
 

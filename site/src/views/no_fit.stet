@@ -1,5 +1,6 @@
 // What the nearest attempt missed, when a search finds no fit.
 import icons { Icon }
+import ../steps
 import ../studio
 import ../wording { fault_text }
 
@@ -17,7 +18,7 @@ pub view NoFit() {
             <button
               class="small"
               aria-label="Drop rule {fault_text(fault)}"
-              on.click={studio.apply(:remove_rule(rule))}
+              on.click={steps.apply(:remove_rule(rule))}
             >
               "Drop rule"
             </button>
@@ -31,7 +32,7 @@ pub view NoFit() {
     <div class="row">
       for part in studio.chosen.parts {
         if part.pin is not none {
-          <button on.click={studio.apply(:unpin(part.tag))}>
+          <button on.click={steps.apply(:unpin(part.tag))}>
             <Icon name={icons.pin_off}/>"Release {part.tag}"
           </button>
         }

@@ -4,6 +4,7 @@ import ../catalog { Family, Model, Own }
 import ../changes { can_add }
 import ../design { max_parts }
 import ../own_parts
+import ../steps
 import ../studio
 import ../wording { size_of }
 import ./artwork { Thumbnail }
@@ -64,7 +65,7 @@ view Offer(model: Model) {
     aria-label="Add {model.title()}"
     aria-describedby="price-{model.id()}"
     disabled={not is_open}
-    on.click={studio.apply(:add(model))}
+    on.click={steps.apply(:add(model))}
   >
     <Thumbnail model={model}/>
     <span class="words">

@@ -2,6 +2,8 @@
 import ../catalog { Model }
 import ../geometry { Coordinate, Point }
 import ../layout { Placed }
+import ../selection
+import ../steps
 import ../studio
 import ./artwork { Artwork, Tag }
 import ./dragging
@@ -21,9 +23,9 @@ pub view Piece(placed: Placed, frame: Frame, is_at_fault: Bool) {
     role="button"
     tabindex="0"
     aria-label="{part.tag} {part.model.title()}"
-    aria-pressed={studio.selected?.tag == part.tag}
-    on.focus={studio.select(part.tag)}
-    on.click={studio.select(part.tag)}
+    aria-pressed={selection.part?.tag == part.tag}
+    on.focus={selection.select(part.tag)}
+    on.click={selection.select(part.tag)}
     on.pointerdown={dragging.grab(placed, frame, event)}
     on.pointermove={}
     on.keydown={press(part.tag, event)}
@@ -65,10 +67,10 @@ fn press(tag: Str, event: KeyEvent) {
     "ArrowRight" => nudge(tag, key_step, 0)
     "ArrowUp" => nudge(tag, 0, key_step)
     "ArrowDown" => nudge(tag, 0, -key_step)
-    "Enter" => if part.pin is none { studio.pin_in_place(tag) } else { studio.apply(:unpin(tag)) }
+    "Enter" => if part.pin is none { steps.pin_in_place(tag) } else { steps.apply(:unpin(tag)) }
     // Tab can't get there, since it selects each later part on the way.
     " " => Window.focus("inspector")
-    "Delete" | "Backspace" => studio.apply(:remove(tag))
+    "Delete" | "Backspace" => steps.apply(:remove(tag))
     else => return
   }
 
@@ -79,5 +81,5 @@ fn nudge(tag: Str, right: Int, up: Int) {
   from = studio.place_of(tag) else return
   x = Coordinate.of(from.x + right) else return
   y = Coordinate.of(from.y + up) else return
-  studio.apply(:pin(tag, Point { x, y }))
+  steps.apply(:pin(tag, Point { x, y }))
 }

@@ -1,5 +1,6 @@
 // The headline above the drawing: the smallest diameter found, and how it compares with the target.
 import icons { Icon }
+import ../searches
 import ../studies
 import ../studio
 import ../units { mm }
@@ -38,9 +39,9 @@ pub view TargetBadge(diameter: Int, target: Int) {
 pub view SearchLonger() {
   <button
     data-tip="Try thousands more arrangements"
-    aria-busy={studio.search_longer.running}
+    aria-busy={searches.search_longer.running}
     disabled={studio.verdict is :searching or studio.chosen.parts.is_empty()}
-    on.click={studio.search_longer()}
+    on.click={searches.search_longer()}
   >
     <Icon name={icons.sparkles}/>"Search longer"
   </button>

@@ -4,6 +4,7 @@ import ../changes { Objection, objection_to }
 import ../design { Rule, Side }
 import ../geometry { least_offset }
 import ../measures { reading }
+import ../steps
 import ../studio
 import ../units { mm }
 import ../wording { objection_text, rule_text }
@@ -40,7 +41,7 @@ view RuleRow(rule: Rule) {
       class="ghost icon small"
       aria-label="Drop {words}"
       data-tip="Drop this rule"
-      on.click={studio.apply(:remove_rule(rule))}
+      on.click={steps.apply(:remove_rule(rule))}
     >
       <Icon name={icons.x}/>
     </button>
@@ -70,7 +71,7 @@ view RuleForm() {
   fn submit() {
     rule = @relation.rule(@first, @second)
     @objection = objection_to(studio.chosen, rule)
-    studio.apply(:add_rule(rule))
+    steps.apply(:add_rule(rule))
   }
 
   <form on.submit={submit()} on.change={@objection = none}>

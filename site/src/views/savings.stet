@@ -2,6 +2,7 @@
 // share the room that it made.
 import icons { Icon }
 import ../changes { Change }
+import ../steps
 import ../studio
 import ../wording { feature_text }
 import ./price { Price }
@@ -20,7 +21,7 @@ pub view Savings() {
           <button
             class="ghost icon small"
             aria-label="Remove {feature_text(feature)}"
-            on.click={studio.apply(removal)}
+            on.click={steps.apply(removal)}
           >
             <Icon name={icons.trash_2}/>
           </button>

@@ -3,6 +3,7 @@ import icons { Icon }
 import locale
 import ../layout { Layout }
 import ../measures { reading, thinnest_wall }
+import ../steps
 import ../studies
 import ../studio
 import ../units { mm }
@@ -34,7 +35,7 @@ view Toolbar() {
       aria-label="Concept name"
       maxlength="60"
       value={studio.title}
-      on.change={studio.rename(value)}
+      on.change={steps.rename(value)}
     />
     <button on.click={download_plan(studio.title)}>
       <Icon name={icons.download}/>"Download drawing"

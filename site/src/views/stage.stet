@@ -1,5 +1,6 @@
 // The cross section that the planner works on.
 import ../layout { Proposal }
+import ../selection
 import ../studio
 import ../units { mm }
 import ./dragging
@@ -38,7 +39,7 @@ pub view Stage() {
       on.pointercancel={dragging.cancel()}
     >
       // A press would take the part's fields away before they had reported what was typed.
-      <g role="presentation" on.click={studio.select(none)}>
+      <g role="presentation" on.click={selection.select(none)}>
         <rect x="-290" y="-280" width={size} height={size} fill="transparent"/>
         <Tube proposal={@shown} frame={frame}/>
       </g>

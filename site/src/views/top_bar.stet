@@ -2,9 +2,10 @@ import icons { Icon }
 import widgets/menus
 import widgets/tabs
 import ../concept { Concept }
+import ../history
 import ../presets { Preset }
 import ../shortlist
-import ../studio
+import ../steps
 
 pub table Screen | title: Str {
   workbench      | "Workbench"
@@ -33,8 +34,8 @@ pub view TopBar(edit screen: Screen, on.start: Concept) {
         class="ghost icon"
         aria-label="Undo"
         data-tip="Undo"
-        disabled={not studio.can_undo}
-        on.click={studio.step_back()}
+        disabled={not history.can_undo}
+        on.click={steps.undo()}
       >
         <Icon name={icons.undo_2}/>
       </button>
@@ -42,8 +43,8 @@ pub view TopBar(edit screen: Screen, on.start: Concept) {
         class="ghost icon"
         aria-label="Redo"
         data-tip="Redo"
-        disabled={not studio.can_redo}
-        on.click={studio.step_forward()}
+        disabled={not history.can_redo}
+        on.click={steps.redo()}
       >
         <Icon name={icons.redo_2}/>
       </button>

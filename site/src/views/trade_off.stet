@@ -3,6 +3,7 @@ import ../catalog { Model }
 import ../chart { Place, Trial, column_width, places_for, widest_within }
 import ../design { Part }
 import ../own_parts
+import ../steps
 import ../studies
 import ../studio
 import ../units { millimeters, mm }
@@ -90,7 +91,7 @@ view Chart(part: Part, trials: [Trial]) {
 }
 
 view Column(part: Part, trial: Trial, place: Place, scale: Scale) {
-  fn adopt() { studio.apply(:swap(part.tag, trial.model)) }
+  fn adopt() { steps.apply(:swap(part.tag, trial.model)) }
 
   <g
     class="column"
