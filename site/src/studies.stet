@@ -77,15 +77,19 @@ task quote_alterations {
   await quote_each(@swaps + @removals)
 }
 
-// A search with one more feature or a wider channel may beat the tip itself. The chosen parts then
-// take the thinnest such tip, and every study starts over. That comes to rest, since the diameter
-// falls each time.
-task quote_additions {
+// A search with one more feature or a wider channel may beat the tip itself. The additions all get
+// their turn before the page moves on, so that it takes the thinnest such tip.
+task quote_additions_then_take_thinner_tip {
   restart on studio.accepted, @additions
 
   tip = studio.accepted else return
   if memory.quotes.finds.thinner_than(tip) is none { await quote_each(@additions) }
+  await take_tip_thinner_than(tip)
+}
 
+// Waits until any study has found one. Every study then starts over, which comes to rest, since the
+// diameter falls each time.
+fn take_tip_thinner_than(take tip: Layout) {
   await until memory.quotes.finds.thinner_than(tip) is not none
 
   // With less in the tube, the rest can often close up further.
