@@ -96,6 +96,18 @@ pub fn Concept.answered(self, found: Proposal?) -> Concept {
   next
 }
 
+// Whether it took a planner to make this of the earlier concept, and not just a search. A tab with
+// an earlier version of the page saves its searches' answers in the concept too.
+pub fn Concept.has_work_since(self, earlier: Concept) -> Bool {
+  if (@title, @target, @design) != (earlier.title, earlier.target, earlier.design) { return true }
+
+  // No answer replaces a tip that's as thin, so only a planner can have rearranged this one.
+  var searched = copy earlier
+  searched.receive(@proposal)
+  verdict = @verdict()
+  verdict is :fits(_) and verdict == searched.verdict() and @proposal != searched.proposal
+}
+
 // Which of two answers to keep for all the tabs. The saved one wins a tie, or two tabs would go on
 // saving over each other.
 pub fn better_answer(saved: Proposal?, found: Proposal) -> Proposal {

@@ -1,7 +1,7 @@
 import json
 import ./changes { design_of }
 import ./geometry { Point }
-import ./helpers { suction_at }
+import ./helpers { concept_of, suction_at }
 
 // Its tube is 0.01 mm too thin, so the judge refuses it.
 fn near_miss() -> Proposal { Proposal { ..suction_at(0), diameter: 2590 } }
@@ -13,6 +13,12 @@ test "a tip gives way to a thinner answer, but not to a tie, a wider one or a mi
   expect concept.proposal == suction_at(100)
   concept.receive(suction_at(0))
   expect concept.verdict() == :fits(2600)
+}
+
+test "another arrangement of a tip is a planner's work, but a thinner or wider one isn't" {
+  earlier = concept_of(suction_at(100))
+  expect concept_of(suction_at(-100)).has_work_since(earlier)
+  expect not concept_of(suction_at(each(0, 100, 200))).has_work_since(earlier)
 }
 
 test "a miss reads no fit found only if it's the search's answer for the chosen design" {
