@@ -1,6 +1,6 @@
 import site
 import widgets/dialog
-import widgets/shortcuts { Command }
+import widgets/shortcuts
 import widgets/tabs
 import widgets/toasts { ToastList }
 import widgets/tooltips { Tooltips }
@@ -13,6 +13,7 @@ import ./steps
 import ./studio
 import ./views/comparison { Comparison }
 import ./views/dragging
+import ./views/keys { Shortcut, commands }
 import ./views/replace_dialog { ReplaceDialog }
 import ./views/sheet { SheetScreen }
 import ./views/top_bar { Screen, TopBar }
@@ -20,14 +21,6 @@ import ./views/workbench { Workbench }
 import ./wording { SavedWork, unreadable_text }
 
 const config = site.Config { wasm: ["site/src/springs"] }
-
-type Shortcut = undo | redo | cancel
-
-const commands = [
-  Command { id: Shortcut.undo, label: "Undo", keys: "mod+z" },
-  Command { id: Shortcut.redo, label: "Redo", keys: "mod+shift+z" },
-  Command { id: Shortcut.cancel, label: "Cancel", keys: "escape" },
-]
 
 fn run(shortcut: Shortcut) {
   match shortcut {

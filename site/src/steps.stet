@@ -13,8 +13,6 @@ import ./selection
 import ./studio
 import ./wording { unflipped_text }
 
-pub fn pin_in_place(tag: Str) { apply(:pin(tag, studio.place_of(tag) else return)) }
-
 // A change that has been quoted takes the quote's own layout, which a new search might not find.
 pub fn apply(change: Change) {
   var next = Concept { ..studio.current, design: changed(studio.chosen, change) }

@@ -30,8 +30,7 @@ pub fn Typing.follow(edit self, how: Edit, in_field: Str, shown: Str) {
   if how is :insert | :erase and @text is none { (@over, @texts) = (shown, []) }
   is_typed = match how {
     :insert => true
-    // Erasing just what was added leaves the shown figure untouched.
-    :erase => in_field != @over or @texts.any(text => text.size <= @over.size)
+    :erase => in_field != @over or not @has_only_grown()
     :undo => in_field != @over and @texts.has(in_field)
     :redo => @texts.has(in_field)
   }
@@ -39,3 +38,7 @@ pub fn Typing.follow(edit self, how: Edit, in_field: Str, shown: Str) {
   if how is :insert | :erase { @texts.push(in_field) }
   @text = if is_typed { in_field } else { none }
 }
+
+// Whether the field has been longer than the shown figure ever since the typing began. Erasing back
+// to that figure then only takes away what was added. Otherwise some of it was typed on purpose.
+fn Typing.has_only_grown(self) -> Bool { @texts.all(text => text.size > @over.size) }

@@ -8,6 +8,11 @@ pub fn mm(micrometers: Int) -> Text { millimeters(micrometers.round_down(10)).to
 
 expect mm(6650) == "6.65" and mm(199) == "0.19" and mm(0) == "0.00"
 
+// To the nearest hundredth, which is what rounding down gives after adding half of one.
+pub fn nearest_mm(micrometers: Int) -> Text { mm(micrometers + 5) }
+
+expect nearest_mm(996) == "1.00" and nearest_mm(-996) == "-1.00" and nearest_mm(-3) == "0.00"
+
 // A difference, with its sign.
 pub fn signed_mm(micrometers: Int) -> Text {
   if micrometers < 0 { "−{mm(-micrometers)}" } else { "+{mm(micrometers)}" }

@@ -13,7 +13,6 @@
 
 p { flex: 1 1 12rem; margin: 0 }
 .model { flex: 1 1 9rem; width: auto }
-button[aria-pressed="true"] { color: white; background: #d6324b }
 
 @media (width < 46rem) {
   .inspector { column-gap: 0.4rem; padding-inline: 0.6rem }

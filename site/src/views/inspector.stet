@@ -1,14 +1,14 @@
 // The bar under the stage, for the part that's selected.
-import browser
 import icons { Icon }
 import ../design { Part }
-import ../geometry { Point, max_coordinate }
 import ../own_parts
 import ../selection
 import ../steps
 import ../studio
 import ../wording { choice_text }
 import ./length_field { LengthField }
+import ./lengths
+import ./pin_button { PinButton }
 
 pub view Inspector() {
   <div id="inspector" class="inspector" tabindex="-1">
@@ -35,24 +35,6 @@ pub view Inspector() {
 view Controls(part: Part) {
   live models = own_parts.listed.choices_for(part.model)
 
-  // Whether the pin button offered to pin when the pointer last went down on it.
-  var offered_pin = false
-  var is_place_refused = false
-
-  // Leaving its field enters a place that's still being typed.
-  fn press_pin(should_pin: Bool) {
-    @is_place_refused = false
-    if document.active_element?.as<HTMLInputElement>() is some(field) { field.blur() }
-    await next_draw()
-    if not should_pin {
-      steps.apply(:unpin(part.tag))
-    } else if not @is_place_refused {
-      steps.pin_in_place(part.tag)
-    }
-
-    Window.focus("pin")
-  }
-
   fn swap_to(id: Str) {
     steps.apply(:swap(part.tag, @models.first_where(model => model.id() == id) else return))
   }
@@ -67,39 +49,11 @@ view Controls(part: Part) {
       }
     </select>
   }
-  if studio.place_of(part.tag) is some(at) {
-    <LengthField
-      label="X"
-      length={at.x}
-      low={-max_coordinate}
-      high={max_coordinate}
-      on.change={steps.apply(:pin(part.tag, Point { ..at, x: value }))}
-      on.refuse={@is_place_refused = true}
-    />
-    <LengthField
-      label="Y"
-      length={at.y}
-      low={-max_coordinate}
-      high={max_coordinate}
-      on.change={steps.apply(:pin(part.tag, Point { ..at, y: value }))}
-      on.refuse={@is_place_refused = true}
-    />
+  if lengths.place is not none {
+    <LengthField field={:x}/>
+    <LengthField field={:y}/>
   }
-
-  // The focus stays until the click, or a field's refusal could move the button from under the
-  // press.
-  <button
-    id="pin"
-    class="icon"
-    aria-label="Pin"
-    data-tip={if part.pin is none { "Pin it here" } else { "Release the pin" }}
-    aria-pressed={part.pin is not none}
-    on.pointerdown={@offered_pin = part.pin is none}
-    on.mousedown.prevent={}
-    on.click={await press_pin(if event.click_count > 0 { @offered_pin } else { part.pin is none })}
-  >
-    <Icon name={icons.pin}/>
-  </button>
+  <PinButton part={part}/>
   <button
     class="icon"
     aria-label="Remove"

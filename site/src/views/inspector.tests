@@ -6,6 +6,7 @@ import ../helpers {
   headline, open_at, open_badly_packed_tip, open_page, open_with, place_on_sheet, saved_concept,
   start_from, suction_at,
 }
+import ../geometry { Point }
 
 // These tests need Chromium, which can be slow to start.
 with test_tabs

@@ -5,7 +5,7 @@ import ../drafts { Draft, Mistakes }
 import ../own_parts
 import ../units { BadLength }
 import ../wording { bad_length_text, clash_text }
-import ./length_field { decimal_mark }
+import ./lengths { decimal_mark }
 
 // `edited` is none for a new part.
 pub view PartDialog(edited: Own?, on.close) {

@@ -8,6 +8,7 @@ import ../studio
 import ./artwork { Artwork, Tag }
 import ./dragging
 import ./frame { Frame }
+import ./pin_button { offer_for, take_offer }
 
 // How far an arrow key moves a part, in micrometers.
 const key_step = 100
@@ -67,7 +68,7 @@ fn press(tag: Str, event: KeyEvent) {
     "ArrowRight" => nudge(tag, key_step, 0)
     "ArrowUp" => nudge(tag, 0, key_step)
     "ArrowDown" => nudge(tag, 0, -key_step)
-    "Enter" => if part.pin is none { steps.pin_in_place(tag) } else { steps.apply(:unpin(tag)) }
+    "Enter" => take_offer(offer_for(part), tag)
     // Tab can't get there, since it selects each later part on the way.
     " " => Window.focus("inspector")
     "Delete" | "Backspace" => steps.apply(:remove(tag))

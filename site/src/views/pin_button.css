@@ -1,0 +1,1 @@
+button[aria-pressed="true"] { color: white; background: #d6324b }
