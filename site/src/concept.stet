@@ -5,6 +5,7 @@ import ./flips { Flip, flipped }
 import ./geometry { Length }
 import ./layout { Proposal }
 import ./presets { Preset }
+import ./ranking { should_replace }
 
 // `target` is the diameter to aim for. `proposal` is the search's answer, except while it's a draft
 // or is for an earlier design. Then it's only where the next search starts.
@@ -58,7 +59,7 @@ fn Concept.is_same_work(self, other: Concept) -> Bool {
 }
 
 // Takes a search's answer, unless the design has changed since the search began, or the concept
-// already has a tip that's as thin.
+// already has a better tip. That tip wins a tie, so that no search takes back a flip.
 pub fn Concept.receive(edit self, found: Proposal) {
   claim @title == old @title and @target == old @target and @design == old @design
 
@@ -82,9 +83,9 @@ pub fn Concept.receive(edit self, found: Proposal) {
   claim self == old self or @proposal == found
 
   if found.design != @design { return }
-  if @verdict() is :fits(present) {
-    diameter = found.accepted_diameter() else return
-    if diameter >= present { return }
+  if @verdict() is :fits(held)
+      and not should_replace(held, found.accepted_diameter(), :tie_to_held) {
+    return
   }
 
   (@proposal, @is_draft) = (found, false)
@@ -118,9 +119,9 @@ pub fn better_answer(saved: Proposal?, found: Proposal) -> Proposal {
   }
 
   earlier = saved else return found
-  present = earlier.accepted_diameter() else return found
-  is_beaten = found.accepted_diameter() is some(offered) and offered < present
-  if is_beaten or earlier.design != found.design { found } else { earlier }
+  if earlier.design != found.design { return found }
+  held = earlier.accepted_diameter() else return found
+  if should_replace(held, found.accepted_diameter(), :tie_to_held) { found } else { earlier }
 }
 
 // The concept with its tip's mirror image, if the judge accepts both.

@@ -2,6 +2,7 @@
 import ./design { Feature }
 import ./finds { Finds }
 import ./layout { Layout, accept }
+import ./ranking { should_replace }
 import ./search { search }
 
 // `diameter` is that of a tip with this feature and the earlier ones, and `cost` is how much of
@@ -36,10 +37,10 @@ pub fn costs_of(layout: Layout, known: Finds) -> Costs {
   Costs { base: rest.diameter(), steps }
 }
 
-// The parts already fit this tube, so it stands unless the search does as well.
-fn closed_up(loose: Layout, known: Finds) -> Layout {
-  claim result.proposal.design == loose.proposal.design and result.diameter() <= loose.diameter()
+// The parts already fit this tube, so it stands if the search does worse. The search wins a tie.
+fn closed_up(roomy: Layout, known: Finds) -> Layout {
+  claim result.proposal.design == roomy.proposal.design and result.diameter() <= roomy.diameter()
 
-  found = accept(known.best_of(search(loose.proposal.design, loose.proposal))) else return loose
-  if found.diameter() <= loose.diameter() { found } else { loose }
+  found = accept(known.best_of(search(roomy.proposal.design, roomy.proposal))) else return roomy
+  if should_replace(roomy.diameter(), found.diameter(), :tie_to_offered) { found } else { roomy }
 }

@@ -3,6 +3,7 @@
 import ./catalog { Model }
 import ./design { Design }
 import ./layout { Layout, Proposal, accept }
+import ./ranking { should_replace }
 
 pub type Finds { thinnest: Map<Design, Layout> = Map() }
   claim every design, known in @thinnest { known.proposal.design == design }
@@ -29,7 +30,11 @@ pub fn Finds.add(edit self, tip: Layout) {
   claim @get(tip.proposal.design) == tip or identical(self, old self)
 
   design = tip.proposal.design
-  if @thinnest.get(design) is some(known) and known.diameter() < tip.diameter() { return }
+  if @thinnest.get(design) is some(known)
+      and not should_replace(known.diameter(), tip.diameter(), :tie_to_offered) {
+    return
+  }
+
   @thinnest[design] = tip
 }
 
@@ -71,7 +76,8 @@ pub fn Finds.thinner_than(self, tip: Layout) -> Layout? {
   if known.diameter() < tip.diameter() { known } else { none }
 }
 
-// A search's answer, unless a better one is known.
+// A search's answer, unless a better one is known. The answer wins a tie, since it started from the
+// arrangement that's on the screen.
 pub fn Finds.best_of(self, found: Proposal) -> Proposal {
   claim result.design == found.design
 
@@ -84,7 +90,7 @@ pub fn Finds.best_of(self, found: Proposal) -> Proposal {
     or (result.is_sound() and (not found.is_sound() or result.diameter < found.diameter))
 
   known = @thinnest.get(found.design) else return found
-  if found.accepted_diameter() is some(own) and own <= known.diameter() { return found }
+  if should_replace(known.diameter(), found.accepted_diameter(), :tie_to_offered) { return found }
   known.proposal
 }
 
