@@ -115,6 +115,7 @@ table facts_of(model: Model) -> (Family, Str, Str, Length, Length, Length) {
   :own(own)     => own.facts()
 }
 
+// An own model's note is the mark that it has wherever it's shown.
 fn Own.facts(self) -> (Family, Str, Str, Length, Length, Length) {
   (width, height, corner) = match @form {
     :round(diameter) => (diameter, diameter, diameter / 2)
@@ -179,6 +180,13 @@ pub fn Model.liner(self) -> Int {
 
 // The width of the hole through a channel.
 pub fn Model.bore(self) -> Int { @width() - 2 * @liner() }
+
+// An own model has the form that was chosen for it, even if that's a rectangle that looks round.
+pub fn Model.form(self) -> Form {
+  if self is :own(own) { return own.form }
+  if @family() is :channel | :service { return :tube(@bore(), @liner()) }
+  if @is_round() { :round(@width()) } else { :rectangle(@width(), @height(), @corner()) }
+}
 
 pub fn Family.built_ins(self) -> List<Model> {
   built_in_models.filter(model => model.family() == self)

@@ -1,52 +1,79 @@
 // The words for things that several views show.
-import ./catalog { Catalog, Clash, Form, Model, built_in_models, max_own_parts }
+import ./catalog { Catalog, Clash, Model, built_in_models, max_own_parts }
 import ./changes { Objection }
-import ./design { Design, Feature, Rule }
+import ./design { Design, Feature, Part, Rule }
 import ./layout { Fault }
 import ./units { BadLength, millimeters, mm }
 
-// A model's outside size in millimeters, such as "Ø 1.4" or "1.2 × 0.8". An own model has all of
-// its sizes, since they're on record nowhere else.
-pub fn size_of(model: Model) -> Text {
-  if model is :own(own) { return form_text(own.form) }
-  width = millimeters(model.width()).to_fixed(1)
-  if model.is_round() { "Ø {width}" } else { "{width} × {millimeters(model.height()).to_fixed(1)}" }
-}
+// A model's sizes in millimeters, beginning with its outside.
+fn sizes_of(model: Model) -> List<Text> {
+  across = figure_for(model, model.width())
+  match model.form() {
+    :round(_) => ["Ø {across}"]
+    :rectangle(_, height, corner) => ["{across} × {figure_for(model, height)}", "R {mm(corner)}"]
+    :tube(bore, liner) => {
+      var sizes: List<Text> = ["Ø {across}", "bore {figure_for(model, bore)}"]
 
-expect size_of(:channel_28) == "Ø 3.0" and size_of(:led) == "1.2 × 0.8"
+      // The built-in channels all have the same liner.
+      if model is :own(_) { sizes.push("liner {mm(liner)}") }
 
-fn form_text(form: Form) -> Text {
-  match form {
-    :round(diameter) => "Ø {mm(diameter)}"
-    :rectangle(width, height, corner) => "{mm(width)} × {mm(height)}, R {mm(corner)}"
-    :tube(bore, liner) => "Ø {mm(bore + 2 * liner)}, bore {mm(bore)}, liner {mm(liner)}"
+      sizes
+    }
   }
 }
 
-// The size, along with a channel's bore or the radius of a module's corners, and an own model's
-// mark.
-pub fn dimensions_of(model: Model) -> Text {
-  size = size_of(model)
-  if model is :own(_) { return "Own, {size}" }
-  if model.family() is :channel | :service {
-    return "{size}, bore {millimeters(model.bore()).to_fixed(1)}"
-  }
-
-  if model.is_round() { size } else { "{size}, R {mm(model.corner())}" }
+// Own models are made to a hundredth, and built-in ones to a tenth.
+fn figure_for(model: Model, length: Int) -> Text {
+  if model is :own(_) { mm(length) } else { millimeters(length).to_fixed(1) }
 }
 
-expect dimensions_of(:camera_4k) == "3.4 × 2.6, R 0.35" and dimensions_of(:jet_slim) == "Ø 0.7"
+// What a list of parts gives. The outside is enough for a built-in model, but an own one's other
+// sizes are on record nowhere else.
+pub fn listed_size(model: Model) -> Text {
+  if model is :own(_) { sizes_of(model).join(", ") } else { sizes_of(model)[0] }
+}
 
-// A model's name, with the sizes of an own one, since another may have the same name.
-pub fn model_text(model: Model) -> Text {
-  if model is :own(_) { "{model.title()} ({dimensions_of(model)})" } else { model.title() }
+expect listed_size(:channel_28) == "Ø 3.0" and listed_size(:led) == "1.2 × 0.8"
+
+fn marks_of(model: Model) -> List<Text> {
+  if model is :own(_) { [model.note()] } else { [] }
+}
+
+// Any mark, and all of the sizes.
+pub fn details_of(model: Model) -> Text { (marks_of(model) + sizes_of(model)).join(", ") }
+
+expect details_of(:camera_4k) == "3.4 × 2.6, R 0.35" and details_of(:jet_slim) == "Ø 0.7"
+
+fn title_with(model: Model, marks: [Text]) -> Text {
+  if marks.is_empty() { model.title() } else { "{model.title()} ({marks.join(", ")})" }
+}
+
+// A part's name on the sheet, such as "Kawa (Own, pinned)".
+pub fn part_text(part: Part) -> Text {
+  var marks = marks_of(part.model)
+  if part.pin is not none { marks.push("pinned") }
+
+  title_with(part.model, marks)
+}
+
+// A model's name, with the details of an own one, since another may have the same name.
+fn model_text(model: Model) -> Text {
+  title_with(model, if model is :own(_) { [details_of(model)] } else { [] })
 }
 
 pub const unlisted_text = "Not in the catalog"
 
-// A model that a part can be swapped to.
-pub fn choice_text(model: Model, listed: Catalog) -> Text {
-  if listed.has(model) { model_text(model) } else { "{model_text(model)} · {unlisted_text}" }
+// A list has room for a model's details, and a sentence or a label has room only for its name.
+pub type Context = in_list | in_sentence
+
+// A model that a part can be swapped to. One that's not in the catalog may have the name of one
+// that is, so it's marked in either context.
+pub fn choice_text(model: Model, listed: Catalog, context: Context = :in_list) -> Text {
+  marks: List<Text> = if listed.has(model) { [] } else { [unlisted_text] }
+  match context {
+    :in_list => ([model_text(model)] + marks).join(" · ")
+    :in_sentence => title_with(model, marks)
+  }
 }
 
 pub fn feature_text(feature: Feature) -> Text {

@@ -2,8 +2,9 @@
 import unicode
 import ../layout { Placed, Proposal }
 import ../units { mm }
-import ../wording { dimensions_of }
+import ../wording { details_of }
 import ./frame { Frame }
+import ./xml { fit_for_xml }
 
 const column_x = 282.0
 const column_height = 480.0
@@ -44,26 +45,15 @@ fn in_column(take callouts: List<Callout>, x: F64) -> List<Callout> {
 fn part_callout(placed: Placed, frame: Frame, side: F64) -> Callout {
   model = placed.part.model
   (x, y) = frame.place(placed.center)
-  (title, detail) = (fit_for_xml("{placed.part.tag} {model.title()}"), dimensions_of(model))
   anchor = (x + side * frame.length(model.width() / 2), y)
+
+  // A name may hold any character, and the sheet has to show and measure what the file will have.
+  title = fit_for_xml("{placed.part.tag} {model.title()}")
+  detail = details_of(model)
   if model is not :own(_) { return Callout { title, detail, anchor } }
 
   // The detail isn't bold, and is mostly figures and spaces.
   Callout { title, detail, anchor, width: max(room_for(title), 0.8 * room_for(detail)) }
-}
-
-// The text with a space for each character that an SVG file can't hold, even as an escape.
-pub fn fit_for_xml(text: Str) -> Text {
-  var fit = ""
-  for char in text.chars {
-    fit.push_char(match char {
-      '\t' | '\n' | '\r' => char
-      '\u{0}'..='\u{1f}' | '\u{fffe}' | '\u{ffff}' => ' '
-      else => char
-    })
-  }
-
-  fit
 }
 
 // A downloaded drawing is shown in whatever font is at hand, so this is generous, even for bold.

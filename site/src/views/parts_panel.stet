@@ -6,7 +6,7 @@ import ../design { max_parts }
 import ../own_parts
 import ../steps
 import ../studio
-import ../wording { size_of }
+import ../wording { listed_size }
 import ./artwork { Thumbnail }
 import ./part_dialog { PartDialog }
 import ./price { Price }
@@ -72,9 +72,9 @@ view Offer(model: Model) {
       {model.title()}
       if model is :own(_) {
         " " <span class="badge primary">{model.note()}</span>
-        <small>{size_of(model)}</small>
+        <small>{listed_size(model)}</small>
       } else {
-        <small>"{size_of(model)} · {model.note()}"</small>
+        <small>"{listed_size(model)} · {model.note()}"</small>
       }
     </span>
     if is_open {

@@ -2,7 +2,7 @@
 import fields
 import extra/data_table
 import ../layout { Layout, Placed }
-import ../wording { size_of }
+import ../wording { listed_size, part_text }
 
 type Millimeters = Decimal(3)
 
@@ -11,17 +11,10 @@ pub Line is fields.Fields
 
 fn line_for(placed: Placed) -> Line {
   part = placed.part
-  mark = match (part.model, part.pin) {
-    (:own(_), none) => " (Own)"
-    (:own(_), some(_)) => " (Own, pinned)"
-    (_, none) => ""
-    (_, some(_)) => " (pinned)"
-  }
-
   Line {
     tag: part.tag,
-    title: "{part.model.title()}{mark}",
-    size: size_of(part.model),
+    title: part_text(part),
+    size: listed_size(part.model),
     x: Millimeters.units(placed.center.x),
     y: Millimeters.units(placed.center.y),
   }

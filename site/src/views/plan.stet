@@ -1,9 +1,10 @@
 // The dimensioned drawing on the concept sheet.
 import browser
 import ../layout { Layout }
-import ./callouts { Callout, callouts_for, fit_for_xml, font_size, reach_of }
+import ./callouts { Callout, callouts_for, font_size, reach_of }
 import ./drawing { DiameterLine, Parts, Tube }
 import ./frame { Frame }
+import ./xml { fit_for_xml }
 
 pub view Plan(tip: Layout) {
   frame = Frame.around(tip.diameter())
@@ -49,7 +50,8 @@ view Leader(callout: Callout) {
 pub fn download_plan(title: Str) {
   element = document.get_element_by_id("plan") else return
 
-  // The serializer passes on any character, so this covers all the text, and not just the labels.
+  // The labels are already fit, but the tags on the parts come from saved text too, and the
+  // serializer passes on any character.
   source = fit_for_xml(XMLSerializer().serialize_to_string(element))
   Files.download(File([source], "{title}.svg"))
 }

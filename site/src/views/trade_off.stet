@@ -7,7 +7,7 @@ import ../steps
 import ../studies
 import ../studio
 import ../units { millimeters, mm }
-import ../wording { choice_text, unlisted_text }
+import ../wording { choice_text }
 
 // The diameters at the bottom and the top of the plot, and how far apart its rows are.
 data Scale { low: Int, high: Int, row_height: Int }
@@ -20,11 +20,6 @@ fn Scale.y_of(self, diameter: Int) -> F64 {
 live lettered = studies.widths.filter(model => model is :own(_))
 
 fn letter(index: Int) -> Text { "{Char(u8('A' + index))}" }
-
-// A part that's not in the catalog may have the name of one that is.
-fn name_of(model: Model) -> Text {
-  if own_parts.listed.has(model) { model.title() } else { "{model.title()} ({unlisted_text})" }
-}
 
 pub view TradeOff() {
   part = studies.channel else return
@@ -51,7 +46,8 @@ fn conclusion(trials: [Trial], target: Int) -> Text {
   widest =
     widest_within(trials, target) else return "No fit found within Ø {mm(target)} at any width."
   article = if widest is :own(_) { "" } else { "the " }
-  "The widest found to fit Ø {mm(target)} is {article}{name_of(widest)}."
+  name = choice_text(widest, own_parts.listed, context: :in_sentence)
+  "The widest found to fit Ø {mm(target)} is {article}{name}."
 }
 
 view Chart(part: Part, trials: [Trial]) {
@@ -98,7 +94,7 @@ view Column(part: Part, trial: Trial, place: Place, scale: Scale) {
     transform="translate({place.x} {place.row * scale.row_height})"
     role="button"
     tabindex="0"
-    aria-label="Swap to {name_of(trial.model)}"
+    aria-label="Swap to {choice_text(trial.model, own_parts.listed, context: :in_sentence)}"
     aria-describedby="trial-{trial.model.id()}"
     aria-pressed={trial.model == part.model}
     on.click={adopt()}
