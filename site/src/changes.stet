@@ -142,7 +142,7 @@ pub fn objection_to(design: Design, rule: Rule) -> Objection? {
   tags = rule.tags()
   if tags.any(tag => design.part(tag) is none) { return :missing_part }
   if tags is [a, b] and a == b { return :same_part }
-  if design.rules.has(rule) or design.rules.has(rule.mirrored()) { return :repeated }
+  if design.has_rule(rule) { return :repeated }
   none
 }
 
@@ -216,8 +216,7 @@ spec fn is_tied(design: Design, jet: Part) -> Bool {
 }
 
 fn rinses(design: Design, jet: Part, camera: Part) -> Bool {
-  rule = Rule.neighbors(jet.tag, camera.tag)
-  design.rules.has(rule) or design.rules.has(rule.mirrored())
+  design.has_rule(:neighbors(jet.tag, camera.tag))
 }
 
 // Removes the feature that this part belongs to.

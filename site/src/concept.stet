@@ -49,7 +49,7 @@ spec fn Concept.is_saved_in(self, title: Str, target: Int, design: Design) -> Bo
     and @target == target
     and @design.limits == design.limits
     and (every part in @design.parts { design.parts.has(part) })
-    and every rule in @design.rules { design.rules.has(rule) or design.rules.has(rule.mirrored()) }
+    and every rule in @design.rules { design.rules.has(rule) or design.rules.has(rule.reversed()) }
 }
 
 fn Concept.is_same_work(self, other: Concept) -> Bool {

@@ -50,7 +50,7 @@ pub fn Rule.tags(self) -> List<Text> {
 }
 
 // The same rule, with its parts named the other way round.
-pub fn Rule.mirrored(self) -> Rule {
+pub fn Rule.reversed(self) -> Rule {
   match self {
     :neighbors(a, b) => :neighbors(b, a)
     :opposite(a, b) => :opposite(b, a)
@@ -107,10 +107,12 @@ pub fn Design.builds_on(self, smaller: Design) -> Bool {
     and @limits == smaller.limits
 }
 
+// Whether this has the rule, with its parts named either way round.
+pub fn Design.has_rule(self, rule: Rule) -> Bool { @rules.has(rule) or @rules.has(rule.reversed()) }
+
 // Whether this has each of the other's parts, pins and rules, in any order.
 pub fn Design.has_all_of(self, other: Design) -> Bool {
-  other.parts.all(part => @parts.has(part))
-    and other.rules.all(rule => @rules.has(rule) or @rules.has(rule.mirrored()))
+  other.parts.all(part => @parts.has(part)) and other.rules.all(rule => @has_rule(rule))
 }
 
 // Whether each of an earlier design's own parts is still here, with the same tag, name and sizes.

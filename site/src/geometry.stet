@@ -98,11 +98,6 @@ pub fn are_aligned(a: Point, b: Point) -> Bool {
     and aside * 1_000_000 <= along * tangent_per_million
 }
 
-pub fn are_opposite(a: Point, b: Point) -> Bool {
-  // Opposite points are never in the same half of the tip.
-  claim if result { a.x * b.x + a.y * b.y < 0 }
-
-  are_aligned(a, Point { x: -b.x, y: -b.y })
-}
+pub fn are_opposite(a: Point, b: Point) -> Bool { are_aligned(a, Point { x: -b.x, y: -b.y }) }
 
 pub fn Point.is_off_axis(self) -> Bool { @x * @x + @y * @y >= least_offset * least_offset }

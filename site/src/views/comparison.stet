@@ -1,23 +1,10 @@
 // The shortlist's concepts side by side, thinnest first, all at one scale.
-import icons { Icon }
 import ../concept { Concept }
 import ../shortlist
-import ../studio
 import ../units { mm, signed_mm }
 import ../wording { contents_text }
 import ./drawing { Parts, Tube }
 import ./frame { Frame }
-
-pub view KeepButton() {
-  <button
-    data-tip="Add this concept to the shortlist"
-    disabled={studio.accepted is none or shortlist.has_current}
-    on.click={shortlist.keep_current()}
-  >
-    <Icon name={if shortlist.has_current { icons.bookmark_check } else { icons.bookmark }}/>
-    if shortlist.has_current { "Kept" } else { "Keep" }
-  </button>
-}
 
 pub view Comparison(on.open: Concept) {
   // A saved layout that the judge refuses goes last, and no other is compared with it.

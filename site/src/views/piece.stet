@@ -17,6 +17,8 @@ pub view Piece(placed: Placed, frame: Frame, is_at_fault: Bool) {
   (x, y) = frame.place(placed.center)
   part = placed.part
 
+  // The stage handles a drag's moves. But Stet only has the pointer stay with a part, even outside
+  // the stage, if the part has an on.pointermove of its own, so it has an empty one.
   <g
     class="piece"
     class.at-fault={is_at_fault}

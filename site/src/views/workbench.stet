@@ -1,11 +1,11 @@
 // The main screen.
 import widgets/tabs
 import ../studio
-import ./comparison { KeepButton }
 import ./costs_panel { CostsPanel }
 import ./flip_buttons { FlipButtons }
 import ./inspector { Inspector }
 import ./jet_warnings { JetWarnings }
+import ./keep_button { KeepButton }
 import ./limits_panel { LimitsPanel }
 import ./no_fit { NoFit }
 import ./parts_panel { PartsPanel }
